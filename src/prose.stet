@@ -1,0 +1,81 @@
+// Finds the sentences and words in what somebody has written.
+import unicode
+
+// A full stop after one of these doesn't end a sentence.
+const titles: List<Text> = ["mr.", "mrs.", "ms.", "dr.", "st."]
+
+// These may follow the mark that ends a sentence.
+const closers: List<Char> = ['"', '\'', ')', '”', '’']
+
+fn is_word_char(c: Char) -> Bool { unicode.is_letter(c) or unicode.is_digit(c) }
+
+fn has_word(text: Str) -> Bool { text.chars.any(is_word_char) }
+
+// Whether the middle character belongs to a word, as in "don't", "tea-room" and "1,000".
+fn joins(before: Char, middle: Char, after: Char) -> Bool {
+  match middle {
+    '\'' | '-' => is_word_char(before) and is_word_char(after)
+    '.' | ',' | ':' => before.is_digit() and after.is_digit()
+    else => false
+  }
+}
+
+// Returns the words in lower case, without the punctuation around them.
+pub fn words(text: Str) -> List<Text> {
+  chars = unicode.lower(unicode.nfc(text)).replace("’", "'").char_list()
+  var found = List<Text>(), word = ""
+  for at, c in chars {
+    if is_word_char(c) or (0 < at < chars.size - 1 and joins(chars[at - 1], c, chars[at + 1])) {
+      word.push_char(c)
+    } else if not word.is_empty() {
+      found.push(replace(edit word, ""))
+    }
+  }
+
+  if not word.is_empty() { found.push(word) }
+  found
+}
+
+// Whether the word is the keyword, or its plural or possessive.
+pub fn is_form_of(word: Str, keyword: Str) -> Bool {
+  word.strip_prefix(keyword) is some(ending) and (ending is "" | "s" | "'s")
+}
+
+// Returns the run of full stops, question marks and exclamation marks that the text ends with.
+fn final_marks(text: Str) -> Str {
+  (unquoted, _) = unicode.split_suffix_where(text, c => closers.has(c))
+  unicode.split_suffix_where(unquoted, c => c is '.' | '?' | '!').1
+}
+
+pub fn is_question(sentence: Str) -> Bool { final_marks(sentence).has('?') }
+
+fn ends_sentence(piece: Str) -> Bool {
+  not final_marks(piece).is_empty() and not titles.has(piece.lower_ascii())
+}
+
+// Gives a sentence its capital letter and its full stop, if it lacks them.
+fn tidied(sentence: Str) -> Text {
+  first = sentence.first_chars(1)
+  stop = if final_marks(sentence).is_empty() { "." } else { "" }
+  "{unicode.upper(first)}{sentence[first.size..]}{stop}"
+}
+
+// Splits text into tidy sentences, each of which has a word. Stray marks stay with the sentence
+// before them, and text that has no word has no sentences.
+pub fn sentences(text: Str) -> List<Text> {
+  var found = List<Text>(), current = "", has_begun = false, has_ended = false
+  for piece in unicode.words(text) {
+    if has_word(piece) {
+      if has_ended { found.push(tidied(replace(edit current, ""))) }
+      has_begun = true
+      has_ended = false
+    }
+
+    if not current.is_empty() { current.push(' ') }
+    current.add(piece)
+    if has_begun and ends_sentence(piece) { has_ended = true }
+  }
+
+  if has_begun { found.push(tidied(current)) }
+  found
+}

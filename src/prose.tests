@@ -1,0 +1,48 @@
+expect words("Don’t go, Miss O'Hara—not to the tea-room!")
+  == ["don't", "go", "miss", "o'hara", "not", "to", "the", "tea-room"]
+
+expect words("1,000 drains,gutters -- 'all' at 9:30.")
+  == ["1,000", "drains", "gutters", "all", "at", "9:30"]
+
+expect words("CAFÉ nai\u{308}ve") == ["café", "naïve"]
+expect words(" ?! - ").is_empty()
+
+expect is_form_of("moths", "moth") and is_form_of("moth's", "moth")
+expect not is_form_of("mother", "moth")
+
+expect sentences("it rained.  I \t stayed in") == ["It rained.", "I stayed in."]
+
+expect sentences("Ask Mr. Tapp. He said \"No!\" Why?")
+  == ["Ask Mr. Tapp.", "He said \"No!\"", "Why?"]
+
+expect sentences("... well ! ! So be it") == ["... well ! !", "So be it."]
+expect sentences("?!").is_empty() and sentences("").is_empty()
+
+expect is_question("Really?!") and is_question("(Do you?)")
+expect not is_question("You asked \"why?\" of me.")
+
+table Piece | text: Str {
+  word      | "drain"
+  accented  | "é"
+  title     | "Mr."
+  space     | " "
+  stop      | "."
+  question  | "?"
+  comma     | ","
+  quote     | "\""
+  hyphen    | "-"
+}
+
+test "splitting loses no word, and each sentence stays one sentence" (pieces: List<Piece>) {
+  text = pieces.map(piece => piece.text).join("")
+  found = sentences(text)
+  expect found.flat_map(sentence => words(sentence)) == words(text)
+  for sentence in found {
+    expect not words(sentence).is_empty()
+    expect sentences(sentence) == [sentence]
+  }
+}
+
+test "any text gives sentences that have words" (text: Text) {
+  for sentence in sentences(text) { expect not words(sentence).is_empty() }
+}

@@ -1,0 +1,14 @@
+test "each habit is what a person would count" {
+  letter = Letter.of(
+    2,
+    "Honestly, it was adequate; ADEQUATE, I say! The tea-room (inadequate) was duly shut - why?!",
+  )
+
+  expect letter.word_count() == 14
+  expect Habit.all.map(habit => letter.count(habit)) == [2, 2, 7, 2, 2, 3, 2, 1, 0, 1]
+}
+
+expect Letter.of(1, "Yes. Oh no.").count(:sentence_length) == 2
+expect Letter.of(1, "Yes. No. Oh no.").count(:sentence_length) == 1
+expect Letter.of(1, "Well--no—yes–so.").count(:asides) == 3
+expect Letter.of(1, "Anyway, anyway.").count(:anyway) == 2

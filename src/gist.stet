@@ -1,0 +1,111 @@
+// Works out what a letter says, by looking for keywords in its sentences.
+import ./cast { Person }
+import ./letter { Letter }
+import ./prose
+
+// What a person might secretly love.
+pub table Topic | noun: Str   | keywords: Str {
+  moths         | "moths"     | "moth caterpillar cocoon butterfly butterflies"
+  stars         | "the stars" | "star comet moon planet telescope astronomy constellation"
+  baking        | "baking"    | "baking bake baked cake bun scone pie loaf pastry"
+  sea           | "the sea"   | "sea seaside beach tide wave swim swimming bathing"
+  mysteries     | "mysteries" | "mystery mysteries detective murder novel clue whodunit"
+  dancing       | "dancing"   | "dancing dance danced waltz tango foxtrot polka"
+  gardening     | "gardening" | "gardening garden rose marrow seed flower dahlia"
+  bicycles      | "bicycles"  | "bicycle bike cycle cycled cycling tandem pedal"
+}
+
+// What a person might ask, and the words that would make an answer.
+pub table Question | subject: Str  | keywords: Str {
+  breakfast        | "breakfast"   | "breakfast egg toast porridge kipper bacon marmalade sausage"
+  weather          | "the weather" | "weather rain sun fog wind snow frost drizzle rained raining rainy sunny foggy windy cloudy"
+  colour           | "colours"     | "colour green blue red yellow brown grey pink purple orange beige color gray"
+  animal           | "animals"     | "animal cat dog tortoise pet hen goat parrot horse rabbit goldfish"
+  window           | "the view"    | "window view tree chimney roof church wall yard hill overlook"
+  birthday         | "birthdays"   | "birthday born january june february march april july august september october november december"
+  fear             | "fears"       | "afraid fear frighten scared frightened terrified spider thunder dark geese heights"
+  childhood        | "childhood"   | "child school young boy girl childhood grew"
+}
+
+// Each writer's work, which bores the other.
+pub table Shop | keywords: Str {
+  drains       | "drain drainage gutter pipe culvert sewer grating manhole"
+  umbrellas    | "umbrella brolly brollies parasol"
+}
+
+pub table shop_of(writer: Person) -> Shop {
+  :norbert  => :drains
+  :winifred => :umbrellas
+}
+
+pub type Stance = tells | asks | scorns
+pub data Mention { topic: Topic, stance: Stance }
+
+// A reader takes in only this many topics from a letter, so listing them all gains nothing.
+pub const max_topics = 2
+
+const negations = "not no never cannot can't don't doesn't didn't won't"
+const liking_words = "like love care enjoy fond abide stand bear"
+const scornful_words = "hate detest loathe dislike despise bore boring dull tedious horrid"
+
+// A negation covers this many words after it, as in "not at all fond".
+const negation_reach = 3
+
+fn is_among(word: Str, keywords: Str) -> Bool {
+  keywords.words().any(keyword => prose.is_form_of(word, keyword))
+}
+
+fn has_keyword(sentence: Str, keywords: Str) -> Bool {
+  prose.words(sentence).any(word => is_among(word, keywords))
+}
+
+fn stance_of(sentence: Str) -> Stance {
+  if prose.is_question(sentence) { return :asks }
+
+  words = prose.words(sentence)
+  for at, word in words {
+    is_negated = words[..at].last_items(negation_reach).any(before => negations.words().has(before))
+    if is_among(word, if is_negated { liking_words } else { scornful_words }) { return :scorns }
+  }
+
+  :tells
+}
+
+// Returns the topics in the order that the sentence names them, with repeats.
+fn topics_in(sentence: Str) -> List<Topic> {
+  prose.words(sentence).flat_map(word => Topic.all.filter(topic => is_among(word, topic.keywords)))
+}
+
+// Returns the topics that the reader takes in. If the letter comes back to one, a statement counts
+// over a question, and scorn counts over both.
+pub fn mentions(letter: Letter) -> List<Mention> {
+  var stances = Map<Topic, Stance>()
+  for sentence in letter.sentences {
+    stance = stance_of(sentence)
+    for topic in topics_in(sentence) {
+      edit so_far = stances.get_or_insert(topic, stance)
+      if so_far is :asks or stance is :scorns { so_far = stance }
+    }
+  }
+
+  var found = stances.map((topic, stance) => Mention { topic, stance })
+  found.truncate(max_topics)
+  found
+}
+
+// Returns the first topic that the letter asks about, which the reader will reply to.
+pub fn topic_asked(letter: Letter) -> Topic? {
+  letter.sentences.filter(prose.is_question).flat_map(topics_in).first()
+}
+
+// Only a statement can be an answer, so asking the question back isn't one.
+pub fn answers(letter: Letter, question: Question) -> Bool {
+  letter.sentences.any(
+    sentence => not prose.is_question(sentence) and has_keyword(sentence, question.keywords)
+  )
+}
+
+// Counts the sentences that are about the writer's work.
+pub fn shop_talk(letter: Letter, writer: Person) -> Size {
+  letter.sentences.count(sentence => has_keyword(sentence, shop_of(writer).keywords))
+}

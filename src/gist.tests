@@ -1,0 +1,35 @@
+fn said(body: Str) -> List<(Topic, Stance)> {
+  mentions(Letter.of(1, body)).map(mention => (mention.topic, mention.stance))
+}
+
+expect said("My mother is starting a season.").is_empty()
+expect said("A COMET! Do you waltz?") == [(:stars, :tells), (:dancing, :asks)]
+expect said("Bicycles, cakes, cakes, moths.") == [(:bicycles, :tells), (:baking, :tells)]
+expect said("Do you like moths? I keep moths. Any moths?") == [(:moths, :tells)]
+expect said("I keep moths. Moths bore me. I keep moths.") == [(:moths, :scorns)]
+expect said("I am not at all fond of the sea.") == [(:sea, :scorns)]
+expect said("The sea is never dull.") == [(:sea, :tells)]
+
+expect topic_asked(Letter.of(1, "I bake. Do you swim? Do you dance?")) == :sea
+expect topic_asked(Letter.of(1, "I bake. Are you well?")) is none
+
+expect answers(Letter.of(1, "I had two eggs."), :breakfast)
+expect not answers(Letter.of(1, "I had two eggs."), :weather)
+expect not answers(Letter.of(1, "What did you have for breakfast?"), :breakfast)
+
+expect shop_talk(Letter.of(1, "Drains and gutters. An umbrella. A pipe."), :norbert) == 2
+
+test "no keyword has two meanings" {
+  lists = Topic.all.map(topic => topic.keywords)
+    + Question.all.map(question => question.keywords)
+    + Shop.all.map(shop => shop.keywords)
+
+  for keyword in lists.flat_map(keywords => keywords.words().list()) {
+    expect lists.count(keywords => is_among(keyword, keywords)) == 1
+  }
+}
+
+test "calling a topic or a question by its name is enough" {
+  for topic in Topic.all { expect said(topic.noun) == [(topic, :tells)] }
+  for question in Question.all { expect answers(Letter.of(1, question.subject), question) }
+}

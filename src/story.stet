@@ -1,0 +1,56 @@
+// What differs from one story to the next: who loves what, and who asks what.
+import random
+import ./cast { Person }
+import ./gist { Question, Topic }
+
+// The first two letters were sent before the aunts stepped in.
+pub const first_revised = 3
+pub const last_letter = 10
+
+pub type LetterNumber = Int where 1 <= it <= last_letter
+
+pub fn writer_of(number: LetterNumber) -> Person {
+  if number % 2 == 1 { :norbert } else { :winifred }
+}
+
+// Each one's loves are in the order that their aunt gives them away.
+pub type Story {
+  pub readonly number: Int,
+  norberts_loves: List<Topic>,
+  winifreds_loves: List<Topic>,
+  questions: List<Question>,
+}
+
+// The same number always gives the same story.
+pub fn Story.new(number: Int) -> Story {
+  var rng = random.new(number)
+  topics = rng.sample(Topic.all, Topic.all.size)
+
+  // They share three topics and have two each to themselves. Both lists begin with the same one, so
+  // that the first revision has something to work with.
+  var his = topics[..3] + topics[3..5], hers = topics[..3] + topics[5..7]
+  rng.shuffle(edit his[1..])
+  rng.shuffle(edit hers[1..])
+
+  questions = rng.sample(Question.all, Question.all.size)
+  Story { number, norberts_loves: his, winifreds_loves: hers, questions }
+}
+
+pub fn Story.loves(self, person: Person) -> [Topic] {
+  match person {
+    :norbert => @norberts_loves
+    :winifred => @winifreds_loves
+  }
+}
+
+// The love that the writer's aunt gives away along with this letter.
+pub fn Story.gossip(self, number: LetterNumber) -> Topic {
+  @loves(writer_of(number))[(number - 1) / 2]
+}
+
+// The question that this letter is expected to answer, which the draft before it asked.
+pub fn Story.question_for(self, number: LetterNumber) -> Question {
+  require number >= first_revised
+
+  @questions[number - first_revised]
+}

@@ -1,0 +1,109 @@
+// What a letter does for its reader's heart.
+import ./cast { Fondness, Person }
+import ./gist { Mention, Question, Stance, Topic }
+import ./letter { Letter }
+
+// How a reader takes the mention of a topic.
+pub table Reception | warmth: Int {
+  delighted         | 4
+  pleased_again     | 1
+  glad_to_be_asked  | 1
+  unmoved           | 0
+  bored             | -1
+  wounded           | -3
+}
+
+table reception(stance: Stance, is_loved: Bool, is_news: Bool) -> Reception {
+  :tells           | true  | true  => :delighted
+  :tells           | true  | false => :pleased_again
+  :tells           | false | _     => :bored
+  :asks            | true  | _     => :glad_to_be_asked
+  :scorns          | true  | _     => :wounded
+  :asks or :scorns | false | _     => :unmoved
+}
+
+// Each would like the other's sentences to be more like their own. This and a fond greeting are
+// what tempt you away from the writer's style.
+pub table Pace | warmth: Int {
+  better       | 1
+  lovely       | 3
+}
+
+pub table pace_target(writer: Person, pace: Pace) -> Int {
+  :norbert  | :better => 8
+  :norbert  | :lovely => 11
+  :winifred | :better => 16
+  :winifred | :lovely => 12
+}
+
+fn pace_of(letter: Letter, writer: Person) -> Pace? {
+  length = letter.count(:sentence_length)
+  Pace.all.last_where(pace => match writer {
+    :norbert => length >= pace_target(writer, pace)
+    :winifred => length <= pace_target(writer, pace)
+  })
+}
+
+pub table greeting_warmth(fondness: Fondness) -> Int {
+  1      => 0
+  2 or 3 => 1
+  4      => 2
+  _      => 3
+}
+
+pub type Reaction =
+  | answered(Question)
+  | ignored(Question)
+  | mentioned(Topic, Reception)
+  | shop_talk(sentences: Size)
+  | greeted(Fondness)
+  | paced(Pace)
+
+pub fn Reaction.warmth(self) -> Int {
+  match self {
+    :answered(_) => 3
+    :ignored(_) => -1
+    :mentioned(_, taken) => taken.warmth
+    :shop_talk(sentences) => 1 - sentences  // The first is forgiven.
+    :greeted(fondness) => greeting_warmth(fondness)
+    :paced(pace) => pace.warmth
+  }
+}
+
+// What a reader brings to a letter. `shared` has the loves that earlier letters said they share.
+pub data Hopes { question: Question, loves: List<Topic>, shared: List<Topic> }
+
+fn reaction_to(mention: Mention, hopes: Hopes) -> Reaction {
+  topic = mention.topic
+  :mentioned(topic, reception(mention.stance, hopes.loves.has(topic), not hopes.shared.has(topic)))
+}
+
+pub fn reactions_to(letter: Letter, writer: Person, hopes: Hopes) -> List<Reaction> {
+  // An answer always earns warmth, and nothing else is taken for one.
+  claim gist.answers(letter, hopes.question)
+    == result.any(reaction => reaction is :answered(_) and reaction.warmth() > 0)
+
+  // So does telling of something that the reader loves.
+  claim every mention in gist.mentions(letter) {
+    if mention.stance is :tells and hopes.loves.has(mention.topic) {
+      result.any(
+        reaction => reaction is :mentioned(topic, _)
+          and topic == mention.topic
+          and reaction.warmth() > 0
+      )
+    }
+  }
+
+  is_answered = gist.answers(letter, hopes.question)
+  var reactions: List<Reaction> = [
+    if is_answered { :answered(hopes.question) } else { :ignored(hopes.question) },
+  ]
+
+  reactions += gist.mentions(letter).map(mention => reaction_to(mention, hopes))
+
+  shop_talk = gist.shop_talk(letter, writer)
+  if shop_talk > 1 { reactions.push(:shop_talk(shop_talk)) }
+  if letter.fondness > 1 { reactions.push(:greeted(letter.fondness)) }
+  if pace_of(letter, writer) is some(pace) { reactions.push(:paced(pace)) }
+  reactions
+}

@@ -1,0 +1,39 @@
+const hopes = Hopes { question: :breakfast, loves: [:moths, :sea], shared: [:sea] }
+
+fn warmth_of(body: Str, fondness: Fondness = 1, writer: Person = :norbert) -> Int {
+  reactions_to(Letter.of(fondness, body), writer, hopes).sum(reaction => reaction.warmth())
+}
+
+test "an answer warms, and no answer chills" {
+  expect warmth_of("I had toast.") == 3
+  expect warmth_of("I had doubts.") == -1
+}
+
+test "a topic is taken according to what's said of it, and whether the reader loves it" {
+  expect warmth_of("Toast. I keep moths.") == 3 + 4
+  expect warmth_of("Toast. I swim.") == 3 + 1
+  expect warmth_of("Toast. Do you keep moths?") == 3 + 1
+  expect warmth_of("Toast. I hate moths.") == 3 - 3
+  expect warmth_of("Toast. I waltz.") == 3 - 1
+  expect warmth_of("Toast. Do you waltz?") == 3
+  expect warmth_of("Toast. I hate dancing.") == 3
+}
+
+test "saying a thing twice gains nothing" {
+  expect warmth_of("Toast. Eggs. Moths, moths. Moths.") == 3 + 4
+}
+
+test "one sentence about work is forgiven" {
+  expect warmth_of("Toast. A drain.") == 3
+  expect warmth_of("Toast. A drain. A pipe. A gutter.") == 3 - 2
+}
+
+test "a fonder greeting warms more" {
+  expect [1, 2, 3, 4, 5].map(fondness => warmth_of("Toast.", fondness) - 3) == [0, 1, 1, 2, 3]
+}
+
+test "she likes his sentences longer, and he likes hers shorter" {
+  expect [7, 8, 10, 11].map(words => warmth_of("toast ".repeat(words)) - 3) == [0, 1, 1, 3]
+  expect [17, 16, 13, 12].map(words => warmth_of("toast ".repeat(words), writer: :winifred) - 3)
+    == [0, 1, 1, 3]
+}

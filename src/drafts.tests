@@ -1,0 +1,66 @@
+import ./gist
+import ./letter { Habit }
+import ./style
+
+// One story for each question that a given letter can ask.
+fn stories_for(number: LetterNumber) -> List<Story> {
+  asked_for = if 1 < number < last_letter { number + 1 } else { last_letter }
+  Question.all.map(question => {
+    var story = Story.new(0)
+    while story.question_for(asked_for) != question { story = Story.new(story.number + 1) }
+    story
+  })
+}
+
+// Every draft that the writer can produce, apart from their greeting.
+fn every_draft(writer: Person) -> List<Letter> {
+  all_news = Topic.all.map(topic => News.letter(topic)) + [News.letter(none), News.no_letter]
+  var drafts = List<Letter>()
+  for number in 1..=last_letter {
+    if writer_of(number) != writer { continue }
+    for story in stories_for(number) {
+      for mood in Mood.all {
+        for news in all_news {
+          if number < first_revised and news is not :no_letter { continue }
+          drafts.push(Letter { ..draft(story, number, mood, news), fondness: 1 })
+        }
+      }
+    }
+  }
+
+  drafts
+}
+
+test "any two drafts by one writer are within the allowance of each other" {
+  set_time_limit(120s)
+  writer = each(Person.all)
+  drafts = every_draft(writer)
+  for habit in Habit.all {
+    counts = drafts.map(letter => letter.count(habit)).sorted()
+    expect counts[counts.size - 1] - counts[0] <= style.allowance(writer, habit)
+  }
+}
+
+test "a draft is dull: it answers nothing, names no topic and talks shop" {
+  number = each(first_revised..=last_letter)
+  for story in stories_for(number) {
+    for mood in Mood.all {
+      letter = draft(story, number, mood, :letter(none))
+      expect not Question.all.any(question => gist.answers(letter, question))
+      expect gist.mentions(letter).is_empty()
+      expect gist.shop_talk(letter, writer_of(number)) == 3
+    }
+  }
+}
+
+test "a writer who is asked about a topic replies truthfully" {
+  story = Story.new(1)
+  number = each(3, 4)
+  for topic in Topic.all {
+    is_loved = story.loves(writer_of(number)).has(topic)
+    expect gist.mentions(draft(story, number, :cool, :letter(topic)))
+      == [gist.Mention { topic, stance: if is_loved { :tells } else { :scorns } }]
+  }
+}
+
+expect [-5, 11, 12, 23, 24].map(Mood.at) == [:cool, :cool, :warm, :warm, :smitten]

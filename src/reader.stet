@@ -1,0 +1,114 @@
+// What one sweetheart makes of the other's letters. A Reader holds only what it has read, and so
+// can't be swayed by a draft, or by a letter that's still in the post.
+import ./cast { Person }
+import ./gist { Question, Topic }
+import ./letter { Letter }
+import ./story { LetterNumber }
+import ./style { Remark }
+import ./warmth { Hopes, Reaction }
+
+// The voice that a reader knows is that of this many letters, the last that they read.
+pub const memory = 2
+
+// At this much suspicion, the aunts are found out.
+pub const suspicion_limit = 8
+
+// The warmth that's lost when no letter comes, and no flood explains it.
+pub const silence_cost = 2
+
+// A letter that has been read, and what its reader made of it.
+pub data Judgment {
+  number: LetterNumber,
+  letter: Letter,
+  remarks: List<Remark>,
+  reactions: List<Reaction>,
+}
+
+pub fn Judgment.warmth(self) -> Int { @reactions.sum(reaction => reaction.warmth()) }
+
+pub type Reader {
+  pub readonly writer: Person,
+  loves: List<Topic>,
+  pub readonly opened: List<Judgment>,
+  pub readonly silences: Size,
+}
+  // Every remark on record compares a letter with ones that had been read before it.
+  claim every at in 0..@opened.size {
+    @opened[at].remarks == style.remarks_on(@opened[at].letter, @writer, voice_in(@opened[..at]))
+  }
+
+// The first letter was read before the aunts stepped in, and made no impression.
+pub fn Reader.new(writer: Person, loves: [Topic], number: LetterNumber, first: Letter) -> Reader {
+  opened: List<Judgment> = [Judgment { number, letter: first, remarks: [], reactions: [] }]
+  Reader { writer, loves, opened, silences: 0 }
+}
+
+fn voice_in(opened: [Judgment]) -> List<Letter> {
+  opened.last_items(memory).map(judgment => judgment.letter)
+}
+
+pub fn Reader.known_voice(self) -> List<Letter> { voice_in(@opened) }
+
+pub fn Reader.remarks_on(self, letter: Letter) -> List<Remark> {
+  style.remarks_on(letter, @writer, @known_voice())
+}
+
+// The loves that the writer's letters have claimed to share.
+fn Reader.shared_loves(self) -> List<Topic> {
+  @opened
+    .flat_map(judgment => judgment.reactions)
+    .filter_map(reaction => if reaction is :mentioned(topic, :delighted) { topic } else { none })
+}
+
+pub fn Reader.read(
+  edit self,
+  number: LetterNumber,
+  letter: Letter,
+  question: Question,
+) -> Judgment {
+  claim @opened == old @opened + [result]
+  claim result.number == number and result.letter == letter
+
+  hopes = Hopes { question, loves: @loves, shared: @shared_loves() }
+  reactions = warmth.reactions_to(letter, @writer, hopes)
+  judgment = Judgment { number, letter, remarks: @remarks_on(letter), reactions }
+  @opened.push(judgment)
+  judgment
+}
+
+pub fn Reader.wait_in_vain(edit self) { @silences += 1 }
+
+pub fn Reader.warmth(self) -> Int {
+  @opened.sum(judgment => judgment.warmth()) - silence_cost * @silences
+}
+
+pub fn Reader.suspicion(self) -> Int {
+  var suspicion = 0
+  for judgment in @opened {
+    suspicion = suspicion_after(suspicion, judgment.remarks, @writer)
+  }
+
+  suspicion
+}
+
+pub fn suspicion_from(remark: Remark, writer: Person) -> Int {
+  if remark.is_glaring(writer) { 2 } else { 1 }
+}
+
+// A letter that sounds right takes a little suspicion away.
+pub fn suspicion_after(before: Int, remarks: [Remark], writer: Person) -> Int {
+  require before >= 0
+  claim result >= 0
+  claim (result > before) == not remarks.is_empty()
+
+  if remarks.is_empty() { return max(before - 1, 0) }
+  before + remarks.sum(remark => suspicion_from(remark, writer))
+}
+
+// Two readers who have read the same letters in the same order notice the same in the next one,
+// whatever else has happened to them.
+pub proof fn same_letters_same_remarks(a: Reader, b: Reader, letter: Letter) {
+  require a.writer == b.writer
+  require a.opened.map(judgment => judgment.letter) == b.opened.map(judgment => judgment.letter)
+  claim a.remarks_on(letter) == b.remarks_on(letter)
+}

@@ -1,0 +1,45 @@
+fn of_length(words: Size) -> Letter { Letter.of(1, "word ".repeat(words)) }
+
+fn new_reader() -> Reader { Reader.new(:norbert, [:moths], 1, of_length(5)) }
+
+// The suspicion after each of some letters, whose one sentence has this many words.
+fn suspicions(lengths: [Size]) -> List<Int> {
+  var reader = new_reader(), found = List<Int>()
+  for length in lengths {
+    _ = reader.read(3, of_length(length), :breakfast)
+    found.push(reader.suspicion())
+  }
+
+  found
+}
+
+test "a gradual change passes, where the same change at once is glaring" {
+  expect suspicions([7, 9, 11, 13]) == [0, 0, 0, 0]
+  expect suspicions([13]) == [2]
+}
+
+test "a return to the old voice is noticed, once that voice is forgotten" {
+  expect suspicions([7, 5]) == [0, 0]
+  expect suspicions([7, 9, 11, 5]) == [0, 0, 0, 1]
+}
+
+test "suspicion fades while the letters sound right" {
+  expect suspicions([13, 13, 13, 13]) == [2, 1, 0, 0]
+}
+
+test "a shared love delights once, and pleases after that" {
+  var reader = new_reader()
+  letter = Letter.of(1, "Moths ate my toast today.")
+  expect reader.read(3, letter, :breakfast).warmth() == 3 + 4
+  expect reader.read(5, letter, :breakfast).warmth() == 3 + 1
+  expect reader.warmth() == 11
+}
+
+test "silence costs warmth, and leaves suspicion alone" {
+  var reader = new_reader()
+  _ = reader.read(3, of_length(8), :breakfast)
+  (warmth_before, suspicion_before) = (reader.warmth(), reader.suspicion())
+  reader.wait_in_vain()
+  expect reader.warmth() == warmth_before - 2
+  expect reader.suspicion() == suspicion_before == 1
+}

@@ -6,7 +6,7 @@ pub table Person | first_name: Str | aunt: Str     | he: Str | him: Str | his: S
 }
 
 pub table Person.other(self) -> Person {
-  :norbert => :winifred
+  :norbert  => :winifred
   :winifred => :norbert
 }
 
@@ -14,11 +14,11 @@ pub table Person.other(self) -> Person {
 pub type Fondness = Int where 1 <= it <= 5
 
 pub table greeting(writer: Person, fondness: Fondness) -> Str {
-  :norbert | 1 => "Madam"
-  :norbert | 2 => "Dear Miss Ottley"
-  :norbert | 3 => "Dear Winifred"
-  :norbert | 4 => "My dear Winifred"
-  :norbert | _ => "Dearest Winnie"
+  :norbert  | 1 => "Madam"
+  :norbert  | 2 => "Dear Miss Ottley"
+  :norbert  | 3 => "Dear Winifred"
+  :norbert  | 4 => "My dear Winifred"
+  :norbert  | _ => "Dearest Winnie"
   :winifred | 1 => "Good morning Mr Tapp"
   :winifred | 2 => "Dear Mr Tapp"
   :winifred | 3 => "Dear Norbert"
@@ -27,11 +27,11 @@ pub table greeting(writer: Person, fondness: Fondness) -> Str {
 }
 
 pub table farewell(writer: Person, fondness: Fondness) -> Str {
-  :norbert | 1 => "Yours faithfully, N. Tapp (Drains)"
-  :norbert | 2 => "Yours sincerely, Norbert Tapp"
-  :norbert | 3 => "Yours, Norbert"
-  :norbert | 4 => "Ever yours, Norbert"
-  :norbert | _ => "Entirely yours, Bertie"
+  :norbert  | 1 => "Yours faithfully, N. Tapp (Drains)"
+  :norbert  | 2 => "Yours sincerely, Norbert Tapp"
+  :norbert  | 3 => "Yours, Norbert"
+  :norbert  | 4 => "Ever yours, Norbert"
+  :norbert  | _ => "Entirely yours, Bertie"
   :winifred | 1 => "Must dash, W. Ottley (Miss)"
   :winifred | 2 => "Kind regards, Winifred Ottley"
   :winifred | 3 => "Your friend, Winifred"

@@ -79,3 +79,24 @@ pub fn sentences(text: Str) -> List<Text> {
   if has_begun { found.push(tidied(current)) }
   found
 }
+
+// Replaces the first place where the phrase appears, in either case, without cutting into a word.
+// Returns none if there's no such place.
+pub fn with_phrase_replaced(text: Str, phrase: Str, replacement: Str) -> Text? {
+  for at in 0..text.size {
+    candidate = text.slice(at, at + phrase.size) else continue
+    (before, after) = (text[..at], text[at + phrase.size..])
+    if unicode.equals_no_case(candidate, phrase)
+        and not splits_word(before, text[at..])
+        and not splits_word(text[..at + phrase.size], after) {
+      return "{before}{replacement}{after}"
+    }
+  }
+
+  none
+}
+
+fn splits_word(before: Str, after: Str) -> Bool {
+  var ending = before
+  ending.next_back() is some(last) and is_word_char(last) and has_word(after.first_chars(1))
+}

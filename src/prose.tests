@@ -46,3 +46,8 @@ test "splitting loses no word, and each sentence stays one sentence" (pieces: Li
 test "any text gives sentences that have words" (text: Text) {
   for sentence in sentences(text) { expect not words(sentence).is_empty() }
 }
+
+expect with_phrase_replaced("This drain is a drain.", "DRAIN", "moth") == "This moth is a drain."
+expect with_phrase_replaced("This is it.", "is", "was") == "This was it."
+expect with_phrase_replaced("Well, café, yes.", ", yes", "") == "Well, café."
+expect with_phrase_replaced("Drains.", "drain", "moth") is none

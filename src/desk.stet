@@ -1,0 +1,79 @@
+// The letter that's being revised, and the changes that can be made to it.
+import ./cast { Fondness }
+import ./letter { Letter }
+import ./prose
+
+// Sentences are numbered from 1, as they're shown.
+pub type Revision =
+  | rewrite(number: Int, text: Text)
+  | add(text: Text)
+  | insert_after(number: Int, text: Text)
+  | cut(number: Int)
+  | swap(number: Int, from: Text, to: Text)
+  | greet(Fondness)
+  | reset
+
+pub table Refusal  | message: Str {
+  no_such_sentence | "There is no sentence with that number."
+  no_words         | "A sentence needs at least one word."
+  last_sentence    | "A letter needs at least one sentence."
+  not_in_sentence  | "Those words aren't in that sentence."
+  nothing_to_undo  | "There is nothing to undo."
+}
+
+pub type Desk { pub readonly draft: Letter, pub readonly letter: Letter, past: List<Letter> }
+
+pub fn Desk.new(draft: Letter) -> Desk { Desk { draft, letter: draft, past: [] } }
+
+pub fn Desk.revise(edit self, revision: Revision) {
+  // A change that's refused loses nothing, and one that's made can be undone.
+  claim if fails { self == old self } else { @past == old @past + [old @letter] }
+
+  changed = revised(@letter, @draft, revision)
+  @past.push(replace(edit @letter, changed))
+}
+
+pub fn Desk.undo(edit self) {
+  claim fails == (old @past).is_empty()
+  claim if fails { self == old self } else { @past + [@letter] == old @past }
+
+  @letter = @past.pop() else fail Refusal.nothing_to_undo
+}
+
+fn revised(letter: Letter, draft: Letter, revision: Revision) -> Letter {
+  size = letter.sentences.size
+  match revision {
+    :rewrite(number, text) => spliced(letter, position_of(number, letter), 1, written(text))
+    :add(text) => spliced(letter, size, 0, written(text))
+    :insert_after(0, text) => spliced(letter, 0, 0, written(text))
+    :insert_after(number, text) =>
+      spliced(letter, position_of(number, letter) + 1, 0, written(text))
+    :cut(number) => spliced(letter, position_of(number, letter), 1, [])
+    :swap(number, from, to) => {
+      at = position_of(number, letter)
+      text =
+        prose.with_phrase_replaced(letter.sentences[at], from, to) else fail Refusal.not_in_sentence
+
+      spliced(letter, at, 1, written(text))
+    }
+    :greet(fondness) => Letter { ..letter, fondness }
+    :reset => draft
+  }
+}
+
+fn position_of(number: Int, letter: Letter) -> Size {
+  if not 1 <= number <= letter.sentences.size { fail Refusal.no_such_sentence }
+  number - 1
+}
+
+fn written(text: Str) -> List<Text> {
+  sentences = prose.sentences(text)
+  if sentences.is_empty() { fail Refusal.no_words }
+  sentences
+}
+
+fn spliced(letter: Letter, at: Size, removed: Size, added: [Text]) -> Letter {
+  sentences = letter.sentences[..at] + added + letter.sentences[at + removed..]
+  if sentences.is_empty() { fail Refusal.last_sentence }
+  Letter { ..letter, sentences }
+}

@@ -53,11 +53,15 @@ fn ends_sentence(piece: Str) -> Bool {
   not final_marks(piece).is_empty() and not titles.has(piece.lower_ascii())
 }
 
+pub fn capitalized(text: Str) -> Text {
+  first = text.first_chars(1)
+  "{unicode.upper(first)}{text[first.size..]}"
+}
+
 // Gives a sentence its capital letter and its full stop, if it lacks them.
 fn tidied(sentence: Str) -> Text {
-  first = sentence.first_chars(1)
   stop = if final_marks(sentence).is_empty() { "." } else { "" }
-  "{unicode.upper(first)}{sentence[first.size..]}{stop}"
+  "{capitalized(sentence)}{stop}"
 }
 
 // Splits text into tidy sentences, each of which has a word. Stray marks stay with the sentence

@@ -1,0 +1,61 @@
+// Lays text out as whole lines that fit a terminal.
+import unicode
+import unicode/wrapping
+
+const width = 78
+
+pub type Page { pub readonly lines: List<Text> = [] }
+
+pub fn Page.new() -> Page { Page {} }
+
+// Adds a line as it is.
+pub fn Page.line(edit self, text: Str) { @lines.push(text) }
+
+// Leaves one blank line, however often it's called.
+pub fn Page.gap(edit self) {
+  if @lines.last() != "" { @lines.push("") }
+}
+
+// Adds wrapped text, with the prefix before its first line and the rest indented to match.
+pub fn Page.item(edit self, prefix: Str, text: Str) {
+  indent = " ".repeat(unicode.display_width(prefix))
+  rows =
+    wrapping.at_spaces(text, F64(width - indent.size), word => F64(unicode.display_width(word)))
+  for at, row in rows {
+    @lines.push(if at == 0 { "{prefix}{row}" } else { "{indent}{row}" })
+  }
+}
+
+// The text's own line breaks are only those of the source code, so they're dropped.
+pub fn Page.paragraph(edit self, text: Str) {
+  @gap()
+  @item("", text.replace("\n", " "))
+}
+
+pub fn Page.heading(edit self, title: Str) {
+  @gap()
+  @line("=== {title} ".pad_end(width, '='))
+}
+
+// Adds an item with a signed number before it.
+pub fn Page.scored(edit self, points: Int, text: Str) {
+  sign = if points > 0 { "+" } else { "" }
+  @item("{"{sign}{points}".pad_start(5)}  ", text)
+}
+
+// Joins items as in "a, b and c".
+pub fn listed(items: [Text], conjunction: Str = "and") -> Text {
+  if items.size < 2 { return items.join("") }
+  "{items[..items.size - 1].join(", ")} {conjunction} {items[items.size - 1]}"
+}
+
+test "long items wrap under their prefix" {
+  var page = Page.new()
+  page.scored(3, "word ".repeat(15))
+  page.gap()
+  page.paragraph("Two\nlines.")
+  expect page.lines == ["   +3 {" word".repeat(14)}", "       word", "", "Two lines."]
+}
+
+expect listed(["a"]) == "a"
+expect listed(["a", "b", "c"], "or") == "a, b or c"

@@ -11,9 +11,9 @@ pub fn Page.new() -> Page { Page {} }
 // Adds a line as it is.
 pub fn Page.line(edit self, text: Str) { @lines.push(text) }
 
-// Leaves one blank line, however often it's called.
+// Leaves one blank line after what's there, however often it's called.
 pub fn Page.gap(edit self) {
-  if @lines.last() != "" { @lines.push("") }
+  if @lines.last() is some(last) and not last.is_empty() { @lines.push("") }
 }
 
 // Adds wrapped text, with the prefix before its first line and the rest indented to match.

@@ -5,7 +5,7 @@ fn report_on(letter: Letter) -> Text {
   var reader = Reader.new(:norbert, [:moths], 1, first), page = Page.new()
   judgment(edit page, reader.read(3, letter, :breakfast), :norbert)
   page.line(standing(reader))
-  page.lines.join("\n").trim()
+  page.lines.join("\n")
 }
 
 test "a report accounts for each point of warmth" {

@@ -1,0 +1,90 @@
+// One playing of the game. It takes the player's lines, and returns the pages to print.
+import ./command { Command, Mistake }
+import ./desk { Desk, Refusal }
+import ./page { Page }
+import ./post { Correspondence }
+import ./report
+import ./scenes
+import ./story { Story }
+
+pub type Game { post: Correspondence, desk: Desk, pub readonly is_over: Bool }
+
+pub fn Game.new(story_number: Int) -> Game {
+  post = Correspondence.new(Story.new(story_number))
+  Game { desk: Desk.new(post.draft()), post, is_over: false }
+}
+
+pub fn Game.opening(self) -> Page {
+  var page = Page.new()
+  scenes.opening(edit page, @post)
+  scenes.help(edit page)
+  @begin_turn(edit page)
+  page
+}
+
+pub fn Game.respond(edit self, line: [u8]) -> Page {
+  require not @is_over
+
+  var page = Page.new()
+  @obey(command.parse(line), edit page) catch e {
+    page.paragraph(match e {
+      Mistake(mistake) => mistake.message
+      Refusal(refusal) => refusal.message
+    })
+  }
+
+  page.gap()
+  page
+}
+
+fn Game.obey(edit self, command: Command, edit page: Page) {
+  // A command that's refused changes nothing, and nothing reaches a reader until it's sent.
+  claim if fails { self == old self }
+  claim if command is not :send { @post == old @post }
+
+  match command {
+    :revise(revision) => {
+      @desk.revise(revision)
+      @show_desk(edit page)
+    }
+    :undo => {
+      @desk.undo()
+      @show_desk(edit page)
+    }
+    :show => @show_desk(edit page)
+    :greetings => scenes.greetings(edit page, @post.writer())
+    :send => @send(edit page)
+    :help => scenes.help(edit page)
+    :quit => {
+      page.paragraph("The aunts put the kettle away.")
+      @is_over = true
+    }
+  }
+}
+
+fn Game.show_desk(self, edit page: Page) {
+  scenes.show_letter(edit page, @desk.letter, @post.writer())
+}
+
+fn Game.begin_turn(self, edit page: Page) {
+  scenes.turn(edit page, @post, @desk.draft)
+  page.paragraph("Revise the letter, and then type send. Type help for the commands.")
+  page.gap()
+}
+
+fn Game.send(edit self, edit page: Page) {
+  writer = @post.writer()
+  report.judgment(edit page, @post.send(@desk.letter), writer)
+  page.paragraph(report.standing(@post.reader(writer.other())))
+
+  if @post.discoverer() is some(discoverer) {
+    page.paragraph("{discoverer.first_name} has found you out.")
+    @is_over = true
+  } else if @post.is_finished() {
+    page.paragraph("That was the last letter.")
+    @is_over = true
+  } else {
+    @desk = Desk.new(@post.draft())
+    @begin_turn(edit page)
+  }
+}

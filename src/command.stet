@@ -3,7 +3,7 @@ import unicode
 import ./cast { Fondness }
 import ./desk { Revision }
 
-pub type Command = revise(Revision) | undo | show | greetings | send | help | quit
+pub type Command = revise(Revision) | undo | show | greetings | check | notes | send | help | quit
 
 pub table Mistake | message: Str {
   unreadable      | "That line has characters that can't go in a letter."
@@ -29,6 +29,8 @@ table command_named(name: Str) -> Command? {
   "reset"       => :revise(:reset)
   "undo"        => :undo
   "show" or ""  => :show
+  "check"       => :check
+  "notes"       => :notes
   "send"        => :send
   "help" or "?" => :help
   "quit"        => :quit

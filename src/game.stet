@@ -1,4 +1,5 @@
 // One playing of the game. It takes the player's lines, and returns the pages to print.
+import ./advice
 import ./command { Command, Mistake }
 import ./desk { Desk, Refusal }
 import ./page { Page }
@@ -53,6 +54,11 @@ fn Game.obey(edit self, command: Command, edit page: Page) {
     }
     :show => @show_desk(edit page)
     :greetings => scenes.greetings(edit page, @post.writer())
+    :check => {
+      advice.counts(edit page, @post.reader(@post.writer().other()), @desk.letter, @desk.draft)
+      advice.verdict(edit page, @post, @desk.letter)
+    }
+    :notes => advice.notes(edit page, @post)
     :send => @send(edit page)
     :help => scenes.help(edit page)
     :quit => {
@@ -64,6 +70,7 @@ fn Game.obey(edit self, command: Command, edit page: Page) {
 
 fn Game.show_desk(self, edit page: Page) {
   scenes.show_letter(edit page, @desk.letter, @post.writer())
+  advice.verdict(edit page, @post, @desk.letter)
 }
 
 fn Game.begin_turn(self, edit page: Page) {

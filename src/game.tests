@@ -33,3 +33,35 @@ test "the game is over after the eighth revision" {
   _ = game.enter(["send"])
   expect game.is_over
 }
+
+test "the aunts warn of just what the reader then notices" {
+  var game = Game.new(1)
+  difference = "greeting number 3 ('Dear Winifred'), where the one before had 1"
+  warning = game.enter(["greet 3"])
+  expect warning.contains("her suspicion to 1 of 8") and warning.ends_with(difference)
+  report = game.enter(["send"])
+  expect report.contains(difference) and report.contains("suspicion 1 of 8")
+}
+
+test "the aunts say what the letter amounts to" {
+  var game = Game.new(1)
+  expect game.enter(["add I see a tree. I hate moths. Do you swim?"]).contains(
+    "It answers the question about the view, is rude about moths, asks about the sea and has 3 "
+      + "sentences about drains."
+  )
+}
+
+test "check sets the counts side by side" {
+  var game = Game.new(1)
+  expect game.enter(["cut 2", "check"]).contains("\"adequate\" 2 3 2-4 3 ")
+}
+
+test "the notes give away only what gossip and the letters have shown" {
+  var game = Game.new(1)
+  notes = game.enter(["notes"])
+  expect notes.contains("dancing loves loves") and notes.contains("mysteries loves ?")
+  expect notes.count("loves") == 3 and notes.contains("moths ? ?")
+
+  feeling = if game.post.story.loves(:winifred).has(:moths) { "loves" } else { "no" }
+  expect game.enter(["add Do you like moths?", "send", "notes"]).contains("moths ? {feeling}")
+}

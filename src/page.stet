@@ -8,8 +8,10 @@ pub type Page { pub readonly lines: List<Text> = [] }
 
 pub fn Page.new() -> Page { Page {} }
 
-// Adds a line as it is.
-pub fn Page.line(edit self, text: Str) { @lines.push(text) }
+// Adds a line, or several, without wrapping.
+pub fn Page.line(edit self, text: Str) {
+  for line in text.lines() { @lines.push(line) }
+}
 
 // Leaves one blank line after what's there, however often it's called.
 pub fn Page.gap(edit self) {

@@ -21,10 +21,9 @@ pub fn judgment(edit page: Page, judgment: Judgment, writer: Person) {
 
   page.paragraph("Then {writer.other().he} frowns, and reads it again with a pencil.")
   for remark in judgment.remarks {
-    compared = if remark.known.size == 1 { "the one before" } else { "the last two I read" }
     page.item(
       "    ?  ",
-      "\"This has {difference(remark, writer, compared)}. {quip(remark)}\" "
+      "\"This has {change(remark, writer)}. {quip(remark)}\" "
         + "(suspicion +{suspicion_from(remark, writer)})",
     )
   }
@@ -33,6 +32,14 @@ pub fn judgment(edit page: Page, judgment: Judgment, writer: Person) {
 pub fn standing(reader: Reader) -> Text {
   "{reader.writer.other().first_name}: warmth {reader.warmth()}, "
     + "suspicion {reader.suspicion()} of {suspicion_limit}"
+}
+
+pub fn change(remark: Remark, writer: Person) -> Text {
+  difference(
+    remark,
+    writer,
+    if remark.known.size == 1 { "the one before" } else { "the two before" },
+  )
 }
 
 // Every remark on style is worded here, as in "4 commas, where the one before had 0".

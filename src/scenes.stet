@@ -112,6 +112,8 @@ pub fn help(edit page: Page) {
       greet, greet 3         see the five greetings, or choose one
       undo, reset            take back the last change, or all of them
       show                   see the letter again
+      check                  count its habits, and see how far each can go
+      notes                  see who loves what, so far as you know
       send                   post it
       help, quit
     """)

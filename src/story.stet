@@ -48,6 +48,12 @@ pub fn Story.gossip(self, number: LetterNumber) -> Topic {
   @loves(writer_of(number))[(number - 1) / 2]
 }
 
+// The person's loves that have been given away by the time that this letter is on the desk.
+pub fn Story.gossip_until(self, number: LetterNumber, person: Person) -> [Topic] {
+  letters_written = if person is :norbert { (number + 1) / 2 } else { number / 2 }
+  @loves(person)[..letters_written]
+}
+
 // The question that this letter is expected to answer, which the draft before it asked.
 pub fn Story.question_for(self, number: LetterNumber) -> Question {
   require number >= first_revised

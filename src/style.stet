@@ -28,6 +28,17 @@ pub fn Remark.is_glaring(self, writer: Person) -> Bool {
   stands_out(@found, @known, 2 * allowance(writer, @habit))
 }
 
+// The lowest and highest counts that draw no remark, out of those that a letter can have.
+pub fn passing_range(writer: Person, habit: Habit, known: [Size]) -> (Int, Int) {
+  (some(lowest), some(highest)) = (known.min(), known.max()) else panic("a letter is always known")
+  margin = allowance(writer, habit)
+  least = if habit is :greeting | :sentences | :sentence_length { 1 } else { 0 }
+  (
+    max(lowest - margin, least),
+    if habit is :greeting { min(highest + margin, 5) } else { highest + margin },
+  )
+}
+
 // Returns what a reader who knows the writer by the `known` letters notices in this one.
 pub fn remarks_on(letter: Letter, writer: Person, known: [Letter]) -> List<Remark> {
   // Each remark gives the true counts, and they really differ.

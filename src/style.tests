@@ -28,3 +28,11 @@ test "each habit that changed gets one remark" {
   expect remarks_on(letter, :norbert, [known]).map(remark => remark.habit)
     == [:greeting, :exclamations, :adequate, :honestly]
 }
+
+test "the range that the aunts show is just what passes" {
+  known: List<Size> = [each(0..8), each(0..8)]
+  (low, high) = passing_range(:norbert, :commas, known)
+  for count in 0..12 {
+    expect comma_remarks(count, known).is_empty() == (low <= count <= high)
+  }
+}

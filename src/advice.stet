@@ -1,0 +1,110 @@
+// What the aunts can tell the player before a letter is sent.
+import unicode
+import ./cast { Person }
+import ./gist { Mention, Topic }
+import ./letter { Habit, Letter }
+import ./page { Page, listed }
+import ./post { Correspondence }
+import ./reader { Reader, suspicion_after, suspicion_limit }
+import ./report
+import ./scenes
+import ./style
+
+// Says what the letter amounts to, and what its reader would notice.
+pub fn verdict(edit page: Page, post: Correspondence, letter: Letter) {
+  writer = post.writer()
+  reader = post.reader(writer.other())
+  page.paragraph("{writer.aunt}: \"{summary(post, letter)}\"")
+
+  remarks = reader.remarks_on(letter)
+  if remarks.is_empty() {
+    page.line("{writer.other().aunt}: \"The style will pass.\"")
+    return
+  }
+
+  suspicion = suspicion_after(reader.suspicion(), remarks, writer)
+  outcome = if suspicion >= suspicion_limit { "We should be found out." } else { "Do be careful." }
+  page.item(
+    "",
+    "{writer.other().aunt}: \"That takes {writer.other().his} suspicion to {suspicion} of "
+      + "{suspicion_limit}. {outcome}\"",
+  )
+
+  for remark in remarks { page.item("    ?  ", report.change(remark, writer)) }
+}
+
+fn summary(post: Correspondence, letter: Letter) -> Text {
+  question = post.question()
+  answer = if gist.answers(letter, question) { "answers" } else { "doesn't answer" }
+  var points: List<Text> = ["{answer} the question about {question.subject}"]
+  points += gist.mentions(letter).map(mention_text)
+
+  shop_talk = gist.shop_talk(letter, post.writer())
+  if shop_talk > 1 {
+    points.push("has {shop_talk} sentences about {gist.shop_of(post.writer()).name}")
+  }
+
+  "It {listed(points)}."
+}
+
+fn mention_text(mention: Mention) -> Text {
+  match mention.stance {
+    :tells => "speaks up for {mention.topic.noun}"
+    :asks => "asks about {mention.topic.noun}"
+    :scorns => "is rude about {mention.topic.noun}"
+  }
+}
+
+// Sets the letter's counts beside those that the reader knows, and those of the writer's own draft.
+pub fn counts(edit page: Page, reader: Reader, letter: Letter, draft: Letter) {
+  writer = reader.writer
+  var rows: List<List<Text>> = [
+    ["", "this letter", "{writer.other().he} knows", "passes", "{writer.his} draft"],
+  ]
+
+  for habit in Habit.all {
+    known = reader.known_voice().map(each => each.count(habit))
+    (low, high) = style.passing_range(writer, habit, known)
+    rows.push([
+      habit.label,
+      "{letter.count(habit)}",
+      known.map(count => "{count}").join(", "),
+      "{low}-{high}",
+      "{draft.count(habit)}",
+    ])
+  }
+
+  page.gap()
+  page.line(unicode.format_table(rows, [:left, :right, :right, :right, :right]))
+}
+
+// Lists what's known so far of who loves what, and the words that bring each topic up.
+pub fn notes(edit page: Page, post: Correspondence) {
+  var rows: List<List<Text>> = [["", "Norbert", "Winifred", "words that count, among others"]]
+  for topic in Topic.all {
+    rows.push([
+      topic.noun,
+      known_feeling(post, :norbert, topic),
+      known_feeling(post, :winifred, topic),
+      topic.keywords.words().list().first_items(4).join(", "),
+    ])
+  }
+
+  page.gap()
+  page.line(unicode.format_table(rows, [:left, :left, :left, :left]))
+  page.gap()
+  for person in Person.all { page.line(report.standing(post.reader(person))) }
+  page.paragraph(scenes.reminder(post.writer(), post.question()))
+}
+
+// A feeling is known once an aunt has told of it, or the person has read a letter that names it.
+fn known_feeling(post: Correspondence, person: Person, topic: Topic) -> Text {
+  is_known = post.story.gossip_until(post.number(), person).has(topic)
+    or post.reader(person).opened.any(
+      judgment => judgment.reactions.any(
+        reaction => reaction is :mentioned(named, _) and named == topic
+      )
+    )
+
+  if not is_known { "?" } else if post.story.loves(person).has(topic) { "loves" } else { "no" }
+}

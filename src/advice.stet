@@ -16,6 +16,10 @@ pub fn verdict(edit page: Page, post: Correspondence, letter: Letter) {
   reader = post.reader(writer.other())
   page.paragraph("{writer.aunt}: \"{summary(post, letter)}\"")
 
+  if post.is_flooded() {
+    page.line("(It will be judged when it arrives. If it arrived today:)")
+  }
+
   remarks = reader.remarks_on(letter)
   if remarks.is_empty() {
     page.line("{writer.other().aunt}: \"The style will pass.\"")

@@ -3,7 +3,17 @@ import unicode
 import ./cast { Fondness }
 import ./desk { Revision }
 
-pub type Command = revise(Revision) | undo | show | greetings | check | notes | send | help | quit
+pub type Command =
+  | revise(Revision)
+  | undo
+  | show
+  | greetings
+  | check
+  | notes
+  | send
+  | burn
+  | help
+  | quit
 
 pub table Mistake | message: Str {
   unreadable      | "That line has characters that can't go in a letter."
@@ -32,6 +42,7 @@ table command_named(name: Str) -> Command? {
   "check"       => :check
   "notes"       => :notes
   "send"        => :send
+  "burn"        => :burn
   "help" or "?" => :help
   "quit"        => :quit
   else          => none

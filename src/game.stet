@@ -2,6 +2,7 @@
 import ./advice
 import ./command { Command, Mistake }
 import ./desk { Desk, Refusal }
+import ./letter { Letter }
 import ./page { Page }
 import ./post { Correspondence }
 import ./report
@@ -41,7 +42,7 @@ pub fn Game.respond(edit self, line: [u8]) -> Page {
 fn Game.obey(edit self, command: Command, edit page: Page) {
   // A command that's refused changes nothing, and nothing reaches a reader until it's sent.
   claim if fails { self == old self }
-  claim if command is not :send { @post == old @post }
+  claim if command is not (:send | :burn) { @post == old @post }
 
   match command {
     :revise(revision) => {
@@ -59,7 +60,8 @@ fn Game.obey(edit self, command: Command, edit page: Page) {
       advice.verdict(edit page, @post, @desk.letter)
     }
     :notes => advice.notes(edit page, @post)
-    :send => @send(edit page)
+    :send => @end_turn(@desk.letter, edit page)
+    :burn => @end_turn(none, edit page)
     :help => scenes.help(edit page)
     :quit => {
       page.paragraph("The aunts put the kettle away.")
@@ -79,10 +81,11 @@ fn Game.begin_turn(self, edit page: Page) {
   page.gap()
 }
 
-fn Game.send(edit self, edit page: Page) {
-  writer = @post.writer()
-  report.judgment(edit page, @post.send(@desk.letter), writer)
-  page.paragraph(report.standing(@post.reader(writer.other())))
+fn Game.end_turn(edit self, sent: Letter?, edit page: Page) {
+  before = @post
+  judgments = @post.dispatch(sent)
+  report.delivery(edit page, before, sent is none, judgments)
+  page.paragraph(report.standing(@post.reader(before.writer().other())))
 
   if @post.discoverer() is some(discoverer) {
     page.paragraph("{discoverer.first_name} has found you out.")

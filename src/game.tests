@@ -65,3 +65,10 @@ test "the notes give away only what gossip and the letters have shown" {
   feeling = if game.post.story.loves(:winifred).has(:moths) { "loves" } else { "no" }
   expect game.enter(["add Do you like moths?", "send", "notes"]).contains("moths ? {feeling}")
 }
+
+test "what a burned letter said makes no difference" {
+  var game = Game.new(1), control = Game.new(1)
+  reply = game.enter(["greet 5", "add Oh!!! Oh, oh, oh, oh!!!", "burn"])
+  expect reply.contains("-2 Winifred waits by the door")
+  expect reply == control.enter(["burn"]) and game == control
+}

@@ -6,13 +6,15 @@ import ./letter { Letter }
 import ./reader { Judgment, Reader, suspicion_limit }
 import ./story { LetterNumber, Story, first_revised, last_letter, writer_of }
 
-// `next` is the number of the letter on the desk, or one more than the last.
+// `next` is the number of the letter on the desk, or one more than the last. `held` is the letter
+// that was sent into the flood, if one was.
 pub type Correspondence {
   pub readonly story: Story,
   norbert: Reader,
   winifred: Reader,
   next: Int,
   news: News,
+  held: Letter?,
 } where first_revised <= next <= last_letter + 1
 
 pub fn Correspondence.new(story: Story) -> Correspondence {
@@ -22,6 +24,7 @@ pub fn Correspondence.new(story: Story) -> Correspondence {
     winifred: reader_of_first_letter(story, 1),
     next: first_revised,
     news: :letter(none),
+    held: none,
   }
 }
 
@@ -61,15 +64,68 @@ pub fn Correspondence.draft(self) -> Letter {
   drafts.draft(@story, @number(), @mood(@writer()), @news)
 }
 
-// Posts the letter in place of the draft, and returns what the reader made of it.
-pub fn Correspondence.send(edit self, letter: Letter) -> Judgment {
+pub fn Correspondence.is_flooded(self) -> Bool { @next == @story.flooded }
+
+// Ends the turn by sending a letter, or by burning it if `letter` is none. Returns what the
+// recipient made of each letter that arrived.
+pub fn Correspondence.dispatch(edit self, letter: Letter?) -> List<Judgment> {
   require not @is_finished()
 
-  number = @number()
-  question = @question()
+  // The recipient reads just the letters that arrive, and the writer reads none.
+  claim result.map(judgment => judgment.letter)
+    == (old self).arrivals(letter).map(mail => mail.letter)
+  claim every person: Person {
+    @reader(person).opened
+      == (old self).reader(person).opened + if person == (old self).writer() { [] } else { result }
+  }
+
+  // Nobody's suspicion moves because of a letter that's burned, or stuck behind the flood.
+  claim if (letter is none or (old self).is_flooded())
+      and (old self).next != (old self).story.flooded + 2 {
+    every person: Person {
+      @reader(person).suspicion() == (old self).reader(person).suspicion()
+    }
+  }
+
+  arrivals = @arrivals(letter)
+  is_flooded = @is_flooded()
+  if is_flooded { @held = letter }
+
   edit recipient = if @writer() is :norbert { @winifred } else { @norbert }
-  judgment = recipient.read(number, letter, question)
-  @news = :letter(gist.topic_asked(letter))
+  if arrivals.is_empty() and not is_flooded { recipient.wait_in_vain() }
+
+  var judgments = List<Judgment>()
+  for mail in arrivals {
+    judgments.push(recipient.read(mail.number, mail.letter, @story.question_for(mail.number)))
+  }
+
+  asked = arrivals.filter_map(mail => gist.topic_asked(mail.letter)).first()
+  @news = if arrivals.is_empty() { :no_letter } else { :letter(asked) }
   @next += 1
-  judgment
+  judgments
+}
+
+data Mail { number: LetterNumber, letter: Letter }
+
+// The letter that the flood held up arrives just behind its writer's next one.
+fn Correspondence.arrivals(self, sent: Letter?) -> List<Mail> {
+  claim if sent is some(letter) and @next != @story.flooded {
+    result.size > 0 and result[0].letter == letter
+  }
+
+  claim every mail in result {
+    (sent == mail.letter and @next != @story.flooded)
+      or (@held == mail.letter and @next == @story.flooded + 2)
+  }
+
+  var arrivals = List<Mail>()
+  if sent is some(letter) and not @is_flooded() {
+    arrivals.push(Mail { number: @number(), letter })
+  }
+
+  if @held is some(letter) and @next == @story.flooded + 2 {
+    arrivals.push(Mail { number: @story.flooded, letter })
+  }
+
+  arrivals
 }

@@ -82,10 +82,12 @@ pub fn Reader.warmth(self) -> Int {
   @opened.sum(judgment => judgment.warmth()) - silence_cost * @silences
 }
 
-pub fn Reader.suspicion(self) -> Int {
+pub fn Reader.suspicion(self) -> Int { suspicion_over(@opened, @writer) }
+
+fn suspicion_over(opened: [Judgment], writer: Person) -> Int {
   var suspicion = 0
-  for judgment in @opened {
-    suspicion = suspicion_after(suspicion, judgment.remarks, @writer)
+  for judgment in opened {
+    suspicion = suspicion_after(suspicion, judgment.remarks, writer)
   }
 
   suspicion

@@ -3,12 +3,34 @@ import ./cast { Person }
 import ./gist { Topic }
 import ./letter { Habit }
 import ./page { Page, listed }
+import ./post { Correspondence }
 import ./prose { capitalized }
-import ./reader { Judgment, Reader, suspicion_from, suspicion_limit }
+import ./reader { Judgment, Reader, silence_cost, suspicion_from, suspicion_limit }
 import ./style { Remark }
 import ./warmth { Reaction, Reception }
 
-pub fn judgment(edit page: Page, judgment: Judgment, writer: Person) {
+// Tells how the turn ended, given the correspondence as it was before.
+pub fn delivery(edit page: Page, before: Correspondence, is_burned: Bool, judgments: [Judgment]) {
+  writer = before.writer()
+  recipient = writer.other()
+  if is_burned { page.paragraph("{writer.aunt} lights the stove with it.") }
+
+  if before.is_flooded() {
+    page.paragraph("{recipient.first_name} looks at the floodwater, and expects no post.")
+  } else if judgments.is_empty() {
+    page.scored(-silence_cost, "{recipient.first_name} waits by the door, and nothing comes.")
+  }
+
+  for each in judgments {
+    if each.number != before.number() {
+      page.paragraph("The postman brings an older letter, still damp from the flood.")
+    }
+
+    judgment(edit page, each, writer)
+  }
+}
+
+fn judgment(edit page: Page, judgment: Judgment, writer: Person) {
   page.paragraph("{writer.other().first_name} reads letter {judgment.number}.")
   for reaction in judgment.reactions {
     page.scored(reaction.warmth(), reaction_text(reaction, writer))

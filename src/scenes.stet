@@ -38,6 +38,15 @@ pub fn turn(edit page: Page, post: Correspondence, draft: Letter) {
   show_letter(edit page, draft, post.writer())
   gossip(edit page, post.story, post.number())
   page.paragraph(reminder(post.writer(), post.question()))
+
+  reader = post.writer().other()
+  if post.is_flooded() {
+    page.paragraph("""
+      The river is over the road. This letter will sit in the sorting office, and arrive just behind
+      letter {post.number() + 2}. Until then it can teach {reader.first_name} nothing about
+      {post.writer().his} voice.
+      """)
+  }
 }
 
 fn letter_heading(edit page: Page, number: LetterNumber) {
@@ -115,6 +124,7 @@ pub fn help(edit page: Page) {
       check                  count its habits, and see how far each can go
       notes                  see who loves what, so far as you know
       send                   post it
+      burn                   send nothing this time
       help, quit
     """)
 }

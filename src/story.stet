@@ -1,4 +1,4 @@
-// What differs from one story to the next: who loves what, and who asks what.
+// What differs from one story to the next: who loves what, who asks what, and when it floods.
 import random
 import ./cast { Person }
 import ./gist { Question, Topic }
@@ -16,6 +16,7 @@ pub fn writer_of(number: LetterNumber) -> Person {
 // Each one's loves are in the order that their aunt gives them away.
 pub type Story {
   pub readonly number: Int,
+  pub readonly flooded: LetterNumber,  // This one is held up until its writer's next turn is over.
   norberts_loves: List<Topic>,
   winifreds_loves: List<Topic>,
   questions: List<Question>,
@@ -33,7 +34,13 @@ pub fn Story.new(number: Int) -> Story {
   rng.shuffle(edit hers[1..])
 
   questions = rng.sample(Question.all, Question.all.size)
-  Story { number, norberts_loves: his, winifreds_loves: hers, questions }
+  Story {
+    number,
+    flooded: rng.between(5, 6),
+    norberts_loves: his,
+    winifreds_loves: hers,
+    questions,
+  }
 }
 
 pub fn Story.loves(self, person: Person) -> [Topic] {

@@ -32,6 +32,27 @@ pub fn draft(story: Story, number: LetterNumber, mood: Mood, news: News) -> Lett
   Letter.of(mood.fondness, parts.join(" "))
 }
 
+// What the writer puts on the back of the menu at the meeting, where nobody can revise it.
+pub fn menu_note(writer: Person, mood: Mood) -> Letter {
+  Letter.of(mood.fondness, match writer {
+    :norbert => """
+      I have duly arrived. I find I cannot speak. This menu is an adequate substitute.
+      The table is of adequate height. Your hat is duly noted. It is more than adequate.
+      Please pass the sugar.
+      """
+    :winifred => """
+      I had a speech ready, and honestly, it was a good one, but I have left it on the train!
+      Anyway, you are taller than your handwriting, which is not a complaint, only I had been
+      looking lower down, by the door!
+      Anyway, I have never been lost for words before, and honestly, I do not know where one goes
+      to claim them, do you?
+      Anyway, I have brought all of your letters, in order, with a band round them, and I have
+      some questions!
+      Here is the sugar, and the tongs, and the milk in case you were working up to it, as I am.
+      """
+  })
+}
+
 table opening(writer: Person, had_no_letter: Bool, mood: Mood) -> Str {
   :norbert  | true | _        => "No letter was duly received."
   :norbert  | _    | :cool    => "Your letter was duly received."

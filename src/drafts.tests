@@ -12,10 +12,10 @@ fn stories_for(number: LetterNumber) -> List<Story> {
   })
 }
 
-// Every draft that the writer can produce, apart from their greeting.
+// Every draft that the writer can produce and their note on the menu, apart from their greeting.
 fn every_draft(writer: Person) -> List<Letter> {
   all_news = Topic.all.map(topic => News.letter(topic)) + [News.letter(none), News.no_letter]
-  var drafts = List<Letter>()
+  var drafts: List<Letter> = [menu_note(writer, :cool)]
   for number in 1..=last_letter {
     if writer_of(number) != writer { continue }
     for story in stories_for(number) {

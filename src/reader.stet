@@ -54,7 +54,7 @@ pub fn Reader.remarks_on(self, letter: Letter) -> List<Remark> {
 }
 
 // The loves that the writer's letters have claimed to share.
-fn Reader.shared_loves(self) -> List<Topic> {
+pub fn Reader.shared_loves(self) -> List<Topic> {
   @opened
     .flat_map(judgment => judgment.reactions)
     .filter_map(reaction => if reaction is :mentioned(topic, :delighted) { topic } else { none })

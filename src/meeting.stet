@@ -1,0 +1,111 @@
+// The meeting, where each reader compares every letter with the person across the table.
+import ./cast { Person }
+import ./drafts
+import ./gist { Topic }
+import ./letter { Habit, Letter }
+import ./post { Correspondence }
+import ./reader { Judgment }
+import ./style { Remark }
+
+// What each has to keep, after the meeting, for the two happy endings.
+pub const courtship_warmth = 14
+pub const wedding_warmth = 28
+
+// A fib costs this on top of what it earned.
+pub const fib_cost = 2
+
+// A letter that was read, and the ways in which it isn't like its supposed writer.
+pub data Comparison { judgment: Judgment, differences: List<Remark> }
+
+pub fn Comparison.rings_true(self) -> Bool { @differences.is_empty() }
+
+// The warmth from a letter that doesn't ring true was for somebody else. Its chill stays.
+pub fn Comparison.cost(self) -> Int {
+  if @rings_true() { 0 } else { max(@judgment.warmth(), 0) }
+}
+
+// A love that the letters claimed to share, and that their writer doesn't.
+pub data Fib { topic: Topic, cost: Int }
+
+// What one reader finds out about the writer, whose real voice is in `note`.
+pub data Reckoning {
+  writer: Person,
+  note: Letter,
+  comparisons: List<Comparison>,
+  fibs: List<Fib>,
+  warmth: Int,
+  suspicion: Int,
+}
+
+pub fn Reckoning.kept(self) -> Int {
+  @warmth - @suspicion - @comparisons.sum(each => each.cost()) - @fibs.sum(fib => fib.cost)
+}
+
+pub fn reckoning(post: Correspondence, writer: Person) -> Reckoning {
+  // They discuss each letter that was read, and no other.
+  claim result.comparisons
+    == post.reader(writer.other()).opened.map(judgment => compare(judgment, writer, result.note))
+
+  reader = post.reader(writer.other())
+  note = drafts.menu_note(writer, post.mood(writer))
+  comparisons = reader.opened.map(judgment => compare(judgment, writer, note))
+  fibs = reader.shared_loves()
+    .filter(topic => not post.story.loves(writer).has(topic))
+    .map(topic => Fib { topic, cost: fib_cost + earned_by(topic, comparisons) })
+
+  Reckoning {
+    writer,
+    note,
+    comparisons,
+    fibs,
+    warmth: reader.warmth(),
+    suspicion: reader.suspicion(),
+  }
+}
+
+// People are never quite like their letters, so only a glaring difference counts here.
+fn compare(judgment: Judgment, writer: Person, note: Letter) -> Comparison {
+  claim result.judgment == judgment
+  claim every remark in result.differences { style.is_true_of(remark, judgment.letter, [note]) }
+
+  // How the letter got this far from the note makes no difference.
+  claim every habit: Habit {
+    result.differences.any(remark => remark.habit == habit)
+      == style.has_changed(judgment.letter, [note], habit, 2 * style.allowance(writer, habit))
+  }
+
+  remarks = style.remarks_on(judgment.letter, writer, [note])
+  Comparison { judgment, differences: remarks.filter(remark => remark.is_glaring(writer)) }
+}
+
+// This leaves out the letters that don't ring true, whose warmth is lost already.
+fn earned_by(topic: Topic, comparisons: [Comparison]) -> Int {
+  comparisons
+    .filter(each => each.rings_true())
+    .flat_map(each => each.judgment.reactions)
+    .filter(
+      reaction => reaction is :mentioned(named, :delighted | :pleased_again) and named == topic
+    )
+    .sum(reaction => reaction.warmth())
+}
+
+pub type Ending =
+  | wedding
+  | courtship
+  | in_love_with_the_letters(Person)
+  | one_sided(admirer: Person)
+  | christmas_cards
+
+pub fn ending(reckonings: [Reckoning]) -> Ending {
+  if reckonings.all(each => each.kept() >= wedding_warmth) { return :wedding }
+  if reckonings.all(each => each.kept() >= courtship_warmth) { return :courtship }
+  if reckonings.first_where(each => each.kept() < courtship_warmth <= each.warmth) is some(misled) {
+    return :in_love_with_the_letters(misled.writer.other())
+  }
+
+  if reckonings.first_where(each => each.kept() >= courtship_warmth) is some(won) {
+    return :one_sided(won.writer.other())
+  }
+
+  :christmas_cards
+}

@@ -1,0 +1,85 @@
+import ./drafts { Mood }
+import ./story { Story }
+
+// Plays a story in which only Norbert's letters are revised, and returns what Winifred finds out.
+fn reckon(story: Story, revise: fn(Letter, Int) -> Letter?) -> Reckoning {
+  var post = Correspondence.new(story)
+  while not post.is_finished() {
+    draft = post.draft()
+    _ = post.dispatch(if post.writer() is :norbert { revise(draft, post.number()) } else { draft })
+  }
+
+  reckoning(post, :norbert)
+}
+
+fn with_sentence(letter: Letter, sentence: Str) -> Letter {
+  Letter { ..letter, sentences: letter.sentences + [sentence] }
+}
+
+test "a drift that passed in the post is found out at the table" {
+  found = reckon(Story.new(1), (draft, number) => {
+    with_sentence(draft, "Oh{"!".repeat(if number < 7 { 1 } else { (number - 3) / 2 })}")
+  })
+
+  expect found.comparisons.all(each => each.judgment.remarks.is_empty())
+  expect found.comparisons.filter(each => not each.rings_true()).map(each => each.differences)
+    == [[Remark { habit: :exclamations, found: 3, known: [0] }]]
+}
+
+test "a burned letter isn't discussed" {
+  found = reckon(Story.new(1), (draft, number) => if number == 9 { none } else { draft })
+  expect found.comparisons.map(each => each.judgment.number).sorted() == [1, 3, 5, 7]
+}
+
+test "a greeting of the writer's own rings true, however their mood has changed since" {
+  (then, now, writer) = (each(Mood.all), each(Mood.all), each(Person.all))
+  judgment = Judgment {
+    number: 3,
+    letter: drafts.menu_note(writer, then),
+    remarks: [],
+    reactions: [],
+  }
+
+  expect compare(judgment, writer, drafts.menu_note(writer, now)).rings_true()
+}
+
+test "a fib leaves you worse off than saying nothing, and the truth costs nothing" (number: Int) {
+  story = Story.new(number)
+  plain = reckon(story, (draft, _) => draft)
+  for topic in story.loves(:winifred) {
+    found = reckon(story, (draft, _) => with_sentence(draft, "I quite like {topic.noun}."))
+    expect found.warmth == plain.warmth + 7
+    expect found.kept() == plain.kept() + if story.loves(:norbert).has(topic) { 7 } else { -2 }
+  }
+}
+
+test "a letter that doesn't ring true loses its warmth, but not its chill" {
+  differences: List<Remark> = [Remark { habit: :commas, found: 9, known: [0] }]
+  warm = Judgment {
+    number: 3,
+    letter: Letter.of(1, "Hi"),
+    remarks: [],
+    reactions: [:answered(:fear)],
+  }
+
+  cold = Judgment { ..warm, reactions: [:ignored(:fear)] }
+  expect Comparison { judgment: warm, differences }.cost() == 3
+  expect Comparison { judgment: cold, differences }.cost() == 0
+}
+
+// Each pair is a reader's warmth, and how much of it they keep.
+fn ending_for(winifred: (Int, Int), norbert: (Int, Int)) -> Ending {
+  ending(
+    [(Person.norbert, winifred), (Person.winifred, norbert)].map(((writer, (warmth, kept))) => {
+      note = Letter.of(1, "Hello")
+      Reckoning { writer, note, comparisons: [], fibs: [], warmth, suspicion: warmth - kept }
+    })
+  )
+}
+
+expect ending_for((28, 28), (40, 28)) == :wedding
+expect ending_for((40, 27), (40, 40)) == :courtship
+expect ending_for((14, 14), (14, 14)) == :courtship
+expect ending_for((40, 40), (14, 13)) == :in_love_with_the_letters(:norbert)
+expect ending_for((14, 14), (13, 13)) == :one_sided(:winifred)
+expect ending_for((13, 0), (13, 13)) == :christmas_cards

@@ -2,6 +2,7 @@
 import ./advice
 import ./command { Command, Mistake }
 import ./desk { Desk, Refusal }
+import ./finale
 import ./letter { Letter }
 import ./page { Page }
 import ./post { Correspondence }
@@ -88,10 +89,10 @@ fn Game.end_turn(edit self, sent: Letter?, edit page: Page) {
   page.paragraph(report.standing(@post.reader(before.writer().other())))
 
   if @post.discoverer() is some(discoverer) {
-    page.paragraph("{discoverer.first_name} has found you out.")
+    finale.found_out(edit page, @post, discoverer)
     @is_over = true
   } else if @post.is_finished() {
-    page.paragraph("That was the last letter.")
+    finale.tea(edit page, @post)
     @is_over = true
   } else {
     @desk = Desk.new(@post.draft())

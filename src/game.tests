@@ -72,3 +72,66 @@ test "what a burned letter said makes no difference" {
   expect reply.contains("-2 Winifred waits by the door")
   expect reply == control.enter(["burn"]) and game == control
 }
+
+test "letters that are left alone all ring true, and lead to Christmas cards" (story: Int) {
+  var game = Game.new(story)
+  reply = game.enter(["send"; 8])
+  expect not reply.contains("isn't you") and reply.contains("THE END: Christmas Cards")
+}
+
+test "burning everything still ends at the tea room" {
+  var game = Game.new(1)
+  expect game.enter(["burn"; 8]).contains("THE END: Christmas Cards")
+}
+
+test "a letter in another voice ends the game, after a warning" {
+  var game = Game.new(1)
+  warning = game.enter(["greet 5", "add Oh, oh, oh, oh, oh, oh!!! Honestly, honestly, honestly!"])
+  expect warning.contains("We should be found out.")
+  expect game.enter(["send"]).contains("THE END: Steamed Open") and game.is_over
+}
+
+// Replaces the shop talk with an answer and two shared loves, and keeps the pet words. Each turn
+// makes the greeting fonder, and `extra` is added to Norbert's letters once more than before.
+fn Game.play_well(edit self, extra: Str) -> Text {
+  var reply = ""
+  while not @is_over {
+    turn = (@post.number() - 3) / 2
+    story = @post.story
+    shared = story.loves(:norbert).filter(topic => story.loves(:winifred).has(topic))
+    (one, other) = (shared[turn % 3].noun, shared[(turn + 1) % 3].noun)
+    subject = @post.question().subject
+    lines = match @post.writer() {
+      :norbert => [
+        "I find {subject} adequate.",
+        "I duly find {one} adequate.",
+        "I find {other} adequate too.",
+        "That is all for now{extra.repeat(turn + 1)}.",
+      ]
+      :winifred => [
+        "Anyway, as to {subject}, I could go on and on about it, and one day soon I will!",
+        "Anyway, I do adore {one}, and honestly, I think that I always have and always shall.",
+        "Anyway, there is {other} too, which I mention, as I have a feeling that you will understand!",
+      ]
+    }
+
+    while @desk.letter.sentences.size > 2 { _ = @enter(["cut 2"]) }
+    for line in reverse lines { _ = @enter(["after 1 {line}"]) }
+    reply = @enter(["greet {turn + 2}", "send"])
+  }
+
+  reply
+}
+
+test "every story can end in a wedding" (story: Int) {
+  var game = Game.new(story)
+  expect game.play_well("").contains("THE END: More Than Adequate")
+}
+
+test "a voice that drifts too far passes in the post, and costs the wedding at the table" {
+  var game = Game.new(1)
+  reply = game.play_well(", yes, yes")
+  expect game.post.reader(:winifred).opened.all(judgment => judgment.remarks.is_empty())
+  expect reply.contains("That isn't you. It has 8 commas, where your note had 0.")
+  expect reply.contains("THE END: Walking Out")
+}

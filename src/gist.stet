@@ -72,7 +72,7 @@ fn stance_of(sentence: Str) -> Stance {
 }
 
 // Returns the topics in the order that the sentence names them, with repeats.
-fn topics_in(sentence: Str) -> List<Topic> {
+pub fn topics_in(sentence: Str) -> List<Topic> {
   prose.words(sentence).flat_map(word => Topic.all.filter(topic => is_among(word, topic.keywords)))
 }
 

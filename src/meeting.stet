@@ -9,7 +9,7 @@ import ./style { Remark }
 
 // What each has to keep, after the meeting, for the two happy endings.
 pub const courtship_warmth = 14
-pub const wedding_warmth = 28
+pub const wedding_warmth = 33
 
 // A fib costs this on top of what it earned.
 pub const fib_cost = 2

@@ -77,8 +77,8 @@ fn ending_for(winifred: (Int, Int), norbert: (Int, Int)) -> Ending {
   )
 }
 
-expect ending_for((28, 28), (40, 28)) == :wedding
-expect ending_for((40, 27), (40, 40)) == :courtship
+expect ending_for((33, 33), (40, 33)) == :wedding
+expect ending_for((40, 32), (40, 40)) == :courtship
 expect ending_for((14, 14), (14, 14)) == :courtship
 expect ending_for((40, 40), (14, 13)) == :in_love_with_the_letters(:norbert)
 expect ending_for((14, 14), (13, 13)) == :one_sided(:winifred)

@@ -10,6 +10,8 @@ pub type Command =
   | greetings
   | check
   | notes
+  | letters
+  | rules
   | send
   | burn
   | help
@@ -41,6 +43,8 @@ table command_named(name: Str) -> Command? {
   "show" or ""  => :show
   "check"       => :check
   "notes"       => :notes
+  "letters"     => :letters
+  "rules"       => :rules
   "send"        => :send
   "burn"        => :burn
   "help" or "?" => :help

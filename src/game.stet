@@ -4,6 +4,7 @@ import ./command { Command, Mistake }
 import ./desk { Desk, Refusal }
 import ./finale
 import ./letter { Letter }
+import ./manual
 import ./page { Page }
 import ./post { Correspondence }
 import ./report
@@ -20,7 +21,7 @@ pub fn Game.new(story_number: Int) -> Game {
 pub fn Game.opening(self) -> Page {
   var page = Page.new()
   scenes.opening(edit page, @post)
-  scenes.help(edit page)
+  manual.help(edit page)
   @begin_turn(edit page)
   page
 }
@@ -61,9 +62,11 @@ fn Game.obey(edit self, command: Command, edit page: Page) {
       advice.verdict(edit page, @post, @desk.letter)
     }
     :notes => advice.notes(edit page, @post)
+    :letters => scenes.letters_read(edit page, @post)
+    :rules => manual.rules(edit page)
     :send => @end_turn(@desk.letter, edit page)
     :burn => @end_turn(none, edit page)
-    :help => scenes.help(edit page)
+    :help => manual.help(edit page)
     :quit => {
       page.paragraph("The aunts put the kettle away.")
       @is_over = true

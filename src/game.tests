@@ -135,3 +135,16 @@ test "a voice that drifts too far passes in the post, and costs the wedding at t
   expect reply.contains("That isn't you. It has 8 commas, where your note had 0.")
   expect reply.contains("THE END: Walking Out")
 }
+
+test "the letters that can be reread are the ones that were read" {
+  var game = Game.new(1)
+  reply = game.enter(["add Toast", "send", "add Kippers", "burn", "add Bacon", "letters"])
+  expect reply.count("=== Letter") == 3 and reply.contains("7. Toast.")
+  expect not reply.contains("Kippers") and not reply.contains("Bacon")
+}
+
+test "looking things up changes nothing" {
+  var game = Game.new(1)
+  reply = game.enter([each("show", "greet", "check", "notes", "letters", "rules", "help")])
+  expect not reply.is_empty() and game == Game.new(1)
+}

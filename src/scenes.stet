@@ -110,21 +110,11 @@ table evidence(person: Person, topic: Topic) -> Str {
   :winifred | :bicycles  => "She tests every one that is handed in, for miles."
 }
 
-pub fn help(edit page: Page) {
-  page.gap()
-  page.line("""
-      2 I keep moths.        rewrite sentence 2
-      swap 2 drain = moth    change some words in sentence 2
-      add I keep moths.      add to the end of the letter
-      after 2 I keep moths.  add after sentence 2 (after 0 is the top)
-      cut 2                  strike out sentence 2
-      greet, greet 3         see the five greetings, or choose one
-      undo, reset            take back the last change, or all of them
-      show                   see the letter again
-      check                  count its habits, and see how far each can go
-      notes                  see who loves what, so far as you know
-      send                   post it
-      burn                   send nothing this time
-      help, quit
-    """)
+// Shows each letter as its reader had it, in the order that they were written.
+pub fn letters_read(edit page: Page, post: Correspondence) {
+  opened = Person.all.flat_map(person => post.reader(person).opened)
+  for judgment in opened.sorted_by(each => each.number) {
+    letter_heading(edit page, judgment.number)
+    show_letter(edit page, judgment.letter, writer_of(judgment.number))
+  }
 }

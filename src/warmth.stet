@@ -3,6 +3,9 @@ import ./cast { Fondness, Person }
 import ./gist { Mention, Question, Stance, Topic }
 import ./letter { Letter }
 
+pub const answer_warmth = 3
+pub const ignored_warmth = -1
+
 // How a reader takes the mention of a topic.
 pub table Reception | warmth: Int {
   delighted         | 4
@@ -61,8 +64,8 @@ pub type Reaction =
 
 pub fn Reaction.warmth(self) -> Int {
   match self {
-    :answered(_) => 3
-    :ignored(_) => -1
+    :answered(_) => answer_warmth
+    :ignored(_) => ignored_warmth
     :mentioned(_, taken) => taken.warmth
     :shop_talk(sentences) => 1 - sentences  // The first is forgiven.
     :greeted(fondness) => greeting_warmth(fondness)

@@ -1,0 +1,69 @@
+// The commands and the rules, as the player is told them.
+import ./gist { max_topics }
+import ./meeting { courtship_warmth, fib_cost, wedding_warmth }
+import ./page { Page }
+import ./reader { memory, silence_cost, suspicion_limit }
+import ./warmth { Pace, Reception, answer_warmth, greeting_warmth, ignored_warmth, pace_target }
+
+pub fn help(edit page: Page) {
+  page.gap()
+  page.line("""
+      2 I keep moths.        rewrite sentence 2
+      swap 2 drain = moth    change some words in sentence 2
+      add I keep moths.      add to the end of the letter
+      after 2 I keep moths.  add after sentence 2 (after 0 is the top)
+      cut 2                  strike out sentence 2
+      greet, greet 3         see the five greetings, or choose one
+      undo, reset            take back the last change, or all of them
+      show                   see the letter again
+      check                  count its habits, and see how far each can go
+      notes                  see who loves what, so far as you know
+      letters                reread the letters that have been read
+      send                   post it
+      burn                   send nothing this time
+      rules, help, quit
+    """)
+}
+
+pub fn rules(edit page: Page) {
+  page.paragraph("WARMTH. A reader takes in the first {max_topics} topics that a letter names.")
+  page.scored(answer_warmth, "Answering the question, in a sentence that isn't one itself.")
+  page.scored(Reception.delighted.warmth, "Speaking up for something that the reader loves.")
+  page.scored(Reception.pleased_again.warmth, "Doing so again in a later letter.")
+  page.scored(
+    Reception.glad_to_be_asked.warmth,
+    "Asking about it. Asking is never a fib or a bore.",
+  )
+  page.scored(
+    greeting_warmth(2),
+    "Greeting 2 or 3, rising to +{greeting_warmth(5)} for greeting 5.",
+  )
+  for pace in Pace.all {
+    page.scored(
+      pace.warmth,
+      "{pace_target(:norbert, pace)} or more words a sentence from him, "
+        + "or {pace_target(:winifred, pace)} or fewer from her.",
+    )
+  }
+
+  page.scored(ignored_warmth, "Not answering the question.")
+  page.scored(Reception.bored.warmth, "Speaking up for something that the reader doesn't love.")
+  page.scored(-1, "Each sentence about drains from him, or umbrellas from her, after the first.")
+  page.scored(-silence_cost, "Sending nothing.")
+  page.scored(Reception.wounded.warmth, "Being rude about something that the reader loves.")
+
+  page.paragraph("""
+    SUSPICION. A reader compares each letter with the last {memory} that they read. Each habit has an
+    allowance, and check shows what passes. A habit that moves further adds 1 suspicion, or 2 if it
+    moves by more than twice the allowance. A letter that passes takes 1 away. At {suspicion_limit}
+    you are found out.
+    """)
+
+  page.paragraph("""
+    THE MEETING. Each writes a note, much like their own drafts, and every letter that was read is
+    compared with it. One that differs by more than twice the allowance loses the warmth that it
+    earned. A love that the writer doesn't really share loses what it earned, and {fib_cost} more.
+    Any suspicion that's left comes off too. If both keep {courtship_warmth} there is a courtship,
+    and if both keep {wedding_warmth}, a wedding.
+    """)
+}

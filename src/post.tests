@@ -72,3 +72,12 @@ test "a burned letter is a silence, unless the flood explains it or another lett
   arrived = post.dispatch(none)
   expect post.reader(recipient).silences == 1 - arrived.size
 }
+
+test "a harmless letter from the flood doesn't undo a discovery in the same post" {
+  var post = at_the_flood(1)
+  for _ in 0..2 { _ = post.dispatch(post.draft()) }
+  giveaway = with_sentence(post.draft(), "Adequate, adequate adequate duly duly duly (((oh!!!!")
+  arrived = post.dispatch(giveaway)
+  expect arrived[1].remarks.is_empty()
+  expect post.reader(:norbert).suspicion() == 8 and post.discoverer() == :norbert
+}

@@ -97,13 +97,14 @@ pub fn suspicion_from(remark: Remark, writer: Person) -> Int {
   if remark.is_glaring(writer) { 2 } else { 1 }
 }
 
-// A letter that sounds right takes a little suspicion away.
+// A letter that sounds right takes a little suspicion away, unless it comes too late.
 pub fn suspicion_after(before: Int, remarks: [Remark], writer: Person) -> Int {
   require before >= 0
   claim result >= 0
   claim (result > before) == not remarks.is_empty()
+  claim if before >= suspicion_limit { result >= suspicion_limit }
 
-  if remarks.is_empty() { return max(before - 1, 0) }
+  if remarks.is_empty() and 0 < before < suspicion_limit { return before - 1 }
   before + remarks.sum(remark => suspicion_from(remark, writer))
 }
 

@@ -94,7 +94,7 @@ fn tidings(number: LetterNumber) -> Str {
       I have duly reported the grating. My lodgings remain adequate.
       """
     4 => """
-      Anyway, on Monday we had a black umbrella handed in, and on Tuesday, you will never guess
+      Anyway, on Monday we had a large umbrella handed in, and on Tuesday, you will never guess
       what, another!
       Anyway, a man came about the first umbrella, but honestly, it turned out that he had lost a
       hat.

@@ -7,24 +7,24 @@ import ./prose
 pub table Topic | noun: Str   | keywords: Str {
   moths         | "moths"     | "moth caterpillar cocoon butterfly butterflies"
   stars         | "the stars" | "star comet moon planet telescope astronomy constellation"
-  baking        | "baking"    | "baking bake baked cake bun scone pie loaf pastry"
-  sea           | "the sea"   | "sea seaside beach tide wave swim swimming bathing"
+  baking        | "baking"    | "baking bake baked cake bun scone pie loaf pastry loaves bread"
+  sea           | "the sea"   | "sea seaside beach tide wave swim swimming bathing swam beaches ocean"
   mysteries     | "mysteries" | "mystery mysteries detective murder novel clue whodunit"
-  dancing       | "dancing"   | "dancing dance danced waltz tango foxtrot polka"
-  gardening     | "gardening" | "gardening garden rose marrow seed flower dahlia"
-  bicycles      | "bicycles"  | "bicycle bike cycle cycled cycling tandem pedal"
+  dancing       | "dancing"   | "dancing dance danced waltz tango foxtrot polka waltzes waltzed dancer"
+  gardening     | "gardening" | "gardening garden rose marrow seed flower dahlia gardener"
+  bicycles      | "bicycles"  | "bicycle bike cycle cycled cycling tandem pedal cyclist"
 }
 
 // What a person might ask, and the words that would make an answer.
 pub table Question | subject: Str  | keywords: Str {
   breakfast        | "breakfast"   | "breakfast egg toast porridge kipper bacon marmalade sausage"
   weather          | "the weather" | "weather rain sun fog wind snow frost drizzle rained raining rainy sunny foggy windy cloudy"
-  colour           | "colours"     | "colour green blue red yellow brown grey pink purple orange beige color gray"
+  colour           | "colours"     | "colour green blue red yellow brown grey pink purple orange beige black white color gray"
   animal           | "animals"     | "animal cat dog tortoise pet hen goat parrot horse rabbit goldfish"
   window           | "the view"    | "window view tree chimney roof church wall yard hill overlook"
   birthday         | "birthdays"   | "birthday born january june february march april july august september october november december"
   fear             | "fears"       | "afraid fear frighten scared frightened terrified spider thunder dark geese heights"
-  childhood        | "childhood"   | "child school young boy girl childhood grew"
+  childhood        | "childhood"   | "child school young boy girl childhood grew children baby"
 }
 
 // Each writer's work, which bores the other.
@@ -45,8 +45,11 @@ pub data Mention { topic: Topic, stance: Stance }
 pub const max_topics = 2
 
 const negations = "not no never cannot can't don't doesn't didn't won't"
-const liking_words = "like love care enjoy fond abide stand bear"
-const scornful_words = "hate detest loathe dislike despise bore boring dull tedious horrid"
+const liking_words = "like liked love loved care cared enjoy enjoyed fond keen abide stand bear"
+
+const scornful_words =
+  "hate hated detest detested loathe loathed dislike disliked despise despised "
+    + "bore boring dull tedious horrid"
 
 // A negation covers this many words after it, as in "not at all fond".
 const negation_reach = 3

@@ -8,6 +8,8 @@ expect said("Bicycles, cakes, cakes, moths.") == [(:bicycles, :tells), (:baking,
 expect said("Do you like moths? I keep moths. Any moths?") == [(:moths, :tells)]
 expect said("I keep moths. Moths bore me. I keep moths.") == [(:moths, :scorns)]
 expect said("I am not at all fond of the sea.") == [(:sea, :scorns)]
+expect said("I have never liked beaches.") == [(:sea, :scorns)]
+expect said("I always hated waltzes.") == [(:dancing, :scorns)]
 expect said("The sea is never dull.") == [(:sea, :tells)]
 
 expect topic_asked(Letter.of(1, "I bake. Do you swim? Do you dance?")) == :sea

@@ -13,7 +13,8 @@ import ./story { Story }
 
 pub type Game { post: Correspondence, desk: Desk, pub readonly is_over: Bool }
 
-pub fn Game.new(story_number: Int) -> Game {
+// `uses nothing` keeps the clock and chance out of every judgment.
+pub fn Game.new(story_number: Int) -> Game uses nothing {
   post = Correspondence.new(Story.new(story_number))
   Game { desk: Desk.new(post.draft()), post, is_over: false }
 }
@@ -26,7 +27,7 @@ pub fn Game.opening(self) -> Page {
   page
 }
 
-pub fn Game.respond(edit self, line: [u8]) -> Page {
+pub fn Game.respond(edit self, line: [u8]) -> Page uses nothing {
   require not @is_over
 
   var page = Page.new()

@@ -14,7 +14,28 @@
 2. Every remark about style names a difference that I can count in the letters myself.
 3. The same revision gets the same judgment, given the same correspondence.
 4. A small change passes, and a sudden one is noticed.
-5. Answering a question, or sharing an interest, always warms the reader.
+5. Answering the reader's question earns warmth, and so does sharing one of their interests, if it's
+   among the first two topics in the letter.
 6. At the meeting, a letter that has drifted too far is found out, however gradually it got there,
    and a letter that I left alone never is.
 7. A slip in typing a command never costs me my work or my turn.
+
+## Other rules
+The game's `rules` command has the scoring, and `check` has the allowances.
+- A sentence ends at a full stop, question mark or exclamation mark before a space, except after Mr.,
+  Mrs., Ms., Dr. or St. What you type gets a capital and a full stop if it lacks them.
+- "Don't", "tea-room" and "1,000" are one word each. Words a sentence is rounded to the nearest.
+- The greeting is one of five, and brings its own farewell. Neither counts toward any other habit.
+- Both writers' pet words are counted in both writers' letters, so borrowing one is noticed too.
+- A reader knows the voice of the last two letters that they read, in the order of reading. Going back
+  to the old voice can be noticed as well, even in a draft that you leave alone.
+- A writer waits for an answer to the question that they drafted, even if you cut it or burned it.
+- If a letter asks about a topic, the reader's next draft replies truthfully to the first such question.
+- A sentence is rude about its topics if it has a word such as "hate" or "dull", or one such as "like"
+  within three words after a "not" or a "never". Rudeness anywhere in a letter outweighs praise.
+- Letter 5 or 6 is held up by a flood, and is read just after its writer's next turn. You're told first.
+  No warmth is lost for that silence, even if you burn the letter.
+- A writer's own greeting, in their drafts and their note, is number 2 from 12 warmth and 3 from 24.
+- Once suspicion reaches its limit, a second letter in the same post doesn't lower it.
+- An empty line shows the letter. A line with control characters or invalid UTF-8 is refused.
+- The end of the input ends the game with exit code 0. A bad option or unreadable input gives 2.

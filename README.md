@@ -30,7 +30,7 @@ isn't saved, but the same lines always replay it.
 - A habit draws a remark just when it's more than its allowance above all of those letters, or that
   far below them all. At the meeting, it's twice the allowance, from the writer's own note.
 - Letters are compared only with ones that the reader had already read. Two readers who have read the
-  same letters from the same writer make the same remarks on the next.
+  same letters from the same writer, in the same order, make the same remarks on the next.
 - Revising a letter or looking something up changes nothing for either reader. Nor does anybody's
   suspicion move when a letter is burned or goes into the flood, unless the delayed one arrives on that
   turn. The meeting compares each letter that was read, and no other.

@@ -42,6 +42,8 @@ pub fn Reckoning.kept(self) -> Int {
 }
 
 pub fn reckoning(post: Correspondence, writer: Person) -> Reckoning {
+  claim result.note == drafts.menu_note(writer, post.mood(writer))
+
   // They discuss each letter that was read, and no other.
   claim result.comparisons
     == post.reader(writer.other()).opened.map(judgment => compare(judgment, writer, result.note))

@@ -44,6 +44,9 @@ pub fn Reader.new(writer: Person, loves: [Topic], number: LetterNumber, first: L
 }
 
 fn voice_in(opened: [Judgment]) -> List<Letter> {
+  claim result.size == min(opened.size, memory)
+  claim every at, letter in result { letter == opened[opened.size - result.size + at].letter }
+
   opened.last_items(memory).map(judgment => judgment.letter)
 }
 

@@ -1,8 +1,8 @@
 // The two sweethearts, and how they begin and end a letter.
 
-pub table Person | first_name: Str | aunt: Str     | he: Str | him: Str | his: Str {
-  norbert        | "Norbert"       | "Aunt Hester" | "he"    | "him"    | "his"
-  winifred       | "Winifred"      | "Aunt Dot"    | "she"   | "her"    | "her"
+pub table Person | first_name: Str | aunt: Str     | he: Str | his: Str {
+  norbert        | "Norbert"       | "Aunt Hester" | "he"    | "his"
+  winifred       | "Winifred"      | "Aunt Dot"    | "she"   | "her"
 }
 
 pub table Person.other(self) -> Person {

@@ -47,7 +47,13 @@ fn final_marks(text: Str) -> Str {
   unicode.split_suffix_where(unquoted, c => c is '.' | '?' | '!').1
 }
 
-pub fn is_question(sentence: Str) -> Bool { final_marks(sentence).has('?') }
+// Returns the marks that end the sentence, which stray ones may follow, as in "Do you? :)".
+fn stops_of(sentence: Str) -> Text {
+  (_, tail) = unicode.split_suffix_where(sentence, c => not is_word_char(c))
+  tail.words().map(piece => final_marks(piece)).join("")
+}
+
+pub fn is_question(sentence: Str) -> Bool { stops_of(sentence).has('?') }
 
 fn ends_sentence(piece: Str) -> Bool {
   not final_marks(piece).is_empty() and not titles.has(piece.lower_ascii())
@@ -60,7 +66,7 @@ pub fn capitalized(text: Str) -> Text {
 
 // Gives a sentence its capital letter and its full stop, if it lacks them.
 fn tidied(sentence: Str) -> Text {
-  stop = if final_marks(sentence).is_empty() { "." } else { "" }
+  stop = if stops_of(sentence).is_empty() { "." } else { "" }
   "{capitalized(sentence)}{stop}"
 }
 

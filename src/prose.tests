@@ -21,6 +21,11 @@ expect sentences("?!").is_empty() and sentences("").is_empty()
 expect is_question("Really?!") and is_question("(Do you?)")
 expect not is_question("You asked \"why?\" of me.")
 
+test "a stray mark after a sentence brings no second stop, and leaves a question a question" {
+  expect sentences("drain ? , Mr.") == ["Drain ? ,", "Mr."]
+  expect sentences("Do you? :)") == ["Do you? :)"] and is_question("Do you? :)")
+}
+
 table Piece | text: Str {
   word      | "drain"
   accented  | "é"

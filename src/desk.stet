@@ -29,6 +29,11 @@ pub fn Desk.revise(edit self, revision: Revision) {
   // A change that's refused loses nothing, and one that's made can be undone.
   claim if fails { self == old self } else { @past == old @past + [old @letter] }
 
+  // A change is made whenever it can be, and does just what it says.
+  claim succeeds == is_possible(revision, old @letter)
+  claim if succeeds { is_carried_out(revision, old @letter, @letter, @draft) }
+  claim @draft == old @draft
+
   changed = revised(@letter, @draft, revision)
   @past.push(replace(edit @letter, changed))
 }
@@ -36,8 +41,52 @@ pub fn Desk.revise(edit self, revision: Revision) {
 pub fn Desk.undo(edit self) {
   claim fails == (old @past).is_empty()
   claim if fails { self == old self } else { @past + [@letter] == old @past }
+  claim @draft == old @draft
 
   @letter = @past.pop() else fail Refusal.nothing_to_undo
+}
+
+pub spec fn is_possible(revision: Revision, letter: Letter) -> Bool {
+  size = letter.sentences.size
+  match revision {
+    :rewrite(number, text) => 1 <= number <= size and prose.sentences(text).size > 0
+    :add(text) => prose.sentences(text).size > 0
+    :insert_after(number, text) => 0 <= number <= size and prose.sentences(text).size > 0
+    :cut(number) => 1 <= number <= size and size > 1
+    :swap(number, from, to) => 1 <= number <= size
+      and prose.with_phrase_replaced(letter.sentences[number - 1], from, to) is some(text)
+      and prose.sentences(text).size > 0
+    :greet(_) | :reset => true
+  }
+}
+
+// Whether `after` is `before` with the revision made, and all the rest of it as it was.
+pub spec fn is_carried_out(
+  revision: Revision,
+  before: Letter,
+  after: Letter,
+  draft: Letter,
+) -> Bool {
+  (was, now) = (before.sentences, after.sentences)
+  has_right_greeting = after.fondness == match revision {
+    :greet(fondness) => fondness
+    :reset => draft.fondness
+    else => before.fondness
+  }
+
+  has_right_greeting and match revision {
+    :rewrite(number, text) =>
+      1 <= number <= was.size and now == was[..number - 1] + prose.sentences(text) + was[number..]
+    :add(text) => now == was + prose.sentences(text)
+    :insert_after(number, text) =>
+      0 <= number <= was.size and now == was[..number] + prose.sentences(text) + was[number..]
+    :cut(number) => 1 <= number <= was.size and now == was[..number - 1] + was[number..]
+    :swap(number, from, to) => 1 <= number <= was.size
+      and prose.with_phrase_replaced(was[number - 1], from, to) is some(text)
+      and now == was[..number - 1] + prose.sentences(text) + was[number..]
+    :greet(_) => now == was
+    :reset => now == draft.sentences
+  }
 }
 
 fn revised(letter: Letter, draft: Letter, revision: Revision) -> Letter {

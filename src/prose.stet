@@ -93,6 +93,15 @@ pub fn sentences(text: Str) -> List<Text> {
 // Replaces the first place where the phrase appears, in either case, without cutting into a word.
 // Returns none if there's no such place.
 pub fn with_phrase_replaced(text: Str, phrase: Str, replacement: Str) -> Text? {
+  // Only the phrase goes, and the text on both sides of it stays.
+  claim if result is some(changed) {
+    any at in 0..text.size {
+      text.slice(at, at + phrase.size) is some(found)
+        and unicode.equals_no_case(found, phrase)
+        and changed.bytes == text.bytes[..at] + replacement.bytes + text.bytes[at + phrase.size..]
+    }
+  }
+
   for at in 0..text.size {
     candidate = text.slice(at, at + phrase.size) else continue
     (before, after) = (text[..at], text[at + phrase.size..])

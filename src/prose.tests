@@ -48,6 +48,19 @@ test "splitting loses no word, and each sentence stays one sentence" (pieces: Li
   }
 }
 
+test "each sentence is as it was typed, apart from its spacing, its capital and its stop" (
+  pieces: List<Piece>,
+) {
+  typed = "drain {pieces.map(piece => piece.text).join("")}"
+  shown = sentences(typed).join(" ")
+  spaced = typed.words().list().join(" ")
+  (_, tail) = unicode.split_suffix_where(spaced, c => not unicode.is_letter(c))
+  marks = "{tail} ".replace("\"", "")
+  stop = if marks.contains(". ") or marks.contains("? ") { "" } else { "." }
+  expect unicode.lower(shown) == unicode.lower("{spaced}{stop}")
+  expect shown.count("Mr.") == typed.count("Mr.") and shown.count("rain") == typed.count("rain")
+}
+
 test "any text gives sentences that have words" (text: Text) {
   for sentence in sentences(text) { expect not words(sentence).is_empty() }
 }

@@ -16,6 +16,25 @@ pub type Correspondence {
   news: News,
   held: Letter?,
 } where first_revised <= next <= last_letter + 1
+  claim @norbert.writer == :winifred and @winifred.writer == :norbert
+
+  // Nobody has read a letter that's still to be written, or still behind the flood.
+  claim every judgment in @norbert.opened { has_arrived(judgment.number, @next, @story.flooded) }
+  claim every judgment in @winifred.opened { has_arrived(judgment.number, @next, @story.flooded) }
+
+  // The letter that the flood held isn't lost.
+  claim if @held is some(letter) and has_arrived(@story.flooded, @next, @story.flooded) {
+    recipient = if writer_of(@story.flooded) is :norbert { @winifred } else { @norbert }
+    has_read(recipient, @story.flooded, letter)
+  }
+
+spec fn has_arrived(number: Int, next: Int, flooded: Int) -> Bool {
+  next > if number == flooded { number + 2 } else { number }
+}
+
+spec fn has_read(reader: Reader, number: Int, letter: Letter) -> Bool {
+  any judgment in reader.opened { judgment.number == number and judgment.letter == letter }
+}
 
 pub fn Correspondence.new(story: Story) -> Correspondence {
   Correspondence {
@@ -71,6 +90,8 @@ pub fn Correspondence.is_flooded(self) -> Bool { @next == @story.flooded }
 pub fn Correspondence.dispatch(edit self, letter: Letter?) -> List<Judgment> {
   require not @is_finished()
 
+  claim @follows(old self, letter)
+
   // The recipient reads just the letters that arrive, and the writer reads none.
   claim result.map(judgment => judgment.letter)
     == (old self).arrivals(letter).map(mail => mail.letter)
@@ -109,6 +130,7 @@ data Mail { number: LetterNumber, letter: Letter }
 
 // The letter that the flood held up arrives just behind its writer's next one.
 fn Correspondence.arrivals(self, sent: Letter?) -> List<Mail> {
+  claim result == @due(sent)
   claim if sent is some(letter) and @next != @story.flooded {
     result.size > 0 and result[0].letter == letter
   }
@@ -128,4 +150,52 @@ fn Correspondence.arrivals(self, sent: Letter?) -> List<Mail> {
   }
 
   arrivals
+}
+
+// The letters that have to arrive on this turn, in order.
+spec fn Correspondence.due(self, sent: Letter?) -> [Mail] {
+  if @next > last_letter or @next == @story.flooded { return [] }
+  fresh: [Mail] = if sent is some(letter) { [Mail { number: @next, letter }] } else { [] }
+  if @held is some(letter) and @next == @story.flooded + 2 {
+    fresh + [Mail { number: @story.flooded, letter }]
+  } else {
+    fresh
+  }
+}
+
+// Whether this is `before` one turn later, given what was sent on that turn.
+pub spec fn Correspondence.follows(self, before: Correspondence, sent: Letter?) -> Bool {
+  (recipient, recipient_before, is_writer_unchanged) = if before.next % 2 == 1 {
+    (@winifred, before.winifred, @norbert == before.norbert)
+  } else {
+    (@norbert, before.norbert, @winifred == before.winifred)
+  }
+
+  due = before.due(sent)
+  is_flooded = before.next == @story.flooded
+  is_silence = due.size == 0 and not is_flooded
+  @story == before.story
+    and @next == before.next + 1
+    and @held == (if is_flooded { sent } else { before.held })
+    and is_writer_unchanged
+    and mail_of(recipient.opened) == mail_of(recipient_before.opened) + due
+    and recipient.silences == recipient_before.silences + (if is_silence { 1 } else { 0 })
+}
+
+spec fn mail_of(opened: [Judgment]) -> [Mail] {
+  opened.map(judgment => Mail { number: judgment.number, letter: judgment.letter })
+}
+
+// A letter that's sent into the flood is read two turns later, whatever is sent or burned on those.
+pub proof fn the_flooded_letter_arrives(
+  at_flood: Correspondence,
+  letter: Letter,
+  later: [Correspondence; 3],
+  reply: Letter?,
+  overtaker: Letter?,
+) {
+  require at_flood.is_flooded()
+  require later[0].follows(at_flood, letter)
+  require later[1].follows(later[0], reply) and later[2].follows(later[1], overtaker)
+  claim has_read(later[2].reader(at_flood.writer().other()), at_flood.number(), letter)
 }

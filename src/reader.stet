@@ -71,6 +71,7 @@ pub fn Reader.read(
 ) -> Judgment {
   claim @opened == old @opened + [result]
   claim result.number == number and result.letter == letter
+  claim @writer == old @writer and @loves == old @loves and @silences == old @silences
 
   hopes = Hopes { question, loves: @loves, shared: @shared_loves() }
   reactions = warmth.reactions_to(letter, @writer, hopes)

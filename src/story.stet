@@ -9,6 +9,9 @@ pub const last_letter = 10
 
 pub type LetterNumber = Int where 1 <= it <= last_letter
 
+// The flood comes early enough that the letter it holds up has time to arrive.
+pub type FloodedNumber = Int where 5 <= it <= 6
+
 pub fn writer_of(number: LetterNumber) -> Person {
   if number % 2 == 1 { :norbert } else { :winifred }
 }
@@ -16,7 +19,7 @@ pub fn writer_of(number: LetterNumber) -> Person {
 // Each one's loves are in the order that their aunt gives them away.
 pub type Story {
   pub readonly number: Int,
-  pub readonly flooded: LetterNumber,  // This one is held up until its writer's next turn is over.
+  pub readonly flooded: FloodedNumber,  // This one is held up until its writer's next turn is over.
   norberts_loves: List<Topic>,
   winifreds_loves: List<Topic>,
   questions: List<Question>,

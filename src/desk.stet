@@ -46,6 +46,12 @@ pub fn Desk.undo(edit self) {
   @letter = @past.pop() else fail Refusal.nothing_to_undo
 }
 
+// Whether this is `later` with its last change taken back, if it has had one.
+pub spec fn Desk.is_undone(self, later: Desk) -> Bool {
+  if later.past.size == 0 { return self == later }
+  @draft == later.draft and @past + [@letter] == later.past
+}
+
 pub spec fn is_possible(revision: Revision, letter: Letter) -> Bool {
   size = letter.sentences.size
   match revision {

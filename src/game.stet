@@ -30,6 +30,13 @@ pub fn Game.opening(self) -> Page {
 pub fn Game.respond(edit self, line: [u8]) -> Page uses nothing {
   require not @is_over
 
+  // A line that isn't a command costs nothing, and one that is does just what that command does.
+  claim if command.parse(line) returns parsed {
+    @has_obeyed(old self, parsed)
+  } else {
+    self == old self
+  }
+
   var page = Page.new()
   @obey(command.parse(line), edit page) catch e {
     page.paragraph(match e {
@@ -46,6 +53,7 @@ fn Game.obey(edit self, command: Command, edit page: Page) {
   // A command that's refused changes nothing, and nothing reaches a reader until it's sent.
   claim if fails { self == old self }
   claim if command is not (:send | :burn) { @post == old @post }
+  claim @has_obeyed(old self, command)
 
   match command {
     :revise(revision) => {
@@ -75,6 +83,25 @@ fn Game.obey(edit self, command: Command, edit page: Page) {
   }
 }
 
+// Whether this is what the command should make of the game as it was `before`.
+spec fn Game.has_obeyed(self, before: Game, command: Command) -> Bool {
+  is_same_turn = @post == before.post and @is_over == before.is_over
+  match command {
+    :send => @post.follows(before.post, before.desk.letter)
+    :burn => @post.follows(before.post, none)
+    :revise(revision) => if desk.is_possible(revision, before.desk.letter) {
+      is_same_turn
+        and desk.is_carried_out(revision, before.desk.letter, @desk.letter, before.desk.draft)
+        and before.desk.is_undone(@desk)
+    } else {
+      self == before
+    }
+    :undo => is_same_turn and @desk.is_undone(before.desk)
+    :quit => @is_over and @post == before.post
+    :show | :greetings | :check | :notes | :letters | :rules | :help => self == before
+  }
+}
+
 fn Game.show_desk(self, edit page: Page) {
   scenes.show_letter(edit page, @desk.letter, @post.writer())
   advice.verdict(edit page, @post, @desk.letter)
@@ -87,6 +114,12 @@ fn Game.begin_turn(self, edit page: Page) {
 }
 
 fn Game.end_turn(edit self, sent: Letter?, edit page: Page) {
+  claim @post.follows(old @post, sent)
+
+  // The game goes on until a discovery or the meeting, and the next turn starts with a clean desk.
+  claim @is_over == (old @is_over or @post.discoverer() is not none or @post.is_finished())
+  claim @is_over or @desk == Desk.new(@post.draft())
+
   before = @post
   judgments = @post.dispatch(sent)
   report.delivery(edit page, before, sent is none, judgments)

@@ -26,6 +26,12 @@ test "a slip is explained, and changes nothing" {
   expect game == before
 }
 
+test "undo takes back one change, and can't reach a letter that has gone" {
+  var game = Game.new(1), control = Game.new(1)
+  expect game.enter(["add Toast", "cut 1", "undo"]) == control.enter(["add Toast"])
+  expect game.enter(["send", "undo"]) == "There is nothing to undo."
+}
+
 test "the game is over after the eighth revision" {
   var game = Game.new(1)
   _ = game.enter(["send"; 7])

@@ -17,6 +17,7 @@ pub type Correspondence {
   held: Letter?,
 } where first_revised <= next <= last_letter + 1
   claim @norbert.writer == :winifred and @winifred.writer == :norbert
+  claim @norbert.keeps_to(@story) and @winifred.keeps_to(@story)
 
   // Nobody has read a letter that's still to be written, or still behind the flood.
   claim every judgment in @norbert.opened { has_arrived(judgment.number, @next, @story.flooded) }
@@ -198,4 +199,24 @@ pub proof fn the_flooded_letter_arrives(
   require later[0].follows(at_flood, letter)
   require later[1].follows(later[0], reply) and later[2].follows(later[1], overtaker)
   claim has_read(later[2].reader(at_flood.writer().other()), at_flood.number(), letter)
+}
+
+// In one story, what a reader makes of each letter depends only on the letters that they've read.
+// Their warmth also depends on how often they waited in vain.
+pub proof fn same_correspondence_same_judgments(
+  a: Correspondence,
+  b: Correspondence,
+  person: Person,
+) {
+  require a.story == b.story
+  require mail_of(a.reader(person).opened) == mail_of(b.reader(person).opened)
+  claim a.reader(person).opened == b.reader(person).opened
+  claim a.reader(person).suspicion() == b.reader(person).suspicion()
+  claim if a.reader(person).silences == b.reader(person).silences {
+    a.reader(person).warmth() == b.reader(person).warmth()
+  }
+
+  count = a.reader(person).opened.size
+  prove b.reader(person).keeps_to(b.story)
+  reader.same_letters_same_judgments(a.reader(person), b.reader(person), a.story, count)
 }

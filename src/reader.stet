@@ -3,7 +3,7 @@
 import ./cast { Person }
 import ./gist { Question, Topic }
 import ./letter { Letter }
-import ./story { LetterNumber }
+import ./story { LetterNumber, Story, first_revised }
 import ./style { Remark }
 import ./warmth { Hopes, Reaction }
 
@@ -57,10 +57,22 @@ pub fn Reader.remarks_on(self, letter: Letter) -> List<Remark> {
 }
 
 // The loves that the writer's letters have claimed to share.
-pub fn Reader.shared_loves(self) -> List<Topic> {
-  @opened
+pub fn Reader.shared_loves(self) -> List<Topic> { loves_shared_in(@opened) }
+
+fn loves_shared_in(opened: [Judgment]) -> List<Topic> {
+  opened
     .flat_map(judgment => judgment.reactions)
     .filter_map(reaction => if reaction is :mentioned(topic, :delighted) { topic } else { none })
+}
+
+fn reactions_after(
+  opened: [Judgment],
+  letter: Letter,
+  writer: Person,
+  loves: [Topic],
+  question: Question,
+) -> List<Reaction> {
+  warmth.reactions_to(letter, writer, Hopes { question, loves, shared: loves_shared_in(opened) })
 }
 
 pub fn Reader.read(
@@ -72,9 +84,9 @@ pub fn Reader.read(
   claim @opened == old @opened + [result]
   claim result.number == number and result.letter == letter
   claim @writer == old @writer and @loves == old @loves and @silences == old @silences
+  claim result.reactions == reactions_after(old @opened, letter, @writer, @loves, question)
 
-  hopes = Hopes { question, loves: @loves, shared: @shared_loves() }
-  reactions = warmth.reactions_to(letter, @writer, hopes)
+  reactions = reactions_after(@opened, letter, @writer, @loves, question)
   judgment = Judgment { number, letter, remarks: @remarks_on(letter), reactions }
   @opened.push(judgment)
   judgment
@@ -89,12 +101,29 @@ pub fn Reader.warmth(self) -> Int {
 pub fn Reader.suspicion(self) -> Int { suspicion_over(@opened, @writer) }
 
 fn suspicion_over(opened: [Judgment], writer: Person) -> Int {
+  claim result == total_suspicion(opened.map(judgment => judgment.remarks), writer)
+
   var suspicion = 0
-  for judgment in opened {
+  for at, judgment in opened {
+    invariant suspicion == total_suspicion(opened[..at].map(each => each.remarks), writer)
+
     suspicion = suspicion_after(suspicion, judgment.remarks, writer)
   }
 
   suspicion
+}
+
+// The suspicion that the remarks on each letter add up to, as the `rules` command tells it.
+spec fn total_suspicion(remarks: [List<Remark>], writer: Person) -> Int {
+  claim result >= 0
+
+  latest = remarks.last() else return 0
+  before = total_suspicion(remarks[..remarks.size - 1], writer)
+  if latest.size == 0 {
+    return if before >= suspicion_limit { before } else { max(before - 1, 0) }
+  }
+
+  before + latest.size + latest.count(remark => remark.is_glaring(writer))
 }
 
 pub fn suspicion_from(remark: Remark, writer: Person) -> Int {
@@ -118,4 +147,45 @@ pub proof fn same_letters_same_remarks(a: Reader, b: Reader, letter: Letter) {
   require a.writer == b.writer
   require a.opened.map(judgment => judgment.letter) == b.opened.map(judgment => judgment.letter)
   claim a.remarks_on(letter) == b.remarks_on(letter)
+}
+
+// They're just as suspicious, too, even in different stories.
+pub proof fn same_letters_same_suspicion(a: Reader, b: Reader) {
+  require a.writer == b.writer
+  require a.opened.map(judgment => judgment.letter) == b.opened.map(judgment => judgment.letter)
+  claim a.suspicion() == b.suspicion()
+
+  prove every at in 0..a.opened.size { voice_in(a.opened[..at]) == voice_in(b.opened[..at]) }
+  prove a.opened.map(judgment => judgment.remarks) == b.opened.map(judgment => judgment.remarks)
+}
+
+// Whether each reaction on record comes from the story, its letter and the letters read before it.
+pub spec fn Reader.keeps_to(self, story: Story) -> Bool {
+  @loves == story.loves(@writer.other())
+    and @opened.size > 0
+    and @opened[0].reactions.size == 0
+    and every at in 1..@opened.size {
+      judgment = @opened[at]
+      judgment.number >= first_revised
+        and judgment.reactions == reactions_after(
+          @opened[..at],
+          judgment.letter,
+          @writer,
+          @loves,
+          story.question_for(judgment.number),
+        )
+    }
+}
+
+// In one story, two readers whose first `count` letters are the same made the same of each.
+pub proof fn same_letters_same_judgments(a: Reader, b: Reader, story: Story, count: Size) {
+  require a.writer == b.writer and a.keeps_to(story) and b.keeps_to(story)
+  require count <= a.opened.size and count <= b.opened.size
+  require every at in 0..count {
+    a.opened[at].number == b.opened[at].number and a.opened[at].letter == b.opened[at].letter
+  }
+
+  claim a.opened[..count] == b.opened[..count]
+
+  if count > 0 { same_letters_same_judgments(a, b, story, count - 1) }
 }

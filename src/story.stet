@@ -23,7 +23,7 @@ pub type Story {
   norberts_loves: List<Topic>,
   winifreds_loves: List<Topic>,
   questions: List<Question>,
-}
+} where questions.size > last_letter - first_revised
 
 // The same number always gives the same story.
 pub fn Story.new(number: Int) -> Story {

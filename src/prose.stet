@@ -7,25 +7,49 @@ const titles: List<Text> = ["mr.", "mrs.", "ms.", "dr.", "st."]
 // These may follow the mark that ends a sentence.
 const closers: List<Char> = ['"', '\'', ')', '”', '’']
 
-fn is_word_char(c: Char) -> Bool { unicode.is_letter(c) or unicode.is_digit(c) }
+// Pasted text can bring these with it, such as a soft hyphen or a space with no width.
+fn is_invisible(c: Char) -> Bool { c > '~' and unicode.is_default_ignorable(c) }
+
+fn is_accent(c: Char) -> Bool {
+  c > '~' and (unicode.category(c) is :nonspacing_mark | :spacing_mark | :enclosing_mark)
+}
+
+fn is_word_char(c: Char) -> Bool {
+  (unicode.is_letter(c) or unicode.is_digit(c)) and not is_invisible(c)
+}
+
+fn is_in_word(c: Char) -> Bool { is_word_char(c) or is_accent(c) }
+
+// Returns the characters that can be seen, without any accent that has no word to sit on.
+fn legible(text: Str) -> List<Char> {
+  var chars = text.char_list(), previous = ' '
+  if text.is_ascii() { return chars }
+  chars.retain(c => {
+    if is_invisible(c) or (is_accent(c) and not is_in_word(previous)) { return false }
+    previous = c
+    true
+  })
+
+  chars
+}
 
 fn has_word(text: Str) -> Bool { text.chars.any(is_word_char) }
 
 // Whether the middle character belongs to a word, as in "don't", "tea-room" and "1,000".
 fn joins(before: Char, middle: Char, after: Char) -> Bool {
   match middle {
-    '\'' | '-' => is_word_char(before) and is_word_char(after)
-    '.' | ',' | ':' => before.is_digit() and after.is_digit()
+    '\'' | '-' => is_in_word(before) and is_in_word(after)
+    '.' | ',' | ':' => unicode.is_digit(before) and unicode.is_digit(after)
     else => false
   }
 }
 
 // Returns the words in lower case, without the punctuation around them.
 pub fn words(text: Str) -> List<Text> {
-  chars = unicode.lower(unicode.nfc(text)).replace("’", "'").char_list()
+  chars = legible(unicode.lower(unicode.nfc(text)).replace("’", "'"))
   var found = List<Text>(), word = ""
   for at, c in chars {
-    if is_word_char(c) or (0 < at < chars.size - 1 and joins(chars[at - 1], c, chars[at + 1])) {
+    if is_in_word(c) or (0 < at < chars.size - 1 and joins(chars[at - 1], c, chars[at + 1])) {
       word.push_char(c)
     } else if not word.is_empty() {
       found.push(replace(edit word, ""))

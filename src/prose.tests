@@ -5,6 +5,8 @@ expect words("1,000 drains,gutters -- 'all' at 9:30.")
   == ["1,000", "drains", "gutters", "all", "at", "9:30"]
 
 expect words("CAFÉ nai\u{308}ve") == ["café", "naïve"]
+expect words("İzmir नमस्ते").size == 2
+expect words("ade\u{ad}quate du\u{200b}ly \u{3164} \u{301}") == ["adequate", "duly"]
 expect words(" ?! - ").is_empty()
 
 expect is_form_of("moths", "moth") and is_form_of("moth's", "moth")

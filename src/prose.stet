@@ -2,7 +2,7 @@
 import unicode
 
 // A full stop after one of these doesn't end a sentence.
-const titles: List<Text> = ["mr.", "mrs.", "ms.", "dr.", "st."]
+const titles: List<Text> = ["mr", "mrs", "ms", "dr", "st"]
 
 // These may follow the mark that ends a sentence.
 const closers: List<Char> = ['"', '\'', ')', '”', '’']
@@ -79,8 +79,13 @@ fn stops_of(sentence: Str) -> Text {
 
 pub fn is_question(sentence: Str) -> Bool { stops_of(sentence).has('?') }
 
+fn ends_with_title(piece: Str) -> Bool {
+  stem = piece.strip_suffix(".") else return false
+  titles.has(unicode.split_suffix_where(stem, is_in_word).1.lower_ascii())
+}
+
 fn ends_sentence(piece: Str) -> Bool {
-  not final_marks(piece).is_empty() and not titles.has(piece.lower_ascii())
+  not final_marks(piece).is_empty() and not ends_with_title(piece)
 }
 
 pub fn capitalized(text: Str) -> Text {

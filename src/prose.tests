@@ -17,6 +17,7 @@ expect sentences("it rained.  I \t stayed in") == ["It rained.", "I stayed in."]
 expect sentences("Ask Mr. Tapp. He said \"No!\" Why?")
   == ["Ask Mr. Tapp.", "He said \"No!\"", "Why?"]
 
+expect sentences("Ask him (Mr. Tapp) on the 1st. Do") == ["Ask him (Mr. Tapp) on the 1st.", "Do."]
 expect sentences("... well ! ! So be it") == ["... well ! !", "So be it."]
 expect sentences("?!").is_empty() and sentences("").is_empty()
 

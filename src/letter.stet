@@ -30,9 +30,9 @@ pub fn Letter.count(self, habit: Habit) -> Size {
     :greeting => @fondness
     :sentences => @sentences.size
     :sentence_length => (@word_count() + @sentences.size / 2) / @sentences.size  // To the nearest.
-    :commas => @sentences.sum(sentence => sentence.count(","))
-    :exclamations => @sentences.sum(sentence => sentence.count("!"))
-    :asides => @sentences.sum(count_asides)
+    :commas => @marks(",")
+    :exclamations => @marks("!")
+    :asides => @marks(";") + @brackets() + @sentences.sum(prose.count_dashes)
     :adequate | :duly | :anyway | :honestly => @uses_of(habit.name)
   }
 }
@@ -43,7 +43,11 @@ fn Letter.uses_of(self, pet_word: Str) -> Size {
   @sentences.sum(sentence => prose.words(sentence).count(word => word == pet_word))
 }
 
-// A pair of brackets counts once, and a hyphen isn't a dash unless it's doubled or stands alone.
-const aside_marks: List<Text> = [";", "(", "—", "–", "--", " - "]
+// Counts the characters that are any of these ASCII ones.
+fn Letter.marks(self, marks: Str) -> Size {
+  @sentences.sum(sentence => sentence.bytes.count(byte => marks.bytes.has(byte)))
+}
 
-fn count_asides(sentence: Str) -> Int { aside_marks.sum(mark => sentence.count(mark)) }
+// A pair of brackets counts once, even around several sentences, and so does one that has no
+// partner.
+fn Letter.brackets(self) -> Size { max(@marks("([\{"), @marks(")]}")) }

@@ -12,3 +12,12 @@ expect Letter.of(1, "Yes. Oh no.").count(:sentence_length) == 2
 expect Letter.of(1, "Yes. No. Oh no.").count(:sentence_length) == 1
 expect Letter.of(1, "Well--no—yes–so.").count(:asides) == 3
 expect Letter.of(1, "Anyway, anyway.").count(:anyway) == 2
+
+test "a dash counts once, wherever it stands and however long it is" {
+  body = each("- so it is", "It is -", "It is ---- so", "It is——so", "It is ― so")
+  expect Letter.of(1, body).count(:asides) == 1
+}
+
+expect Letter.of(1, "Well - - - no").count(:asides) == 3
+expect Letter.of(1, "A tea-room at -5, pre- and post-war").count(:asides) == 0
+expect Letter.of(1, "It [was] \{so}. (Yes. It was.) Oh :)").count(:asides) == 4

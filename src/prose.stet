@@ -60,6 +60,21 @@ pub fn words(text: Str) -> List<Text> {
   found
 }
 
+fn is_stroke(c: Char) -> Bool { c is '-' | '‒' | '–' | '—' | '―' }
+
+// A run of strokes is one dash, unless it's a single hyphen that touches a word.
+pub fn count_dashes(text: Str) -> Size {
+  chars = legible(" {text} ")
+  var count = 0
+  for at in 1..chars.size - 1 {
+    (before, c, after) = (chars[at - 1], chars[at], chars[at + 1])
+    if not is_stroke(c) or is_stroke(before) { continue }
+    if c != '-' or is_stroke(after) or not (is_in_word(before) or is_in_word(after)) { count += 1 }
+  }
+
+  count
+}
+
 // Whether the word is the keyword, or its plural or possessive.
 pub fn is_form_of(word: Str, keyword: Str) -> Bool {
   word.strip_prefix(keyword) is some(ending) and (ending is "" | "s" | "'s")

@@ -1,0 +1,183 @@
+// A plain model of the whole game, written from NOTES.md and the `rules` command. It takes the
+// story's loves, questions and flood from the game, and must share none of its rules or amounts. It
+// returns the lines that the player should be shown, with … for wording that's left open.
+import ./cast { Person }
+import ./gist { Stance, Topic }
+import ./story { Story }
+
+// In the order that `check` lists them. In the wording, # is the count.
+pub table Trait   | his_allowance: Int | her_allowance: Int | wording: Str {
+  greeting        | 1                  | 1                  | "greeting number # (…)"
+  sentences       | 2                  | 2                  | "# sentence…"
+  sentence_length | 2                  | 3                  | "an average of # word… a sentence"
+  commas          | 2                  | 4                  | "# comma…"
+  exclamations    | 1                  | 1                  | "# exclamation mark…"
+  asides          | 1                  | 1                  | "# dash… or semicolon…"
+  adequate        | 1                  | 1                  | "# use… of 'adequate'"
+  duly            | 1                  | 1                  | "# use… of 'duly'"
+  anyway          | 1                  | 1                  | "# use… of 'anyway'"
+  honestly        | 1                  | 1                  | "# use… of 'honestly'"
+}
+
+// A sentence about one topic.
+pub data Saying { topic: Topic, stance: Stance }
+
+// What a letter says. `shop_talk` is the number of sentences about work.
+pub data Content { is_answer: Bool, sayings: List<Saying>, shop_talk: Int }
+
+// All that the model knows of a letter. There's a count for each Trait.
+pub data Summary { number: Int, counts: List<Int>, content: Content }
+
+// `gains` has what the letter earned by speaking up for each of the reader's loves.
+data Reading { letter: Summary, warmth: Int = 0, gains: Map<Topic, Int> = Map() }
+
+// `asked` is the topic that the last post asked this person about.
+data Heart { readings: List<Reading>, warmth: Int = 0, suspicion: Int = 0, asked: Topic? = none }
+
+pub type Model { story: Story, hearts: List<Heart>, held: Summary? }
+
+pub fn Model.new(story: Story, his_first: Summary, her_first: Summary) -> Model {
+  hearts = [her_first, his_first].map(letter => Heart { readings: [Reading { letter }] })
+  Model { story, hearts, held: none }
+}
+
+pub fn Model.has_found_out(self, reader: Person) -> Bool { @hearts[Int(reader)].suspicion >= 8 }
+
+pub fn Model.own_greeting(self, writer: Person) -> Int {
+  1 + [12, 24].count(step => @hearts[Int(writer)].warmth >= step)
+}
+
+pub fn Model.draft_content(self, writer: Person) -> Content {
+  var sayings = List<Saying>()
+  if @hearts[Int(writer)].asked is some(topic) {
+    sayings.push(Saying {
+      topic,
+      stance: if @story.loves(writer).has(topic) { :tells } else { :scorns },
+    })
+  }
+
+  Content { is_answer: false, sayings, shop_talk: 3 }
+}
+
+// `sent` is none if the letter is burned.
+pub fn Model.end_turn(edit self, number: Int, reader: Person, sent: Summary?) -> List<Text> {
+  var arrivals = List<Summary>(), shown = List<Text>()
+  if number == @story.flooded {
+    @held = sent
+  } else if sent is some(letter) {
+    arrivals.push(letter)
+  }
+
+  if number == @story.flooded + 2 and @held is some(letter) { arrivals.push(letter) }
+
+  edit heart = @hearts[Int(reader)]
+  if arrivals.is_empty() and number != @story.flooded {
+    heart.warmth -= 2
+    shown.push("-2 {reader.first_name} waits by the door…")
+  }
+
+  for letter in arrivals {
+    shown.push("{reader.first_name} reads letter {letter.number}.")
+    remarks = heart.inspect(letter, reader)
+    shown += heart.warm_to(letter, reader, @story) + remarks
+  }
+
+  sayings = arrivals.flat_map(letter => letter.content.sayings)
+  heart.asked = sayings.first_where(saying => saying.stance is :asks)?.topic
+  shown.push("{reader.first_name}: warmth {heart.warmth}, suspicion {heart.suspicion} of 8")
+  if heart.suspicion >= 8 { shown.push("THE END: Steamed Open") }
+  shown
+}
+
+fn signed(points: Int) -> Text {
+  if points > 0 { "+{points}" } else { "{points}" }
+}
+
+// Returns 0 for a count that passes, 1 for one that's noticed and 2 for one that's glaring.
+fn Trait.oddness(self, count: Int, known: [Int], reader: Person) -> Int {
+  allowance = if reader is :winifred { @his_allowance } else { @her_allowance }
+  in_order = known.sorted()
+  distance = max(in_order[0] - count, count - in_order[in_order.size - 1])
+  [allowance, 2 * allowance].count(limit => distance > limit)
+}
+
+fn Trait.amount(self, count: Int) -> Text { @wording.replace("#", "{count}") }
+
+fn Heart.inspect(edit self, letter: Summary, reader: Person) -> List<Text> {
+  var shown = List<Text>()
+  for at, habit in Trait.all {
+    known = @readings.last_items(2).map(reading => reading.letter.counts[at])
+    points = habit.oddness(letter.counts[at], known, reader)
+    if points == 0 { continue }
+    @suspicion += points
+    before = if known is [first, second] {
+      "two before had {first} and {second}"
+    } else {
+      "one before had {known[0]}"
+    }
+
+    shown.push(
+      "? \"This has {habit.amount(letter.counts[at])}, where the {before}. …(suspicion +{points})"
+    )
+  }
+
+  if not shown.is_empty() { return shown }
+  if 0 < @suspicion < 8 { @suspicion -= 1 }
+  ["It sounds just like …"]
+}
+
+// Returns how the letter treats each of the first two topics that it names.
+fn taken_in(sayings: [Saying]) -> List<Saying> {
+  var topics = List<Topic>()
+  for saying in sayings { _ = topics.push_unique(saying.topic) }
+  topics.first_items(2).map(topic => {
+    strongest = [Stance.scorns, :tells, :asks].map(stance => Saying { topic, stance })
+    strongest.filter(saying => sayings.has(saying))[0]
+  })
+}
+
+fn Heart.warm_to(edit self, letter: Summary, reader: Person, story: Story) -> List<Text> {
+  asked = "…asked about {story.question_for(letter.number).subject}"
+  var scores = List<(Int, Text)>(), gains = Map<Topic, Int>()
+  scores.push(if letter.content.is_answer { (3, "{asked}…told.") } else { (-1, "{asked}…wiser.") })
+
+  for saying in taken_in(letter.content.sayings) {
+    noun = saying.topic.noun
+    is_news = not @readings.any(reading => reading.gains.has(saying.topic))
+    is_loved = story.loves(reader).has(saying.topic)
+    score: (Int, Text) = match (saying.stance, is_loved) {
+      (:tells, true) => if is_news { (4, "…{noun[1..]}! …") } else { (1, "…{noun[1..]} again. …") }
+      (:tells, false) => (-1, "…no feeling for {noun}…clock.")
+      (:asks, true) => (1, "…loves {noun}…asked.")
+      (:scorns, true) => (-3, "…love {noun}…quiet.")
+      else => (0, "…no feeling for {noun}…reads on.")
+    }
+
+    if is_loved and saying.stance is :tells { gains[saying.topic] = score.0 }
+    scores.push(score)
+  }
+
+  shop_talk = letter.content.shop_talk
+  if shop_talk > 1 {
+    scores.push((1 - shop_talk, "{shop_talk} sentences about …"))
+  }
+
+  greeting = letter.counts[Int(Trait.greeting)]
+  if greeting > 1 { scores.push(([1, 1, 2, 3][greeting - 2], "…lingers over …")) }
+
+  length = letter.counts[Int(Trait.sentence_length)]
+  (is_better, is_lovely) = if reader is :winifred {
+    (length >= 8, length >= 11)
+  } else {
+    (length <= 16, length <= 12)
+  }
+
+  if is_better {
+    scores.push((if is_lovely { 3 } else { 1 }, "… sentences …"))
+  }
+
+  warmth = scores.sum(score => score.0)
+  @warmth += warmth
+  @readings.push(Reading { letter, warmth, gains })
+  scores.map(((points, wording)) => "{signed(points)} {wording}")
+}

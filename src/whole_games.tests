@@ -1,0 +1,160 @@
+// Plays both sides of whole games by typing commands, and compares what's printed with the model.
+import ./cast { Person }
+import ./game { Game }
+import ./gist { Question }
+import ./model { Content, Model, Saying, Summary, Trait }
+import ./pencil { pencil_counts, printed_sentences }
+import ./story { Story }
+
+type Fate = rewritten | left_alone | burned
+type Answer = given | asked_back | missing
+type Sayings = List<Saying> where it.size <= 4
+type Few = Int where 0 <= it <= 3
+type Step = Int where -9 <= it <= 9
+type Shifts = List<(Trait, Step)> where it.size <= 5
+
+// What the player does with one letter. The shifts last into the writer's later letters, so that a
+// voice can drift.
+data Plan { fate: Fate, answer: Answer, sayings: Sayings, shop_talk: Few, shifts: Shifts }
+
+fn shift(edit voice: List<Int>, shifts: Shifts) {
+  for (habit, step) in shifts {
+    count = voice[Int(habit)] + step
+    voice[Int(habit)] = if habit is :greeting { count.clamp(1, 5) } else { max(count, 0) }
+  }
+}
+
+// Writes a letter that says what's planned, and comes as near to the voice's counts as it can.
+fn compose(plan: Plan, writer: Person, question: Question, voice: [Int]) -> Text {
+  var sentences: List<Text> = match plan.answer {
+    :given => ["I mention {question.subject}."]
+    :asked_back => ["And {question.subject}?"]
+    :missing => []
+  }
+
+  sentences += plan.sayings.map(saying => match saying.stance {
+    :tells => "I like {saying.topic.noun}."
+    :asks => "And {saying.topic.noun}?"
+    :scorns => "I never liked {saying.topic.noun}."
+  })
+
+  sentences.grow_by(plan.shop_talk, if writer is :norbert { "Drains." } else { "Umbrellas." })
+  while sentences.size + 1 < voice[Int(Trait.sentences)] { sentences.push("Well.") }
+
+  var body = "{sentences.join(" ")} So"
+  for habit in [Trait.adequate, :duly, :anyway, :honestly] {
+    body.add(" {habit.name}".repeat(voice[Int(habit)]))
+  }
+
+  missing_words = voice[Int(Trait.sentence_length)] * (sentences.size + 1) - body.words().count()
+  body.add(" so".repeat(max(missing_words, 0)))
+  for (habit, mark) in [(Trait.commas, ","), (:asides, ";"), (:exclamations, "!")] {
+    body.add(mark.repeat(voice[Int(habit)]))
+  }
+
+  body
+}
+
+// Counts each Trait in the letter that the lines begin with.
+fn counts_in(lines: [Text], writer: Person) -> List<Int> {
+  greeting = [1, 2, 3, 4, 5].filter(number => lines[0].trim() == "{cast.greeting(writer, number)},")
+  greeting + pencil_counts(printed_sentences(lines))
+}
+
+fn counts_under(heading: Str, lines: [Text], writer: Person) -> List<Int> {
+  at = lines.find_where(line => line.starts_with("=== {heading}")) else panic("no such heading")
+  counts_in(lines[at + 2..], writer)
+}
+
+// Returns each paragraph or item as one line.
+fn unwrapped(lines: [Text]) -> List<Text> {
+  var entries: List<Text> = [""]
+  for line in lines {
+    has_margin_note = line.slice(5, 7) == "  " and line[4] != ' '
+    if line.is_empty() or has_margin_note { entries.push("") }
+    entries[entries.size - 1].add(" {line}")
+  }
+
+  entries.map(entry => entry.words().list().join(" "))
+}
+
+// In the pattern, … stands for any text.
+fn matches(text: Str, pattern: Str) -> Bool {
+  (literal, some(more)) = pattern.cut_text("…") else return text == pattern
+  rest = text.strip_prefix(literal) else return false
+  for at in 0..=rest.size {
+    if rest.slice(at, rest.size) is some(end) and matches(end, more) { return true }
+  }
+
+  false
+}
+
+// The model has to account for every entry that's like one of these.
+const verdicts: List<Text> = [
+  "+…",
+  "-…",
+  "0 …",
+  "? …",
+  "It sounds just like …",
+  "Norbert reads letter …",
+  "Winifred reads letter …",
+  "Norbert: …",
+  "Winifred: …",
+  "THE END…",
+]
+
+fn expect_verdicts(lines: [Text], expected: [Text]) {
+  shown = unwrapped(lines).filter(entry => verdicts.any(pattern => matches(entry, pattern)))
+  for at, pattern in expected {
+    entry = shown.get(at) else "nothing"
+    if not matches(entry, pattern) { expect entry == pattern }
+  }
+
+  expect shown.size == expected.size
+}
+
+fn play(story_number: Int, plans: [Plan]) {
+  story = Story.new(story_number)
+  var game = Game.new(story_number), page = game.opening()
+  firsts = Person.all.map(writer => {
+    number = Int(writer) + 1
+    content = Content { is_answer: false, sayings: [], shop_talk: 0 }
+    Summary { number, counts: counts_under("Letter {number} ", page.lines, writer), content }
+  })
+
+  var model = Model.new(story, firsts[0], firsts[1]), voices = firsts.map(first => first.counts)
+  for turn, plan in plans {
+    (number, writer, reader) = (turn + 3, Person.all[turn % 2], Person.all[1 - turn % 2])
+    var counts = counts_under("Letter {number} ", page.lines, writer)
+    var content = model.draft_content(writer)
+    expect counts[0] == model.own_greeting(writer)
+
+    if plan.fate is not :left_alone {
+      edit voice = voices[Int(writer)]
+      shift(edit voice, plan.shifts)
+      for _ in 1..counts[Int(Trait.sentences)] { _ = game.respond("cut 1") }
+      _ = game.respond("greet {voice[0]}")
+      shown = game.respond("1 {compose(plan, writer, story.question_for(number), voice)}")
+      counts = counts_in(shown.lines, writer)
+      content = Content {
+        is_answer: plan.answer is :given,
+        sayings: plan.sayings,
+        shop_talk: plan.shop_talk,
+      }
+    }
+
+    is_burned = plan.fate is :burned
+    page = game.respond(if is_burned { "burn" } else { "send" })
+    sent = if is_burned { none } else { some(Summary { number, counts, content }) }
+    expected = model.end_turn(number, reader, sent)
+    tea = page.lines.find_where(line => line.starts_with("=== The tea room")) else page.lines.size
+    expect_verdicts(page.lines[..tea], expected)
+    expect game.is_over == (model.has_found_out(reader) or number == 10)
+    if game.is_over { return }
+  }
+}
+
+test "any game goes as the model says" (story: Int, plans: [Plan; 8]) {
+  set_time_limit(120s)
+  play(story, plans)
+}

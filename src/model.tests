@@ -181,3 +181,79 @@ fn Heart.warm_to(edit self, letter: Summary, reader: Person, story: Story) -> Li
   @readings.push(Reading { letter, warmth, gains })
   scores.map(((points, wording)) => "{signed(points)} {wording}")
 }
+
+// `notes` has the counts in Norbert's note, and then in Winifred's.
+pub fn Model.meet(self, notes: [List<Int>]) -> List<Text> {
+  var shown = List<Text>()
+  (his, hers) = (@hearts[0], @hearts[1])
+  she_keeps = hers.reckon(notes[0], :winifred, @story.loves(:norbert), edit shown)
+  he_keeps = his.reckon(notes[1], :norbert, @story.loves(:winifred), edit shown)
+
+  misled = "\"I was so fond of whoever wrote these,\" says"
+  ending: List<Text> = if min(he_keeps, she_keeps) >= 33 {
+    ["THE END: More Than Adequate"]
+  } else if min(he_keeps, she_keeps) >= 14 {
+    ["THE END: Walking Out"]
+  } else if hers.warmth >= 14 and she_keeps < 14 {
+    ["{misled} Winifred. …", "THE END: In Love with the Letters"]
+  } else if his.warmth >= 14 and he_keeps < 14 {
+    ["{misled} Norbert. …", "THE END: In Love with the Letters"]
+  } else if she_keeps >= 14 {
+    ["Winifred would gladly stay …", "THE END: Unclaimed"]
+  } else if he_keeps >= 14 {
+    ["Norbert would gladly stay …", "THE END: Unclaimed"]
+  } else {
+    ["THE END: Christmas Cards"]
+  }
+
+  shown + ending
+}
+
+// Returns the warmth that the reader keeps.
+fn Heart.reckon(
+  self,
+  note: [Int],
+  reader: Person,
+  true_loves: [Topic],
+  edit shown: List<Text>,
+) -> Int {
+  var kept = @warmth, fib_costs = Map<Topic, Int>()
+  shown.push("{signed(@warmth)} … warmth when … sat down.")
+  for reading in @readings {
+    for topic, _ in reading.gains {
+      if not true_loves.has(topic) { fib_costs[topic] = 2 }
+    }
+  }
+
+  for reading in @readings.sorted_by(each => each.letter.number) {
+    var differences = ""
+    for at, habit in Trait.all {
+      count = reading.letter.counts[at]
+      if habit.oddness(count, [note[at]], reader) == 2 {
+        differences.add(" It has {habit.amount(count)}, where your note had {note[at]}.")
+      }
+    }
+
+    quoted = "\"Letter {reading.letter.number}: '…'"
+    if differences.is_empty() {
+      shown.push("{quoted} …")
+      for topic, gain in reading.gains {
+        if edit fib_costs.get(topic) is some(cost) { cost += gain }
+      }
+    } else {
+      lost = max(reading.warmth, 0)
+      kept -= lost
+      shown.push("{signed(-lost)} {quoted} That isn't you.{differences}\"")
+    }
+  }
+
+  for topic, cost in fib_costs {
+    kept -= cost
+    shown.push("-{cost} \"And I am so glad about {topic.noun}.\" …")
+  }
+
+  kept -= @suspicion
+  if @suspicion > 0 { shown.push("-{@suspicion} … pencil away.") }
+  shown.push("{reader.first_name}'s warmth for the real …: {kept}")
+  kept
+}

@@ -1,7 +1,8 @@
 // Plays both sides of whole games by typing commands, and compares what's printed with the model.
+import random
 import ./cast { Person }
 import ./game { Game }
-import ./gist { Question }
+import ./gist { Question, Stance, Topic }
 import ./model { Content, Model, Saying, Summary, Trait }
 import ./pencil { pencil_counts, printed_sentences }
 import ./story { Story }
@@ -71,7 +72,10 @@ fn unwrapped(lines: [Text]) -> List<Text> {
   var entries: List<Text> = [""]
   for line in lines {
     has_margin_note = line.slice(5, 7) == "  " and line[4] != ' '
-    if line.is_empty() or has_margin_note { entries.push("") }
+    if line.is_empty() or has_margin_note or line.starts_with("       \"Letter ") {
+      entries.push("")
+    }
+
     entries[entries.size - 1].add(" {line}")
   }
 
@@ -100,6 +104,12 @@ const verdicts: List<Text> = [
   "Winifred reads letter …",
   "Norbert: …",
   "Winifred: …",
+  "\"Letter …",
+  "Norbert's warmth …",
+  "Winifred's warmth …",
+  "\"I was so fond …",
+  "Norbert would gladly …",
+  "Winifred would gladly …",
   "THE END…",
 ]
 
@@ -108,14 +118,16 @@ fn expect_verdicts(lines: [Text], expected: [Text]) {
   for at, pattern in expected {
     entry = shown.get(at) else "nothing"
     if not matches(entry, pattern) { expect entry == pattern }
+    expect entry.count(", where ") == pattern.count(", where ")  // No remark hides in a gap.
   }
 
   expect shown.size == expected.size
 }
 
-fn play(story_number: Int, plans: [Plan]) {
+// Returns all the verdicts that were expected, and were shown.
+fn play(story_number: Int, plans: [Plan]) -> List<Text> {
   story = Story.new(story_number)
-  var game = Game.new(story_number), page = game.opening()
+  var game = Game.new(story_number), page = game.opening(), checked = List<Text>()
   firsts = Person.all.map(writer => {
     number = Int(writer) + 1
     content = Content { is_answer: false, sayings: [], shop_talk: 0 }
@@ -146,15 +158,96 @@ fn play(story_number: Int, plans: [Plan]) {
     is_burned = plan.fate is :burned
     page = game.respond(if is_burned { "burn" } else { "send" })
     sent = if is_burned { none } else { some(Summary { number, counts, content }) }
-    expected = model.end_turn(number, reader, sent)
-    tea = page.lines.find_where(line => line.starts_with("=== The tea room")) else page.lines.size
-    expect_verdicts(page.lines[..tea], expected)
+    var expected = model.end_turn(number, reader, sent)
+    if number == 10 and not model.has_found_out(reader) {
+      notes = Person.all.map(each => counts_under("{each.first_name}'s note", page.lines, each))
+      expect notes.map(note => note[0]) == Person.all.map(each => model.own_greeting(each))
+      expected += model.meet(notes)
+    }
+
+    expect_verdicts(page.lines, expected)
+    checked += expected
     expect game.is_over == (model.has_found_out(reader) or number == 10)
-    if game.is_over { return }
+    if game.is_over { break }
   }
+
+  // Whatever the model says, nobody disowns a letter that was left alone.
+  for turn, plan in plans {
+    disowned = "…\"Letter {turn + 3}: …That isn't you…"
+    if plan.fate is :left_alone {
+      expect not checked.any(verdict => matches(verdict, disowned))
+    }
+  }
+
+  checked
 }
 
 test "any game goes as the model says" (story: Int, plans: [Plan; 8]) {
   set_time_limit(120s)
-  play(story, plans)
+  _ = play(story, plans)
+}
+
+// Plans a letter as a player might who takes this much care, out of 10.
+fn draw_plan(edit rng: random.Rng, care: Int, story: Story) -> Plan {
+  shared = story.loves(:norbert).filter(topic => story.loves(:winifred).has(topic))
+  if rng.below(10) < care {
+    sayings = rng.sample(shared, 2).map(topic => Saying { topic, stance: :tells })
+    return Plan {
+      fate: :rewritten,
+      answer: :given,
+      sayings,
+      shop_talk: 0,
+      shifts: [(:greeting, rng.below(2))],
+    }
+  }
+
+  Plan {
+    fate: if rng.below(2) == 0 { :rewritten } else { Fate.all[rng.below(3)] },
+    answer: Answer.all[rng.below(3)],
+    sayings: List.filled_by(rng.below(5), _ => Saying {
+      topic: Topic.all[rng.below(8)],
+      stance: Stance.all[rng.below(3)],
+    }),
+    shop_talk: rng.below(4),
+    shifts: rng.sample(Trait.all, rng.below(5)).map(habit => (habit, Step(rng.between(-5, 9)))),
+  }
+}
+
+// Games that are drawn blindly seldom end well, so these are drawn to reach every outcome.
+test "careful and careless players meet every outcome, and each is as the model says" {
+  set_time_limit(120s)
+  var seen = List<Text>()
+  for seed in 0..121 {
+    var rng = random.new(seed)
+    (story, care) = (Story.new(seed), [seed % 11, seed / 11])
+    shown = play(seed, List.filled_by(8, turn => draw_plan(edit rng, care[turn % 2], story)))
+    seen += shown
+    if shown.any(verdict => verdict.ends_with("reads letter {story.flooded}.")) {
+      seen.push("letter {story.flooded} came out of the flood")
+    }
+  }
+
+  outcomes: List<Text> = [
+    "letter 5 came out of the flood",
+    "letter 6 came out of the flood",
+    "-2 Norbert waits…",
+    "-2 Winifred waits…",
+    "-2 \"And I am so glad…",
+    "-6 \"And I am so glad…",
+    "-… pencil away.",
+    "THE END: More Than Adequate",
+    "THE END: Walking Out",
+    "\"I was so fond…Norbert…",
+    "\"I was so fond…Winifred…",
+    "Norbert would gladly…",
+    "Winifred would gladly…",
+    "THE END: Christmas Cards",
+    "THE END: Steamed Open",
+  ]
+
+  amounts = Trait.all.map(habit => habit.wording.replace("#", "…"))
+  remarks = amounts.map(amount => "? \"This has {amount}, where…")
+    + amounts.map(amount => "…It has {amount}, where your note…")
+  expect (outcomes + remarks).filter(outcome => not seen.any(verdict => matches(verdict, outcome)))
+    == []
 }

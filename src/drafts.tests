@@ -12,6 +12,19 @@ fn stories_for(number: LetterNumber) -> List<Story> {
   })
 }
 
+// Returns a story in which the letter asks the same question, but its writer feels the other way
+// about the topic.
+fn with_other_feeling(story: Story, number: LetterNumber, topic: Topic) -> Story {
+  (writer, asked_for) = (writer_of(number), min(number + 1, last_letter))
+  var other = Story.new(0)
+  while other.question_for(asked_for) != story.question_for(asked_for)
+      or other.loves(writer).has(topic) == story.loves(writer).has(topic) {
+    other = Story.new(other.number + 1)
+  }
+
+  other
+}
+
 // Every draft that the writer can produce and their note on the menu, apart from their greeting.
 fn every_draft(writer: Person) -> List<Letter> {
   all_news = Topic.all.map(topic => News.letter(topic)) + [News.letter(none), News.no_letter]
@@ -23,6 +36,10 @@ fn every_draft(writer: Person) -> List<Letter> {
         for news in all_news {
           if number < first_revised and news is not :no_letter { continue }
           drafts.push(Letter { ..draft(story, number, mood, news), fondness: 1 })
+          if news is :letter(some(topic)) {
+            other = with_other_feeling(story, number, topic)
+            drafts.push(Letter { ..draft(other, number, mood, news), fondness: 1 })
+          }
         }
       }
     }

@@ -30,6 +30,12 @@ pub fn Remark.is_glaring(self, writer: Person) -> Bool {
 
 // The lowest and highest counts that draw no remark, out of those that a letter can have.
 pub fn passing_range(writer: Person, habit: Habit, known: [Size]) -> (Int, Int) {
+  claim every count: Size {
+    if can_be_count(count, habit) {
+      (result.0 <= count <= result.1) == not stands_out(count, known, allowance(writer, habit))
+    }
+  }
+
   (some(lowest), some(highest)) = (known.min(), known.max()) else panic("a letter is always known")
   margin = allowance(writer, habit)
   least = if habit is :greeting | :sentences | :sentence_length { 1 } else { 0 }
@@ -37,6 +43,14 @@ pub fn passing_range(writer: Person, habit: Habit, known: [Size]) -> (Int, Int) 
     max(lowest - margin, least),
     if habit is :greeting { min(highest + margin, 5) } else { highest + margin },
   )
+}
+
+spec fn can_be_count(count: Int, habit: Habit) -> Bool {
+  match habit {
+    :greeting => 1 <= count <= 5
+    :sentences | :sentence_length => count >= 1
+    else => true
+  }
 }
 
 // Returns what a reader who knows the writer by the `known` letters notices in this one.

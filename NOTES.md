@@ -23,14 +23,21 @@
 ## Other rules
 The game's `rules` command has the scoring, and `check` has the allowances.
 - A sentence ends at a full stop, question mark or exclamation mark before a space, except after Mr.,
-  Mrs., Ms., Dr. or St. What you type gets a capital and a full stop if it lacks them.
+  Mrs., Ms., Dr. or St. What you type gets a capital and a full stop if it lacks them. Stray marks
+  stay with the sentence before them, so "Do you? :)" is still a question.
 - "Don't", "tea-room" and "1,000" are one word each. Words a sentence is rounded to the nearest.
+- An accent is part of its word, and a character that can't be seen isn't counted and splits no word.
+- A run of hyphens or long dashes is one dash, but a single hyphen that touches a word is none.
+- Round, square and curly brackets are alike. A letter has as many as it opens or closes, whichever
+  is more, so a pair counts once.
+- Only the plain comma, exclamation mark and semicolon are counted, and not those of other scripts.
 - The greeting is one of five, and brings its own farewell. Neither counts toward any other habit.
 - Both writers' pet words are counted in both writers' letters, so borrowing one is noticed too.
 - A reader knows the voice of the last two letters that they read, in the order of reading. Going back
   to the old voice can be noticed as well, even in a draft that you leave alone.
 - A writer waits for an answer to the question that they drafted, even if you cut it or burned it.
 - If a letter asks about a topic, the reader's next draft replies truthfully to the first such question.
+  If two letters come together, that's the first that they read.
 - A sentence is rude about its topics if it has a word such as "hate" or "dull", or one such as "like"
   within three words after a "not" or a "never". Rudeness anywhere in a letter outweighs praise.
 - Letter 5 or 6 is held up by a flood, and is read just after its writer's next turn. You're told first.

@@ -28,26 +28,43 @@ isn't saved, but the same lines always replay it.
   was compared with, and it differs from every one of them. Counting the text and wording the remark
   are only tested.
 - A habit draws a remark just when it's more than its allowance above all of those letters, or that
-  far below them all. At the meeting, it's twice the allowance, from the writer's own note.
-- Letters are compared only with ones that the reader had already read. Two readers who have read the
-  same letters from the same writer, in the same order, make the same remarks on the next.
-- Revising a letter or looking something up changes nothing for either reader. Nor does anybody's
-  suspicion move when a letter is burned or goes into the flood, unless the delayed one arrives on that
-  turn. The meeting compares each letter that was read, and no other.
+  far below them all, and the range that's worked out for `check` is just what passes. At the meeting,
+  it's twice the allowance, from the writer's own note. The allowances themselves are only tested.
+- Letters are compared only with ones that the reader had already read, and suspicion is what the
+  remarks on those add up to, as `rules` tells it. The meeting compares each letter that was read, and
+  no other.
+- Two readers who have read the same letters from the same writer, in the same order, are equally
+  suspicious, and make the same remarks on the next. If it's the same story and the letters have the
+  same numbers, each letter earns the same warmth too, and so the totals agree if both have waited in
+  vain equally often.
+- `send` posts the letter as it stands on the desk, `burn` posts nothing, and no other command changes
+  anything for either reader. A posted letter is read on that turn, unless it goes into the flood.
+- The flood holds the very letter that was sent into it. Nobody reads it early, and it's read just
+  after its writer's next turn, which is always before the meeting, unless the game has ended by then.
+  Nobody's suspicion moves when a letter is burned or goes into the flood, unless the delayed one
+  arrives on that turn.
 - An answer that the reader finds earns warmth, and so does speaking up for something that they love.
   Finding those in the text is only tested.
-- A change that's refused leaves the game as it was, and `undo` brings back the letter as it was before
-  the last change.
+- A change to a sentence rewrites, adds or cuts just where you said, and leaves the greeting and the
+  other sentences as they were. `swap` replaces just the phrase, `greet` changes just the greeting, and
+  `reset` brings back the draft. A change is refused only if its sentence or phrase isn't found, or it
+  would leave a sentence or the letter empty. Finding the phrase, and tidying the new text into
+  sentences, are only tested.
+- A line or a change that's refused leaves the game as it was, and so does looking something up. `undo`
+  brings back the letter as it was before the last change. Which command a line means is only tested.
 
 The compiler also checks that no judgment can use the clock, chance or a file.
 
 ## What's only tested
-- How much suspicion the remarks add up to. Whole games are compared with a separate model, with letters
-  sent, burned and delayed.
+- That the counts are those of the letter as it's printed. Drawn text, with odd punctuation, accents and
+  invisible characters, is counted again from the page by separate code (src/counting.tests).
+- The amounts of warmth, what's lost at the meeting, the choice of ending, the aunts' warnings, and that
+  what's printed is what was judged. Whole games are compared with a separate model, on both writers'
+  letters, all ten habits, both floods and every ending (src/whole_games.tests).
 - That every draft the two can write keeps to their habits, so that one you leave alone rings true at
   the meeting.
-- The amounts of warmth, the cost of a fib, the choice of ending, and that a wedding is within reach in
-  a sample of stories.
-- Reading commands, and everything that's printed.
+- That a wedding is within reach, in a sample of stories.
+- The keywords, reading commands, and the rest of what's printed, mostly by examples.
 
-Indexes and arithmetic that aren't proved safe are checked as the game runs.
+The proofs cover calls that return. Indexes and arithmetic that aren't proved safe are checked as the
+game runs, as is a new story's having a question for each letter and its flood on letter 5 or 6.

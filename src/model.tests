@@ -59,6 +59,18 @@ pub fn Model.draft_content(self, writer: Person) -> Content {
   Content { is_answer: false, sayings, shop_talk: 3 }
 }
 
+// Returns what the aunts should say of the letter's style, while it's still on the desk.
+pub fn Model.warning(self, letter: Summary, reader: Person) -> List<Text> {
+  heart = @hearts[Int(reader)]
+  changes = heart.changes_in(letter, reader)
+  if changes.is_empty() { return ["{reader.aunt}: \"The style will pass.\""] }
+
+  suspicion = heart.suspicion + changes.sum(change => change.0)
+  outcome = if suspicion >= 8 { "We should be found out." } else { "Do be careful." }
+  shown: List<Text> = ["{reader.aunt}: \"That takes … suspicion to {suspicion} of 8. {outcome}\""]
+  shown + changes.map(change => "? {change.1}")
+}
+
 // `sent` is none if the letter is burned.
 pub fn Model.end_turn(edit self, number: Int, reader: Person, sent: Summary?) -> List<Text> {
   var arrivals = List<Summary>(), shown = List<Text>()
@@ -103,27 +115,34 @@ fn Trait.oddness(self, count: Int, known: [Int], reader: Person) -> Int {
 
 fn Trait.amount(self, count: Int) -> Text { @wording.replace("#", "{count}") }
 
-fn Heart.inspect(edit self, letter: Summary, reader: Person) -> List<Text> {
-  var shown = List<Text>()
+// Returns the suspicion that each change of style adds, and its wording.
+fn Heart.changes_in(self, letter: Summary, reader: Person) -> List<(Int, Text)> {
+  var changes = List<(Int, Text)>()
   for at, habit in Trait.all {
     known = @readings.last_items(2).map(reading => reading.letter.counts[at])
     points = habit.oddness(letter.counts[at], known, reader)
     if points == 0 { continue }
-    @suspicion += points
     before = if known is [first, second] {
       "two before had {first} and {second}"
     } else {
       "one before had {known[0]}"
     }
 
-    shown.push(
-      "? \"This has {habit.amount(letter.counts[at])}, where the {before}. …(suspicion +{points})"
-    )
+    changes.push((points, "{habit.amount(letter.counts[at])}, where the {before}"))
   }
 
-  if not shown.is_empty() { return shown }
-  if 0 < @suspicion < 8 { @suspicion -= 1 }
-  ["It sounds just like …"]
+  changes
+}
+
+fn Heart.inspect(edit self, letter: Summary, reader: Person) -> List<Text> {
+  changes = @changes_in(letter, reader)
+  if changes.is_empty() {
+    if 0 < @suspicion < 8 { @suspicion -= 1 }
+    return ["It sounds just like …"]
+  }
+
+  @suspicion += changes.sum(change => change.0)
+  changes.map(((points, wording)) => "? \"This has {wording}. …(suspicion +{points})")
 }
 
 // Returns how the letter treats each of the first two topics that it names.

@@ -81,3 +81,11 @@ test "a harmless letter from the flood doesn't undo a discovery in the same post
   expect arrived[1].remarks.is_empty()
   expect post.reader(:norbert).suspicion() == 8 and post.discoverer() == :norbert
 }
+
+test "when two letters in one post ask about a topic, the one that's read first gets the reply" {
+  var post = at_the_flood(1)
+  _ = post.dispatch(with_sentence(post.draft(), "Do you like moths?"))
+  _ = post.dispatch(post.draft())
+  _ = post.dispatch(with_sentence(post.draft(), "Do you like baking?"))
+  expect gist.mentions(post.draft()).map(mention => mention.topic) == [:baking]
+}

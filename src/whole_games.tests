@@ -72,9 +72,8 @@ fn unwrapped(lines: [Text]) -> List<Text> {
   var entries: List<Text> = [""]
   for line in lines {
     has_margin_note = line.slice(5, 7) == "  " and line[4] != ' '
-    if line.is_empty() or has_margin_note or line.starts_with("       \"Letter ") {
-      entries.push("")
-    }
+    is_speech = matches(line, "Aunt …: …") or line.starts_with("       \"Letter ")
+    if line.is_empty() or has_margin_note or is_speech { entries.push("") }
 
     entries[entries.size - 1].add(" {line}")
   }
@@ -99,6 +98,8 @@ const verdicts: List<Text> = [
   "-…",
   "0 …",
   "? …",
+  "Aunt …: \"The style will pass.\"",
+  "Aunt …: \"That takes …",
   "It sounds just like …",
   "Norbert reads letter …",
   "Winifred reads letter …",
@@ -153,6 +154,8 @@ fn play(story_number: Int, plans: [Plan]) -> List<Text> {
         sayings: plan.sayings,
         shop_talk: plan.shop_talk,
       }
+
+      expect_verdicts(shown.lines, model.warning(Summary { number, counts, content }, reader))
     }
 
     is_burned = plan.fate is :burned

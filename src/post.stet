@@ -116,8 +116,12 @@ pub fn Correspondence.dispatch(edit self, letter: Letter?) -> List<Judgment> {
   edit recipient = if @writer() is :norbert { @winifred } else { @norbert }
   if arrivals.is_empty() and not is_flooded { recipient.wait_in_vain() }
 
+  spec read_before = mail_of(recipient.opened)
   var judgments = List<Judgment>()
-  for mail in arrivals {
+  for at, mail in arrivals {
+    // Without this, the proof needs a long search.
+    invariant mail_of(recipient.opened) == read_before + arrivals[..at]
+
     judgments.push(recipient.read(mail.number, mail.letter, @story.question_for(mail.number)))
   }
 
@@ -217,6 +221,5 @@ pub proof fn same_correspondence_same_judgments(
   }
 
   count = a.reader(person).opened.size
-  prove b.reader(person).keeps_to(b.story)
   reader.same_letters_same_judgments(a.reader(person), b.reader(person), a.story, count)
 }

@@ -104,9 +104,7 @@ fn suspicion_over(opened: [Judgment], writer: Person) -> Int {
   claim result == total_suspicion(opened.map(judgment => judgment.remarks), writer)
 
   var suspicion = 0
-  for at, judgment in opened {
-    invariant suspicion == total_suspicion(opened[..at].map(each => each.remarks), writer)
-
+  for judgment in opened {
     suspicion = suspicion_after(suspicion, judgment.remarks, writer)
   }
 
@@ -156,7 +154,6 @@ pub proof fn same_letters_same_suspicion(a: Reader, b: Reader) {
   claim a.suspicion() == b.suspicion()
 
   prove every at in 0..a.opened.size { voice_in(a.opened[..at]) == voice_in(b.opened[..at]) }
-  prove a.opened.map(judgment => judgment.remarks) == b.opened.map(judgment => judgment.remarks)
 }
 
 // Whether each reaction on record comes from the story, its letter and the letters read before it.

@@ -55,6 +55,8 @@ const scornful_words =
 const negation_reach = 3
 
 fn is_among(word: Str, keywords: Str) -> Bool {
+  // Most words aren't in the list at all, which is quicker to see before it's split.
+  if not keywords.contains(word.trim_suffix("s").trim_suffix("'")) { return false }
   keywords.words().any(keyword => prose.is_form_of(word, keyword))
 }
 

@@ -35,3 +35,13 @@ test "calling a topic or a question by its name is enough" {
   for topic in Topic.all { expect said(topic.noun) == [(topic, :tells)] }
   for question in Question.all { expect answers(Letter.of(1, question.subject), question) }
 }
+
+test "the quick look at a list of keywords misses no form of one" {
+  keywords = each(Topic.all).keywords
+  for keyword in keywords.words() {
+    for ending in ["", "s", "'s", "es", "ed", "ing"] {
+      word = "{keyword}{ending}"
+      expect is_among(word, keywords) == keywords.words().any(each => prose.is_form_of(word, each))
+    }
+  }
+}

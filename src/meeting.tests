@@ -53,6 +53,16 @@ test "a fib leaves you worse off than saying nothing, and the truth costs nothin
   }
 }
 
+test "a fib loses what it earned in a letter that doesn't ring true, too" {
+  ends = ["I bake!!!", "I sit!!!"].map(last => {
+    reckon(Story.new(1), (draft, number) => {
+      if number == 9 { with_sentence(draft, last) } else { draft }
+    }).kept()
+  })
+
+  expect ends[0] == ends[1] - 2
+}
+
 test "a letter that doesn't ring true loses its warmth, but not its chill" {
   differences: List<Remark> = [Remark { habit: :commas, found: 9, known: [0] }]
   warm = Judgment {

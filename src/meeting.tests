@@ -63,6 +63,39 @@ test "a fib loses what it earned in a letter that doesn't ring true, too" {
   expect ends[0] == ends[1] - 2
 }
 
+type Few = Int where 0 <= it <= 3
+
+// What's added to one of Norbert's drafts. Three exclamation marks don't ring true.
+data Addition { is_answer: Bool, has_true_love: Bool, has_fib: Bool, shop_talk: Few, marks: Few }
+
+// Returns what Winifred keeps, if the sentences that would fib are about `fib_word`.
+fn kept_with(story: Story, additions: [Addition], fib_word: Str) -> Int {
+  found = reckon(story, (draft, number) => {
+    addition = additions[(number - 3) / 2]
+    var body = "{draft.sentences.join(" ")} {"Drains. ".repeat(addition.shop_talk)}"
+    if addition.is_answer {
+      body.add("So much for {story.question_for(number).subject}. ")
+    }
+
+    if addition.has_true_love { body.add("I like {story.gossip(1).noun}. ") }
+    if addition.has_fib { body.add("I like {fib_word}. ") }
+    Letter.of(draft.fondness, "{body}Oh{"!".repeat(addition.marks)}")
+  })
+
+  found.kept()
+}
+
+test "whatever else the letters say, a fib ends just 2 worse than idle words in its place" (
+  number: Int,
+  additions: [Addition; 4],
+) {
+  story = Story.new(number)
+  fibs = story.loves(:winifred).filter(topic => not story.loves(:norbert).has(topic))
+  cost = if additions.any(addition => addition.has_fib) { 2 } else { 0 }
+  expect kept_with(story, additions, fibs[0].keywords.cut(' ').0)
+    == kept_with(story, additions, "hats") - cost
+}
+
 test "a letter that doesn't ring true loses its warmth, but not its chill" {
   differences: List<Remark> = [Remark { habit: :commas, found: 9, known: [0] }]
   warm = Judgment {

@@ -43,6 +43,8 @@ The game's `rules` command has the scoring, and `check` has the allowances.
 - Letter 5 or 6 is held up by a flood, and is read just after its writer's next turn. You're told first.
   No warmth is lost for that silence, even if you burn the letter.
 - A writer's own greeting, in their drafts and their note, is number 2 from 12 warmth and 3 from 24.
+- At the meeting no warmth is lost twice. What a fib earned is charged to the fib, and a letter that
+  doesn't ring true loses the rest of what it earned, if that's more than nothing.
 - Once suspicion reaches its limit, a second letter in the same post doesn't lower it.
 - An empty line shows the letter. A line with control characters or invalid UTF-8 is refused.
 - The end of the input ends the game with exit code 0. A bad option or unreadable input gives 2.

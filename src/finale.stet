@@ -64,7 +64,7 @@ fn discuss(edit page: Page, reckoning: Reckoning) {
   page.gap()
   page.scored(reckoning.warmth, "{capitalized(reader.his)} warmth when {reader.he} sat down.")
   for comparison in reckoning.comparisons.sorted_by(each => each.judgment.number) {
-    discuss_letter(edit page, comparison, writer)
+    discuss_letter(edit page, comparison, reckoning)
   }
 
   for fib in reckoning.fibs {
@@ -83,8 +83,8 @@ fn discuss(edit page: Page, reckoning: Reckoning) {
   )
 }
 
-fn discuss_letter(edit page: Page, comparison: Comparison, writer: Person) {
-  judgment = comparison.judgment
+fn discuss_letter(edit page: Page, comparison: Comparison, reckoning: Reckoning) {
+  (judgment, writer) = (comparison.judgment, reckoning.writer)
   quoted = "Letter {judgment.number}: '{memorable(judgment.letter)}'"
   if comparison.rings_true() {
     page.item("       ", "\"{quoted} {recognition(judgment.number)}\"")
@@ -94,7 +94,10 @@ fn discuss_letter(edit page: Page, comparison: Comparison, writer: Person) {
   differences =
     comparison.differences.map(remark => "It has {report.difference(remark, writer, "your note")}.")
 
-  page.scored(-comparison.cost(), "\"{quoted} That isn't you. {differences.join(" ")}\"")
+  page.scored(
+    -comparison.cost(reckoning.fibs),
+    "\"{quoted} That isn't you. {differences.join(" ")}\"",
+  )
 }
 
 // Prefers a sentence about a topic, which is most likely to be the player's own.

@@ -20,8 +20,10 @@ pub data Comparison { judgment: Judgment, differences: List<Remark> }
 pub fn Comparison.rings_true(self) -> Bool { @differences.is_empty() }
 
 // The warmth from a letter that doesn't ring true was for somebody else. Its chill stays.
-pub fn Comparison.cost(self) -> Int {
-  if @rings_true() { 0 } else { max(@judgment.warmth(), 0) }
+// What it earned by fibbing is left out, since the fibs lose that.
+pub fn Comparison.cost(self, fibs: [Fib]) -> Int {
+  if @rings_true() { return 0 }
+  max(@judgment.warmth() - fibs.sum(fib => earned_by(fib.topic, @judgment)), 0)
 }
 
 // A love that the letters claimed to share, and that their writer doesn't.
@@ -38,7 +40,7 @@ pub data Reckoning {
 }
 
 pub fn Reckoning.kept(self) -> Int {
-  @warmth - @suspicion - @comparisons.sum(each => each.cost()) - @fibs.sum(fib => fib.cost)
+  @warmth - @suspicion - @comparisons.sum(each => each.cost(@fibs)) - @fibs.sum(fib => fib.cost)
 }
 
 pub fn reckoning(post: Correspondence, writer: Person) -> Reckoning {
@@ -53,7 +55,7 @@ pub fn reckoning(post: Correspondence, writer: Person) -> Reckoning {
   comparisons = reader.opened.map(judgment => compare(judgment, writer, note))
   fibs = reader.shared_loves()
     .filter(topic => not post.story.loves(writer).has(topic))
-    .map(topic => Fib { topic, cost: fib_cost + earned_by(topic, comparisons) })
+    .map(topic => Fib { topic, cost: fib_cost + reader.opened.sum(each => earned_by(topic, each)) })
 
   Reckoning {
     writer,
@@ -80,11 +82,9 @@ fn compare(judgment: Judgment, writer: Person, note: Letter) -> Comparison {
   Comparison { judgment, differences: remarks.filter(remark => remark.is_glaring(writer)) }
 }
 
-// This leaves out the letters that don't ring true, whose warmth is lost already.
-fn earned_by(topic: Topic, comparisons: [Comparison]) -> Int {
-  comparisons
-    .filter(each => each.rings_true())
-    .flat_map(each => each.judgment.reactions)
+// The warmth that a letter earned by speaking up for the topic.
+fn earned_by(topic: Topic, judgment: Judgment) -> Int {
+  judgment.reactions
     .filter(
       reaction => reaction is :mentioned(named, :delighted | :pleased_again) and named == topic
     )

@@ -106,8 +106,8 @@ test "a letter that doesn't ring true loses its warmth, but not its chill" {
   }
 
   cold = Judgment { ..warm, reactions: [:ignored(:fear)] }
-  expect Comparison { judgment: warm, differences }.cost() == 3
-  expect Comparison { judgment: cold, differences }.cost() == 0
+  expect Comparison { judgment: warm, differences }.cost([]) == 3
+  expect Comparison { judgment: cold, differences }.cost([]) == 0
 }
 
 // Each pair is a reader's warmth, and how much of it they keep.

@@ -254,13 +254,17 @@ fn Heart.reckon(
     }
 
     quoted = "\"Letter {reading.letter.number}: '…'"
+    var honest_warmth = reading.warmth
+    for topic, gain in reading.gains {
+      edit cost = fib_costs.get(topic) else continue
+      cost += gain
+      honest_warmth -= gain
+    }
+
     if differences.is_empty() {
       shown.push("{quoted} …")
-      for topic, gain in reading.gains {
-        if edit fib_costs.get(topic) is some(cost) { cost += gain }
-      }
     } else {
-      lost = max(reading.warmth, 0)
+      lost = max(honest_warmth, 0)
       kept -= lost
       shown.push("{signed(-lost)} {quoted} That isn't you.{differences}\"")
     }

@@ -235,8 +235,8 @@ test "careful and careless players meet every outcome, and each is as the model 
     "letter 6 came out of the flood",
     "-2 Norbert waits…",
     "-2 Winifred waits…",
-    "-2 \"And I am so glad…",
     "-6 \"And I am so glad…",
+    "-7 \"And I am so glad…",
     "-… pencil away.",
     "THE END: More Than Adequate",
     "THE END: Walking Out",

@@ -29,6 +29,11 @@ test "a stray mark after a sentence brings no second stop, and leaves a question
   expect sentences("Do you? :)") == ["Do you? :)"] and is_question("Do you? :)")
 }
 
+test "a question is still a question inside square brackets, or with a smile after it" {
+  question = each("[Do you?]", "Do you?:)", "Do you?🙂", "Do you?\u{200b}")
+  expect sentences("{question} I do") == [question, "I do."] and is_question(question)
+}
+
 table Piece | text: Str {
   word      | "drain"
   accented  | "é"

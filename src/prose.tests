@@ -34,6 +34,26 @@ test "a question is still a question inside square brackets, or with a smile aft
   expect sentences("{question} I do") == [question, "I do."] and is_question(question)
 }
 
+test "whatever mark, symbol or invisible character follows a stop, the sentence has ended" {
+  for code in 0..0x20000 {
+    c = Char.of(u32(code)) else continue
+    is_mark = unicode.is_punctuation_or_symbol(c) or unicode.is_default_ignorable(c)
+    if not is_mark or ".?!,;:".chars.any(each => each == c) { continue }
+    if unicode.category(c) is :dash_punctuation { continue }
+    for stop in [".", "?", "!"] {
+      expect sentences("Go{stop}{c} So{stop}{c}") == ["Go{stop}{c}", "So{stop}{c}"]
+      expect is_question("Go{stop}{c}") == (stop == "?")
+    }
+  }
+}
+
+test "a pause after a stop carries the sentence on" {
+  text = "Pens, etc.{each(",", ";", ":", "-", "—")}{each("", "\"", "”")} and so on."
+  expect sentences(text) == [text]
+}
+
+expect not is_question("I see a tree (or is it a bush?).")
+
 table Piece | text: Str {
   word      | "drain"
   accented  | "é"
@@ -67,6 +87,18 @@ test "each sentence is as it was typed, apart from its spacing, its capital and 
   stop = if marks.contains(". ") or marks.contains("? ") { "" } else { "." }
   expect unicode.lower(shown) == unicode.lower("{spaced}{stop}")
   expect shown.count("Mr.") == typed.count("Mr.") and shown.count("rain") == typed.count("rain")
+}
+
+test "a character that can't be seen moves no sentence's end, and hides no question" (
+  before: List<Piece>,
+  after: List<Piece>,
+) {
+  readings = ["", "\u{200b}"].map(hidden => {
+    text = [before, after].map(pieces => pieces.map(piece => piece.text).join("")).join(hidden)
+    sentences(text).map(sentence => (words(sentence), is_question(sentence)))
+  })
+
+  expect readings[0] == readings[1]
 }
 
 test "any text gives sentences that have words" (text: Text) {

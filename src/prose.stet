@@ -4,9 +4,6 @@ import unicode
 // A full stop after one of these doesn't end a sentence.
 const titles: List<Text> = ["mr", "mrs", "ms", "dr", "st"]
 
-// These may follow the mark that ends a sentence.
-const closers: List<Char> = ['"', '\'', ')', '”', '’']
-
 // Pasted text can bring these with it, such as a soft hyphen or a space with no width.
 fn is_invisible(c: Char) -> Bool { c > '~' and unicode.is_default_ignorable(c) }
 
@@ -80,10 +77,19 @@ pub fn is_form_of(word: Str, keyword: Str) -> Bool {
   word.strip_prefix(keyword) is some(ending) and (ending is "" | "s" | "'s")
 }
 
-// Returns the run of full stops, question marks and exclamation marks that the text ends with.
-fn final_marks(text: Str) -> Str {
-  (unquoted, _) = unicode.split_suffix_where(text, c => closers.has(c))
-  unicode.split_suffix_where(unquoted, c => c is '.' | '?' | '!').1
+fn is_stop(c: Char) -> Bool { c is '.' | '?' | '!' }
+
+fn is_pause(c: Char) -> Bool { (c is ',' | ';' | ':') or is_stroke(c) }
+
+fn is_quote(c: Char) -> Bool { c is '"' | '\'' | '”' | '’' }
+
+// Returns the last run of stops after the piece's last word. There are none if the piece ends in a
+// pause, as "etc.," does.
+fn final_marks(piece: Str) -> Str {
+  (unquoted, _) = unicode.split_suffix_where(piece, c => is_quote(c) or is_invisible(c))
+  if not unicode.split_suffix_where(unquoted, is_pause).1.is_empty() { return "" }
+  (stopped, _) = unicode.split_suffix_where(unquoted, c => not (is_stop(c) or is_word_char(c)))
+  unicode.split_suffix_where(stopped, c => is_stop(c) or is_invisible(c)).1
 }
 
 // Returns the marks that end the sentence, which stray ones may follow, as in "Do you? :)".
@@ -95,7 +101,8 @@ fn stops_of(sentence: Str) -> Text {
 pub fn is_question(sentence: Str) -> Bool { stops_of(sentence).has('?') }
 
 fn ends_with_title(piece: Str) -> Bool {
-  stem = piece.strip_suffix(".") else return false
+  seen = unicode.split_where(piece, is_invisible).join("")
+  stem = seen.strip_suffix(".") else return false
   titles.has(unicode.split_suffix_where(stem, is_in_word).1.lower_ascii())
 }
 

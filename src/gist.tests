@@ -11,6 +11,7 @@ expect said("I am not at all fond of the sea.") == [(:sea, :scorns)]
 expect said("I have never liked beaches.") == [(:sea, :scorns)]
 expect said("I always hated waltzes.") == [(:dancing, :scorns)]
 expect said("The sea is never dull.") == [(:sea, :tells)]
+expect said("Moths aren't dull.") == [(:moths, :tells)]
 
 expect topic_asked(Letter.of(1, "I bake. Do you swim? Do you dance?")) == :sea
 expect topic_asked(Letter.of(1, "I bake. Are you well?")) is none

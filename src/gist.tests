@@ -22,6 +22,19 @@ expect not answers(Letter.of(1, "What did you have for breakfast?"), :breakfast)
 
 expect shop_talk(Letter.of(1, "Drains and gutters. An umbrella. A pipe."), :norbert) == 2
 
+test "a shortened \"not\" means the same as the word, before any word of liking or scorn" {
+  verbs = "is are was were has have had do does did could would should must might need ought dare"
+  for verb in verbs.words() {
+    for word in "{liking_words} {scornful_words}".words() {
+      in_full = said("Moths {verb} not {word}.")
+      expect said("Moths {verb}n't {word}.") == in_full
+      expect said("Moths {verb}n’t {word}.") == in_full
+    }
+  }
+}
+
+expect said("I {each("can't", "won't", "shan't", "cannot")} abide moths.") == [(:moths, :scorns)]
+
 test "no keyword has two meanings" {
   lists = Topic.all.map(topic => topic.keywords)
     + Question.all.map(question => question.keywords)

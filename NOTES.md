@@ -40,7 +40,8 @@ The game's `rules` command has the scoring, and `check` has the allowances.
 - If a letter asks about a topic, the reader's next draft replies truthfully to the first such question.
   If two letters come together, that's the first that they read.
 - A sentence is rude about its topics if it has a word such as "hate" or "dull", or one such as "like"
-  within three words after a "not" or a "never". Rudeness anywhere in a letter outweighs praise.
+  within three words after a "not", "n't", "no" or "never". There "dull" isn't rude. Rudeness anywhere
+  in a letter outweighs praise.
 - Letter 5 or 6 is held up by a flood, and is read just after its writer's next turn. You're told first.
   No warmth is lost for that silence, even if you burn the letter.
 - A writer's own greeting, in their drafts and their note, is number 2 from 12 warmth and 3 from 24.

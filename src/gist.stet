@@ -44,7 +44,6 @@ pub data Mention { topic: Topic, stance: Stance }
 // A reader takes in only this many topics from a letter, so listing them all gains nothing.
 pub const max_topics = 2
 
-const negations = "not no never cannot can't don't doesn't didn't won't"
 const liking_words = "like liked love loved care cared enjoy enjoyed fond keen abide stand bear"
 
 const scornful_words =
@@ -64,12 +63,16 @@ fn has_keyword(sentence: Str, keywords: Str) -> Bool {
   prose.words(sentence).any(word => is_among(word, keywords))
 }
 
+fn is_negation(word: Str) -> Bool {
+  (word is "not" | "no" | "never" | "cannot") or word.ends_with("n't")
+}
+
 fn stance_of(sentence: Str) -> Stance {
   if prose.is_question(sentence) { return :asks }
 
   words = prose.words(sentence)
   for at, word in words {
-    is_negated = words[..at].last_items(negation_reach).any(before => negations.words().has(before))
+    is_negated = words[..at].last_items(negation_reach).any(before => is_negation(before))
     if is_among(word, if is_negated { liking_words } else { scornful_words }) { return :scorns }
   }
 

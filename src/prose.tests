@@ -109,3 +109,4 @@ expect with_phrase_replaced("This drain is a drain.", "DRAIN", "moth") == "This 
 expect with_phrase_replaced("This is it.", "is", "was") == "This was it."
 expect with_phrase_replaced("Well, café, yes.", ", yes", "") == "Well, café."
 expect with_phrase_replaced("Drains.", "drain", "moth") is none
+expect with_phrase_replaced("I'm sure I can.", "I", "we") == "I'm sure we can."

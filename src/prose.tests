@@ -110,3 +110,30 @@ expect with_phrase_replaced("This is it.", "is", "was") == "This was it."
 expect with_phrase_replaced("Well, café, yes.", ", yes", "") == "Well, café."
 expect with_phrase_replaced("Drains.", "drain", "moth") is none
 expect with_phrase_replaced("I'm sure I can.", "I", "we") == "I'm sure we can."
+
+// Swaps the first word that's `from` alone, and expects all the other words to stay as they were.
+fn expect_whole_word_swapped(text: Str, from: Str, to: Str) {
+  var expected = words(text)
+  swapped = with_phrase_replaced(text, from, to)
+  if expected.find(from) is some(at) {
+    expected[at] = to
+    expect swapped.map(changed => words(changed)) == expected
+  } else {
+    expect swapped is none
+  }
+}
+
+test "a swap takes the first whole word, as the words are counted, and no part of another" {
+  bits = ["", "i", "1", " ", "'", "’", "-", ",", ".", "\u{301}", "\u{200b}"]
+  for first in bits {
+    for second in bits {
+      for third in bits {
+        for (from, to) in [("i", "u"), ("1", "2")] {
+          beside = "{first}{second}{third}"
+          expect_whole_word_swapped("{from}{beside}", from, to)
+          expect_whole_word_swapped("{beside}{from} {from}", from, to)
+        }
+      }
+    }
+  }
+}

@@ -26,7 +26,8 @@ The game's `rules` command has the scoring, and `check` has the allowances.
   Mrs., Ms., Dr. or St. Other marks may come before that space, unless they end in a comma, colon,
   semicolon or dash, as in "etc.,". What you type gets a capital and a full stop if it lacks them.
   Stray marks stay with the sentence before them, so "Do you? :)" is still a question.
-- "Don't", "tea-room" and "1,000" are one word each. Words a sentence is rounded to the nearest.
+- "Don't", "tea-room" and "1,000" are one word each, and `swap` never takes part of a word.
+- Words a sentence is rounded to the nearest.
 - An accent is part of its word, and a character that can't be seen isn't counted and splits no word.
 - A run of hyphens or long dashes is one dash, but a single hyphen that touches a word is none.
 - Round, square and curly brackets are alike. A letter has as many as it opens or closes, whichever

@@ -17,10 +17,17 @@ fn is_word_char(c: Char) -> Bool {
 
 fn is_in_word(c: Char) -> Bool { is_word_char(c) or is_accent(c) }
 
-// Returns the characters that can be seen, without any accent that has no word to sit on.
+// A printer's apostrophe is the same as the one on the keyboard.
+fn plain(c: Char) -> Char {
+  if c == '’' { '\'' } else { c }
+}
+
+// Returns the characters that can be seen, in their plain forms, without any accent that has no
+// word to sit on.
 fn legible(text: Str) -> List<Char> {
   var chars = text.char_list(), previous = ' '
   if text.is_ascii() { return chars }
+  for edit c in chars { c = plain(c) }
   chars.retain(c => {
     if is_invisible(c) or (is_accent(c) and not is_in_word(previous)) { return false }
     previous = c
@@ -32,9 +39,12 @@ fn legible(text: Str) -> List<Char> {
 
 fn has_word(text: Str) -> Bool { text.chars.any(is_word_char) }
 
-// Whether the middle character belongs to a word, as in "don't", "tea-room" and "1,000".
-fn joins(before: Char, middle: Char, after: Char) -> Bool {
-  match middle {
+// Whether a legible character belongs to a word, as all do in "don't", "tea-room" and "1,000".
+fn is_part_of_word(chars: [Char], at: Size) -> Bool {
+  if is_in_word(chars[at]) { return true }
+  if not 0 < at < chars.size - 1 { return false }
+  (before, after) = (chars[at - 1], chars[at + 1])
+  match chars[at] {
     '\'' | '-' => is_in_word(before) and is_in_word(after)
     '.' | ',' | ':' => unicode.is_digit(before) and unicode.is_digit(after)
     else => false
@@ -43,10 +53,10 @@ fn joins(before: Char, middle: Char, after: Char) -> Bool {
 
 // Returns the words in lower case, without the punctuation around them.
 pub fn words(text: Str) -> List<Text> {
-  chars = legible(unicode.lower(unicode.nfc(text)).replace("’", "'"))
+  chars = legible(unicode.lower(unicode.nfc(text)))
   var found = List<Text>(), word = ""
   for at, c in chars {
-    if is_in_word(c) or (0 < at < chars.size - 1 and joins(chars[at - 1], c, chars[at + 1])) {
+    if is_part_of_word(chars, at) {
       word.push_char(c)
     } else if not word.is_empty() {
       found.push(replace(edit word, ""))
@@ -153,20 +163,29 @@ pub fn with_phrase_replaced(text: Str, phrase: Str, replacement: Str) -> Text? {
     }
   }
 
+  is_mid_word = mid_word_offsets(text)
   for at in 0..text.size {
     candidate = text.slice(at, at + phrase.size) else continue
-    (before, after) = (text[..at], text[at + phrase.size..])
-    if unicode.equals_no_case(candidate, phrase)
-        and not splits_word(before, text[at..])
-        and not splits_word(text[..at + phrase.size], after) {
-      return "{before}{replacement}{after}"
+    if is_mid_word[at] or is_mid_word[at + phrase.size] { continue }
+    if unicode.equals_no_case(candidate, phrase) {
+      return "{text[..at]}{replacement}{text[at + phrase.size..]}"
     }
   }
 
   none
 }
 
-fn splits_word(before: Str, after: Str) -> Bool {
-  var ending = before
-  ending.next_back() is some(last) and is_word_char(last) and has_word(after.first_chars(1))
+// For each offset in the text, up to its end, says whether a cut there would split a word.
+fn mid_word_offsets(text: Str) -> List<Bool> {
+  chars = legible(text)
+  var is_mid_word = List.filled(text.size + 1, false), passed = 0
+  for (offset, c) in unicode.char_indices(text) {
+    if passed == chars.size { break }
+    is_mid_word[offset] =
+      passed > 0 and is_part_of_word(chars, passed - 1) and is_part_of_word(chars, passed)
+
+    if plain(c) == chars[passed] { passed += 1 }  // Any other character isn't legible.
+  }
+
+  is_mid_word
 }

@@ -21,3 +21,8 @@ test "a dash counts once, wherever it stands and however long it is" {
 expect Letter.of(1, "Well - - - no").count(:asides) == 3
 expect Letter.of(1, "A tea-room at -5, pre- and post-war").count(:asides) == 0
 expect Letter.of(1, "It [was] \{so}. (Yes. It was.) Oh :)").count(:asides) == 4
+
+test "a printer's hyphen is a hyphen" {
+  expect Letter.of(1, "A tea\u{2011}room").word_count() == 2
+  expect Letter.of(1, "It is \u{2010} so").count(:asides) == 1
+}

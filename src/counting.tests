@@ -90,6 +90,14 @@ test "any two pieces are counted as they're printed, inside a word or on their o
   }
 }
 
+test "all of Unicode's general punctuation is counted as it's printed" {
+  for code in 0x2000..0x2070 {
+    c = Char.of(u32(code)) else panic("not a character")
+    if c.is_unsafe_to_print() { continue }
+    expect_true_counts("So{c}on. So {c} on. So{c}{c}on. So {c}on. Duly{c}duly. 1{c}0.")
+  }
+}
+
 // The game refuses a line that has a character that's unsafe to print.
 test "any text that can be typed is counted as it's printed" (text: Text) {
   var typed = "I "

@@ -18,16 +18,17 @@ pub fn printed_sentences(lines: [Text]) -> List<Text> {
 }
 
 // Copies out what can be seen, in ASCII. Any other letter is an x, a digit is a 9, a long dash is
-// two hyphens, and brackets are round.
+// two hyphens, and brackets are round. It asks Unicode which general punctuation is a stroke.
 fn fair_copy(printed: Str) -> Text {
   var fair = "  "
   for c in printed.chars {
     if unicode.is_default_ignorable(c) { continue }
     is_accent = unicode.category(c).label.starts_with("M")
+    is_stroke = '\u{2000}' <= c <= '\u{206f}' and unicode.category(c) is :dash_punctuation
     fair.add(match c {
       _ if is_accent => if is_alphanumeric(fair[fair.size - 1]) { "x" } else { "" }
       _ if unicode.is_digit(c) => "9"
-      '‒' | '–' | '—' | '―' => "--"
+      _ if is_stroke => if c < '‒' { "-" } else { "--" }
       '[' | '{' => "("
       ']' | '}' => ")"
       '’' => "'"

@@ -17,9 +17,11 @@ fn is_word_char(c: Char) -> Bool {
 
 fn is_in_word(c: Char) -> Bool { is_word_char(c) or is_accent(c) }
 
-// A printer's apostrophe is the same as the one on the keyboard.
-fn plain(c: Char) -> Char {
-  if c == '’' { '\'' } else { c }
+// A printer's apostrophe and hyphens are the same as those on the keyboard.
+table plain(c: Char) -> Char {
+  '’'                      => '\''
+  '\u{2010}' or '\u{2011}' => '-'
+  else                     => c
 }
 
 // Returns the characters that can be seen, in their plain forms, without any accent that has no
@@ -89,7 +91,7 @@ pub fn is_form_of(word: Str, keyword: Str) -> Bool {
 
 fn is_stop(c: Char) -> Bool { c is '.' | '?' | '!' }
 
-fn is_pause(c: Char) -> Bool { (c is ',' | ';' | ':') or is_stroke(c) }
+fn is_pause(c: Char) -> Bool { (c is ',' | ';' | ':') or is_stroke(plain(c)) }
 
 fn is_quote(c: Char) -> Bool { c is '"' | '\'' | '”' | '’' }
 

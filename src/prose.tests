@@ -19,6 +19,7 @@ expect sentences("Ask Mr. Tapp. He said \"No!\" Why?")
 
 expect sentences("Ask him (Mr. Tapp) on the 1st. Do") == ["Ask him (Mr. Tapp) on the 1st.", "Do."]
 expect sentences("... well ! ! So be it") == ["... well ! !", "So be it."]
+expect sentences("\"hello there. (so it is)") == ["\"Hello there.", "(So it is)."]
 expect sentences("?!").is_empty() and sentences("").is_empty()
 
 expect is_question("Really?!") and is_question("(Do you?)")

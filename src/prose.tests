@@ -102,6 +102,15 @@ test "a character that can't be seen moves no sentence's end, and hides no quest
   expect readings[0] == readings[1]
 }
 
+test "a sentence gets its capital, whatever marks its first word begins with" (marks: Text) {
+  var before = ""
+  for c in "({marks}".chars {
+    if unicode.is_punctuation_or_symbol(c) { before.push_char(c) }
+  }
+
+  expect sentences("{before}élan vital") == ["{before}Élan vital."]
+}
+
 test "any text gives sentences that have words" (text: Text) {
   for sentence in sentences(text) { expect not words(sentence).is_empty() }
 }

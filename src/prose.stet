@@ -130,7 +130,8 @@ pub fn capitalized(text: Str) -> Text {
 // Gives a sentence its capital letter and its full stop, if it lacks them.
 fn tidied(sentence: Str) -> Text {
   stop = if stops_of(sentence).is_empty() { "." } else { "" }
-  "{capitalized(sentence)}{stop}"
+  (marks, rest) = unicode.split_prefix_where(sentence, c => not (is_word_char(c) or c == ' '))
+  "{marks}{capitalized(rest)}{stop}"
 }
 
 // Splits text into tidy sentences, each of which has a word. Stray marks stay with the sentence

@@ -149,6 +149,16 @@ test "the letters that can be reread are the ones that were read" {
   expect not reply.contains("Kippers") and not reply.contains("Bacon")
 }
 
+test "a letter from the flood is reread after the two that it was compared with" {
+  var game = Game.new(1)
+  _ = game.enter(["send"; 3])
+  report = game.enter(["add Oh{", oh".repeat(11)}", "send", "send", "cut 2", "send"])
+  expect report.contains("This has 26 commas, where the two before had 16 and 13.")
+
+  headings = game.enter(["letters"]).split_text("=== Letter ")[1..]
+  expect headings.map(each => "{each.cut(' ').0}").join(" ") == "1 2 3 4 5 7 8 6"
+}
+
 test "looking things up changes nothing" {
   var game = Game.new(1)
   reply = game.enter([each("show", "greet", "check", "notes", "letters", "rules", "help")])

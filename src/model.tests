@@ -43,6 +43,11 @@ pub fn Model.new(story: Story, his_first: Summary, her_first: Summary) -> Model 
 
 pub fn Model.has_found_out(self, reader: Person) -> Bool { @hearts[Int(reader)].suspicion >= 8 }
 
+// The letters that the reader has read, in the order that their remarks go by.
+pub fn Model.letters_read(self, reader: Person) -> List<Summary> {
+  @hearts[Int(reader)].readings.map(reading => reading.letter)
+}
+
 pub fn Model.own_greeting(self, writer: Person) -> Int {
   1 + [12, 24].count(step => @hearts[Int(writer)].warmth >= step)
 }

@@ -125,6 +125,20 @@ fn expect_verdicts(lines: [Text], expected: [Text]) {
   expect shown.size == expected.size
 }
 
+// A player can check a remark only if `letters` has what was compared, in the same order.
+fn expect_letters(lines: [Text], model: Model) {
+  for writer in Person.all {
+    var shown = List<(Int, List<Int>)>()
+    for at, line in lines {
+      if not matches(line, "=== Letter … of 10: {writer.first_name} to …") { continue }
+      number = line.words().list()[2].to_int() else panic("not a number")
+      shown.push((number, counts_in(lines[at + 2..], writer)))
+    }
+
+    expect shown == model.letters_read(writer.other()).map(letter => (letter.number, letter.counts))
+  }
+}
+
 // Returns all the verdicts that were expected, and were shown.
 fn play(story_number: Int, plans: [Plan]) -> List<Text> {
   story = Story.new(story_number)
@@ -172,6 +186,7 @@ fn play(story_number: Int, plans: [Plan]) -> List<Text> {
     checked += expected
     expect game.is_over == (model.has_found_out(reader) or number == 10)
     if game.is_over { break }
+    expect_letters(game.respond("letters").lines, model)
   }
 
   // Whatever the model says, nobody disowns a letter that was left alone.

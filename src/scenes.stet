@@ -5,6 +5,7 @@ import ./letter { Letter }
 import ./page { Page, listed }
 import ./post { Correspondence }
 import ./prose { capitalized }
+import ./reader { Judgment }
 import ./story { LetterNumber, Story, last_letter, writer_of }
 
 pub fn opening(edit page: Page, post: Correspondence) {
@@ -110,10 +111,20 @@ table evidence(person: Person, topic: Topic) -> Str {
   :winifred | :bicycles  => "She tests every one that is handed in, for miles."
 }
 
-// Shows each letter as its reader had it, in the order that they were written.
+// Shows each letter as its reader had it. One that was overtaken comes after the one that overtook
+// it, since remarks on style go by the order of reading.
 pub fn letters_read(edit page: Page, post: Correspondence) {
-  opened = Person.all.flat_map(person => post.reader(person).opened)
-  for judgment in opened.sorted_by(each => each.number) {
+  var placed = List<(Int, Judgment)>()
+  for person in Person.all {
+    var latest = 0
+    for judgment in post.reader(person).opened {
+      latest = max(latest, judgment.number)
+      placed.push((latest, judgment))
+    }
+  }
+
+  page.paragraph("Each one's letters are in the order that they were read.")
+  for (_, judgment) in placed.sorted_by(each => each.0) {
     letter_heading(edit page, judgment.number)
     show_letter(edit page, judgment.letter, writer_of(judgment.number))
   }

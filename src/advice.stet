@@ -80,6 +80,7 @@ pub fn counts(edit page: Page, reader: Reader, letter: Letter, draft: Letter) {
 
   page.gap()
   page.line(unicode.format_table(rows, [:left, :right, :right, :right, :right]))
+  page.line("(Apart from the greeting, only the numbered sentences are counted.)")
 }
 
 // Lists what's known so far of who loves what, and the words that bring each topic up.

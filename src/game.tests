@@ -59,7 +59,9 @@ test "the aunts say what the letter amounts to" {
 
 test "check sets the counts side by side" {
   var game = Game.new(1)
-  expect game.enter(["cut 2", "check"]).contains("\"adequate\" 2 3 2-4 3 ")
+  reply = game.enter(["cut 2", "check"])
+  expect reply.contains("\"adequate\" 2 3 2-4 3 ")
+  expect reply.contains("only the numbered sentences are counted")
 }
 
 test "the notes give away only what gossip and the letters have shown" {

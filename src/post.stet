@@ -67,6 +67,13 @@ pub fn Correspondence.is_finished(self) -> Bool { @next > last_letter }
 
 // Returns the reader who has seen through the aunts, if either has.
 pub fn Correspondence.discoverer(self) -> Person? {
+  // Only suspicion gives the aunts away, and enough of it always does.
+  claim if result is some(person) {
+    @reader(person).suspicion() >= suspicion_limit
+  } else {
+    @norbert.suspicion() < suspicion_limit and @winifred.suspicion() < suspicion_limit
+  }
+
   Person.all.first_where(person => @reader(person).suspicion() >= suspicion_limit)
 }
 

@@ -25,6 +25,12 @@ fn stands_out(found: Size, known: [Size], margin: Int) -> Bool {
 
 // A glaring change is more than twice the allowance.
 pub fn Remark.is_glaring(self, writer: Person) -> Bool {
+  // It's that far from every letter that the reader remembers, and on the same side of them all.
+  claim result
+    == (@known.size > 0
+      and ((every count in @known { @found > count + 2 * allowance(writer, @habit) })
+        or (every count in @known { @found < count - 2 * allowance(writer, @habit) })))
+
   stands_out(@found, @known, 2 * allowance(writer, @habit))
 }
 

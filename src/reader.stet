@@ -86,6 +86,11 @@ pub fn Reader.read(
   claim @writer == old @writer and @loves == old @loves and @silences == old @silences
   claim result.reactions == reactions_after(old @opened, letter, @writer, @loves, question)
 
+  // An answer and this reader's own loves are rewarded, and every point goes into their warmth.
+  claim warmth.rewards_answer(result.reactions) == gist.answers(letter, question)
+  claim warmth.rewards_loves(result.reactions, letter, @loves)
+  claim @warmth() == (old self).warmth() + result.reactions.sum(reaction => reaction.warmth())
+
   reactions = reactions_after(@opened, letter, @writer, @loves, question)
   judgment = Judgment { number, letter, remarks: @remarks_on(letter), reactions }
   @opened.push(judgment)

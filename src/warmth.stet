@@ -83,19 +83,10 @@ fn reaction_to(mention: Mention, hopes: Hopes) -> Reaction {
 
 pub fn reactions_to(letter: Letter, writer: Person, hopes: Hopes) -> List<Reaction> {
   // An answer always earns warmth, and nothing else is taken for one.
-  claim gist.answers(letter, hopes.question)
-    == result.any(reaction => reaction is :answered(_) and reaction.warmth() > 0)
+  claim gist.answers(letter, hopes.question) == rewards_answer(result)
 
   // So does telling of something that the reader loves.
-  claim every mention in gist.mentions(letter) {
-    if mention.stance is :tells and hopes.loves.has(mention.topic) {
-      result.any(
-        reaction => reaction is :mentioned(topic, _)
-          and topic == mention.topic
-          and reaction.warmth() > 0
-      )
-    }
-  }
+  claim rewards_loves(result, letter, hopes.loves)
 
   is_answered = gist.answers(letter, hopes.question)
   var reactions: List<Reaction> = [
@@ -109,4 +100,20 @@ pub fn reactions_to(letter: Letter, writer: Person, hopes: Hopes) -> List<Reacti
   if letter.fondness > 1 { reactions.push(:greeted(letter.fondness)) }
   if pace_of(letter, writer) is some(pace) { reactions.push(:paced(pace)) }
   reactions
+}
+
+pub spec fn rewards_answer(reactions: [Reaction]) -> Bool {
+  reactions.any(reaction => reaction is :answered(_) and reaction.warmth() > 0)
+}
+
+pub spec fn rewards_loves(reactions: [Reaction], letter: Letter, loves: [Topic]) -> Bool {
+  every mention in gist.mentions(letter) {
+    if mention.stance is :tells and loves.has(mention.topic) {
+      reactions.any(
+        reaction => reaction is :mentioned(topic, _)
+          and topic == mention.topic
+          and reaction.warmth() > 0
+      )
+    }
+  }
 }

@@ -205,6 +205,16 @@ test "any game goes as the model says" (story: Int, plans: [Plan; 8]) {
   _ = play(story, plans)
 }
 
+// The fixed games below don't land on each side of every threshold, so these do.
+test "each length of sentence earns what the model says" {
+  step = Step(each(0..=9))
+  (his, hers) = (step, Step(-step))
+  _ = play(1, [his, hers].map(change => {
+    shifts: Shifts = [(:sentence_length, change)]
+    Plan { fate: :rewritten, answer: :given, sayings: [], shop_talk: 0, shifts }
+  }))
+}
+
 // Plans a letter as a player might who takes this much care, out of 10.
 fn draw_plan(edit rng: random.Rng, care: Int, story: Story) -> Plan {
   shared = story.loves(:norbert).filter(topic => story.loves(:winifred).has(topic))

@@ -8,6 +8,16 @@
 - Does "the same correspondence" include who the couple are? Here it does. Their interests are fixed
   by the story's number, so the same letter can earn different warmth in another story. Remarks on
   style don't depend on the story.
+- Should the aunts warn about the letter behind the flood again, on the turn that it arrives? Here they
+  judge only the letter on the desk, so "The style will pass" can be followed at once by a discovery.
+  They could judge both.
+- Should a question count if it never arrived? Here a writer waits for an answer to the one that they
+  drafted, even if it was cut, burned or held up by the flood. It could be dropped instead.
+- How much English should a reader understand? Here they know fixed lists of words, so "It is in May"
+  and "I see two churches" answer nothing, "Moths bored me" is praise, and "I could not love moths more"
+  is rude. The aunts say so before you send. The lists could be longer, but would still have an edge.
+- Should other scripts' punctuation count? Here only the plain marks do, so "？" makes no question,
+  "…" ends no sentence and "，" is no comma. They could be read as the plain ones.
 
 ## Rules that must always hold
 1. Nobody suspects me because of a letter that they haven't read.
@@ -19,6 +29,7 @@
 6. At the meeting, a letter that has drifted too far is found out, however gradually it got there,
    and a letter that I left alone never is.
 7. A slip in typing a command never costs me my work or my turn.
+8. Claiming a love that the writer doesn't share never pays at the meeting.
 
 ## Other rules
 The game's `rules` command has the scoring, and `check` has the allowances.
@@ -32,12 +43,11 @@ The game's `rules` command has the scoring, and `check` has the allowances.
 - A run of hyphens or long dashes is one dash, but a single hyphen that touches a word is none.
 - Round, square and curly brackets are alike. A letter has as many as it opens or closes, whichever
   is more, so a pair counts once.
-- Only the plain comma, exclamation mark and semicolon are counted, and not those of other scripts.
+- A printer's apostrophe or hyphen is the same as the keyboard's.
 - The greeting is one of five, and brings its own farewell. Neither counts toward any other habit.
 - Both writers' pet words are counted in both writers' letters, so borrowing one is noticed too.
 - A reader knows the voice of the last two letters that they read, in the order of reading. Going back
   to the old voice can be noticed as well, even in a draft that you leave alone.
-- A writer waits for an answer to the question that they drafted, even if you cut it or burned it.
 - If a letter asks about a topic, the reader's next draft replies truthfully to the first such question.
   If two letters come together, that's the first that they read.
 - A sentence is rude about its topics if it has a word such as "hate" or "dull", or one such as "like"

@@ -31,8 +31,8 @@ isn't saved, but the same lines always replay it.
   far below them all, and the range that's worked out for `check` is just what passes. At the meeting,
   it's twice the allowance, from the writer's own note. The allowances themselves are only tested.
 - Letters are compared only with ones that the reader had already read, and suspicion is what the
-  remarks on those add up to, as `rules` tells it. The meeting compares each letter that was read, and
-  no other.
+  remarks on those add up to, as `rules` tells it. The aunts are found out just when it reaches the
+  limit. The meeting compares each letter that was read, and no other.
 - Two readers who have read the same letters from the same writer, in the same order, are equally
   suspicious, and make the same remarks on the next. If it's the same story and the letters have the
   same numbers, each letter earns the same warmth too, and so the totals agree if both have waited in
@@ -43,8 +43,9 @@ isn't saved, but the same lines always replay it.
   after its writer's next turn, which is always before the meeting, unless the game has ended by then.
   Nobody's suspicion moves when a letter is burned or goes into the flood, unless the delayed one
   arrives on that turn.
-- An answer that the reader finds earns warmth, and so does speaking up for something that they love.
-  Finding those in the text is only tested.
+- An answer that the reader finds adds to their warmth, and so does speaking up for something that they
+  love, if they take that topic in. The rest of the letter may still lose more. Finding answers and the
+  first two topics in the text is only tested.
 - A change to a sentence rewrites, adds or cuts just where you said, and leaves the greeting and the
   other sentences as they were. `swap` replaces just the phrase, `greet` changes just the greeting, and
   `reset` brings back the draft. A change is refused only if its sentence or phrase isn't found, or it
@@ -58,6 +59,9 @@ The compiler also checks that no judgment can use the clock, chance or a file.
 ## What's only tested
 - That the counts are those of the letter as it's printed. Drawn text, with odd punctuation, accents and
   invisible characters, is counted again from the page by separate code (src/counting.tests).
+  That takes the sentences as they're numbered, and src/prose.tests checks where they end.
+- That a fib ends 2 worse than idle words in its place, in drawn games.
+- That `letters` shows what the remarks were counted from, in the same order.
 - The amounts of warmth, what's lost at the meeting, the choice of ending, the aunts' warnings, and that
   what's printed is what was judged. Whole games are compared with a separate model, on both writers'
   letters, all ten habits, both floods and every ending (src/whole_games.tests).

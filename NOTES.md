@@ -29,7 +29,7 @@
 6. At the meeting, a letter that has drifted too far is found out, however gradually it got there,
    and a letter that I left alone never is.
 7. A slip in typing a command never costs me my work or my turn.
-8. Claiming a love that the writer doesn't share never pays at the meeting.
+8. After the meeting, no warmth is left from claiming a love that the writer doesn't share.
 
 ## Other rules
 The game's `rules` command has the scoring, and `check` has the allowances.

@@ -60,7 +60,7 @@ The compiler also checks that no judgment can use the clock, chance or a file.
 - That the counts are those of the letter as it's printed. Drawn text, with odd punctuation, accents and
   invisible characters, is counted again from the page by separate code (src/counting.tests).
   That takes the sentences as they're numbered, and src/prose.tests checks where they end.
-- That a fib ends 2 worse than idle words in its place, in drawn games.
+- That a fib ends 2 worse than idle words in its place, in drawn letters of up to two topics.
 - That `letters` shows what the remarks were counted from, in the same order.
 - The amounts of warmth, what's lost at the meeting, the choice of ending, the aunts' warnings, and that
   what's printed is what was judged. Whole games are compared with a separate model, on both writers'

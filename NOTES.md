@@ -1,23 +1,11 @@
 # Notes
 
 ## Open questions about the spec
-- Which letters go unread? The spec doesn't say. Here they are the drafts as they were before you
-  revised them, a letter that you burn, and one that a flood holds up, until it arrives.
-- How can a letter's punctuation be compared with a person across a table? Here both are too shy to
-  speak, so each writes a note on the menu, and the letters are compared with that.
-- Does "the same correspondence" include who the couple are? Here it does. Their interests are fixed
-  by the story's number, so the same letter can earn different warmth in another story. Remarks on
-  style don't depend on the story.
 - Should the aunts warn about the letter behind the flood again, on the turn that it arrives? Here they
   judge only the letter on the desk, so "The style will pass" can be followed at once by a discovery.
   They could judge both.
 - Should a question count if it never arrived? Here a writer waits for an answer to the one that they
   drafted, even if it was cut, burned or held up by the flood. It could be dropped instead.
-- How much English should a reader understand? Here they know fixed lists of words, so "It is in May"
-  and "I see two churches" answer nothing, "Moths bored me" is praise, and "I could not love moths more"
-  is rude. The aunts say so before you send. The lists could be longer, but would still have an edge.
-- Should other scripts' punctuation count? Here only the plain marks do, so "？" makes no question,
-  "…" ends no sentence and "，" is no comma. They could be read as the plain ones.
 
 ## Rules that must always hold
 1. Nobody suspects me because of a letter that they haven't read.
@@ -33,6 +21,10 @@
 
 ## Other rules
 The game's `rules` command has the scoring, and `check` has the allowances.
+- The letters that go unread are the drafts as they were before you revised them, a letter that you
+  burn, and one that the flood holds up, until it arrives.
+- The same correspondence includes the story's number, which fixes the couple's interests, so the same
+  letter can earn different warmth in another story. Remarks on style don't depend on the story.
 - A sentence ends at a full stop, question mark or exclamation mark before a space, except after Mr.,
   Mrs., Ms., Dr. or St. Other marks may come before that space, unless they end in a comma, colon,
   semicolon or dash, as in "etc.,". What you type gets a capital and a full stop if it lacks them.
@@ -56,6 +48,8 @@ The game's `rules` command has the scoring, and `check` has the allowances.
 - Letter 5 or 6 is held up by a flood, and is read just after its writer's next turn. You're told first.
   No warmth is lost for that silence, even if you burn the letter.
 - A writer's own greeting, in their drafts and their note, is number 2 from 12 warmth and 3 from 24.
+- At the meeting both are too shy to speak, so each writes a note on the menu, and the letters are
+  compared with that.
 - At the meeting no warmth is lost twice. What a fib earned is charged to the fib, and a letter that
   doesn't ring true loses the rest of what it earned, if that's more than nothing.
 - Once suspicion reaches its limit, a second letter in the same post doesn't lower it.

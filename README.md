@@ -23,6 +23,11 @@ Type one command to a line. This is a good first turn:
 understand English, so after each change the aunts tell you how the letter will be taken. A game
 isn't saved, but the same lines always replay it.
 
+The readers have two limits:
+- Their keywords are fixed lists. "May" isn't on them, so "It is in May" answers nothing.
+- Only the plain punctuation marks count. "？" makes no question, "…" ends no sentence and "，" is no
+  comma.
+
 ## What's proved
 - A remark on style carries the letter's count of one habit, and the counts in the letters that it
   was compared with, and it differs from every one of them. Counting the text and wording the remark

@@ -49,6 +49,29 @@ test "the aunts warn of just what the reader then notices" {
   expect report.contains(difference) and report.contains("suspicion 1 of 8")
 }
 
+test "the aunts warn when the letter from the flood would give them away" {
+  var game = Game.new(1)
+  _ = game.enter(["send", "cut 2", "cut 2", "cut 2", "send", "send", "send", "send"])
+  passes = "Aunt Hester: \"The style will pass.\""
+  then = "{passes} (Then letter 6 arrives from the flood:)"
+  expect game.enter(["cut 2"]).ends_with("{then} {passes}")
+  expect game.enter(["cut 2"]).ends_with(
+    "{then} Aunt Hester: \"That takes his suspicion to 7 of 8. Do be careful.\" "
+      + "? 15 commas, where the two before had 6 and 10 "
+      + "? 3 uses of 'anyway', where the two before had 0 and 1"
+  )
+
+  warning = "{then} Aunt Hester: \"That takes his suspicion to 11 of 8. We should be found out.\" "
+    + "? 5 sentences, where the two before had 2 and 2 "
+    + "? 15 commas, where the two before had 6 and 6 "
+    + "? 3 exclamation marks, where the two before had 1 and 1 "
+    + "? 3 uses of 'anyway', where the two before had 0 and 0"
+
+  for line in ["cut 2", "show", "check"] { expect game.enter([line]).ends_with(warning) }
+  report = game.enter(["send"])
+  expect report.contains("suspicion 11 of 8") and report.contains("THE END: Steamed Open")
+}
+
 test "the aunts say what the letter amounts to" {
   var game = Game.new(1)
   expect game.enter(["add I see a tree. I hate moths. Do you swim?"]).contains(

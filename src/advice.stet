@@ -5,7 +5,7 @@ import ./gist { Mention, Topic }
 import ./letter { Habit, Letter }
 import ./page { Page, listed }
 import ./post { Correspondence }
-import ./reader { Reader, suspicion_after, suspicion_limit }
+import ./reader { Forecast, Reader, suspicion_limit }
 import ./report
 import ./scenes
 import ./style
@@ -13,20 +13,22 @@ import ./style
 // Says what the letter amounts to, and what its reader would notice.
 pub fn verdict(edit page: Page, post: Correspondence, letter: Letter) {
   writer = post.writer()
-  reader = post.reader(writer.other())
   page.paragraph("{writer.aunt}: \"{summary(post, letter)}\"")
 
   if post.is_flooded() {
     page.line("(It will be judged when it arrives. If it arrived today:)")
   }
 
-  remarks = reader.remarks_on(letter)
-  if remarks.is_empty() {
+  for forecast in post.forecasts(letter) { style_verdict(edit page, forecast, writer) }
+}
+
+fn style_verdict(edit page: Page, forecast: Forecast, writer: Person) {
+  if forecast.remarks.is_empty() {
     page.line("{writer.other().aunt}: \"The style will pass.\"")
     return
   }
 
-  suspicion = suspicion_after(reader.suspicion(), remarks, writer)
+  suspicion = forecast.suspicion
   outcome = if suspicion >= suspicion_limit { "We should be found out." } else { "Do be careful." }
   page.item(
     "",
@@ -34,7 +36,7 @@ pub fn verdict(edit page: Page, post: Correspondence, letter: Letter) {
       + "{suspicion_limit}. {outcome}\"",
   )
 
-  for remark in remarks { page.item("    ?  ", report.change(remark, writer)) }
+  for remark in forecast.remarks { page.item("    ?  ", report.change(remark, writer)) }
 }
 
 fn summary(post: Correspondence, letter: Letter) -> Text {

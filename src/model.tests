@@ -64,13 +64,22 @@ pub fn Model.draft_content(self, writer: Person) -> Content {
   Content { is_answer: false, sayings, shop_talk: 3 }
 }
 
-// Returns what the aunts should say of the letter's style, while it's still on the desk.
+// Returns what the aunts should say of style, while the letter is still on the desk.
 pub fn Model.warning(self, letter: Summary, reader: Person) -> List<Text> {
-  heart = @hearts[Int(reader)]
-  changes = heart.changes_in(letter, reader)
+  var heart = copy @hearts[Int(reader)]
+  shown = heart.warning(letter, reader)
+  _ = heart.inspect(letter, reader)
+  heart.readings.push(Reading { letter })
+  if letter.number != @story.flooded + 2 or heart.suspicion >= 8 { return shown }
+  held = @held else return shown
+  shown + ["(Then letter {held.number} arrives from the flood:)"] + heart.warning(held, reader)
+}
+
+fn Heart.warning(self, letter: Summary, reader: Person) -> List<Text> {
+  changes = @changes_in(letter, reader)
   if changes.is_empty() { return ["{reader.aunt}: \"The style will pass.\""] }
 
-  suspicion = heart.suspicion + changes.sum(change => change.0)
+  suspicion = @suspicion + changes.sum(change => change.0)
   outcome = if suspicion >= 8 { "We should be found out." } else { "Do be careful." }
   shown: List<Text> = ["{reader.aunt}: \"That takes … suspicion to {suspicion} of 8. {outcome}\""]
   shown + changes.map(change => "? {change.1}")

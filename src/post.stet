@@ -3,7 +3,7 @@ import ./cast { Person }
 import ./drafts { Mood, News }
 import ./gist { Question }
 import ./letter { Letter }
-import ./reader { Judgment, Reader, suspicion_limit }
+import ./reader { Forecast, Judgment, Reader, suspicion_limit }
 import ./story { LetterNumber, Story, first_revised, last_letter, writer_of }
 
 // `next` is the number of the letter on the desk, or one more than the last. `held` is the letter
@@ -92,6 +92,11 @@ pub fn Correspondence.draft(self) -> Letter {
 }
 
 pub fn Correspondence.is_flooded(self) -> Bool { @next == @story.flooded }
+
+// What the recipient would notice if this letter arrived today.
+pub fn Correspondence.forecasts(self, letter: Letter) -> List<Forecast> {
+  [@reader(@writer().other()).forecast(letter)]
+}
 
 // Ends the turn by sending a letter, or by burning it if `letter` is none. Returns what the
 // recipient made of each letter that arrived.
@@ -210,6 +215,22 @@ pub proof fn the_flooded_letter_arrives(
   require later[0].follows(at_flood, letter)
   require later[1].follows(later[0], reply) and later[2].follows(later[1], overtaker)
   claim has_read(later[2].reader(at_flood.writer().other()), at_flood.number(), letter)
+}
+
+// Sending a letter brings no remark on style and no discovery that the aunts didn't foresee.
+pub proof fn the_post_holds_no_surprise(
+  before: Correspondence,
+  letter: Letter,
+  after: Correspondence,
+) {
+  require not before.is_finished() and not before.is_flooded()
+  require after.follows(before, letter)
+
+  spec recipient = before.writer().other()
+  spec forecasts = before.forecasts(letter)
+  claim after.reader(recipient).bears_out(forecasts, before.reader(recipient).opened.size)
+  claim forecasts.any(forecast => forecast.suspicion >= suspicion_limit)
+    == (after.reader(recipient).suspicion() >= suspicion_limit)
 }
 
 // In one story, what a reader makes of each letter depends only on the letters that they've read.

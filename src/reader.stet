@@ -56,6 +56,26 @@ pub fn Reader.remarks_on(self, letter: Letter) -> List<Remark> {
   style.remarks_on(letter, @writer, @known_voice())
 }
 
+// What a reader would notice in a letter, and how suspicious they'd be after it.
+pub data Forecast { remarks: List<Remark>, suspicion: Int }
+
+pub fn Reader.forecast(self, letter: Letter) -> Forecast {
+  remarks = @remarks_on(letter)
+  Forecast { remarks, suspicion: suspicion_after(@suspicion(), remarks, @writer) }
+}
+
+// Whether the forecasts came true of each letter that was read after the first `count`. They may
+// stop short only at a letter that gave the aunts away.
+pub spec fn Reader.bears_out(self, forecasts: [Forecast], count: Size) -> Bool {
+  end = count + forecasts.size
+  end <= @opened.size
+    and (end == @opened.size or suspicion_over(@opened[..end], @writer) >= suspicion_limit)
+    and every at, forecast in forecasts {
+      forecast.remarks == @opened[count + at].remarks
+        and forecast.suspicion == suspicion_over(@opened[..count + at + 1], @writer)
+    }
+}
+
 // The loves that the writer's letters have claimed to share.
 pub fn Reader.shared_loves(self) -> List<Topic> { loves_shared_in(@opened) }
 

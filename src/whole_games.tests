@@ -73,7 +73,8 @@ fn unwrapped(lines: [Text]) -> List<Text> {
   for line in lines {
     has_margin_note = line.slice(5, 7) == "  " and line[4] != ' '
     is_speech = matches(line, "Aunt …: …") or line.starts_with("       \"Letter ")
-    if line.is_empty() or has_margin_note or is_speech { entries.push("") }
+    is_aside = line.starts_with("(Then ")
+    if line.is_empty() or has_margin_note or is_speech or is_aside { entries.push("") }
 
     entries[entries.size - 1].add(" {line}")
   }
@@ -100,6 +101,7 @@ const verdicts: List<Text> = [
   "? …",
   "Aunt …: \"The style will pass.\"",
   "Aunt …: \"That takes …",
+  "(Then letter …",
   "It sounds just like …",
   "Norbert reads letter …",
   "Winifred reads letter …",
@@ -123,6 +125,20 @@ fn expect_verdicts(lines: [Text], expected: [Text]) {
   }
 
   expect shown.size == expected.size
+}
+
+// Whatever the model says, the report on a letter that's sent brings no bad news that the advice
+// didn't give. The aunts needn't look past a letter that gives them away.
+fn expect_foretold(advice: [Text], report: [Text]) {
+  warnings = unwrapped(advice).filter(entry => entry.starts_with("? "))
+  remarks = unwrapped(report).filter(entry => entry.starts_with("? "))
+  is_found_out = report.has("THE END: Steamed Open")
+  expect unwrapped(advice).any(entry => entry.ends_with("We should be found out.\""))
+    == is_found_out
+  expect if is_found_out { warnings.size <= remarks.size } else { warnings.size == remarks.size }
+  for at, warning in warnings {
+    expect remarks[at].starts_with("? \"This has {warning[2..]}. ")
+  }
 }
 
 // A player can check a remark only if `letters` has what was compared, in the same order.
@@ -172,8 +188,14 @@ fn play(story_number: Int, plans: [Plan]) -> List<Text> {
       expect_verdicts(shown.lines, model.warning(Summary { number, counts, content }, reader))
     }
 
+    advice = game.respond("check").lines
+    warning = model.warning(Summary { number, counts, content }, reader)
+    expect_verdicts(advice, warning)
+
     is_burned = plan.fate is :burned
     page = game.respond(if is_burned { "burn" } else { "send" })
+    if not is_burned and number != story.flooded { expect_foretold(advice, page.lines) }
+
     sent = if is_burned { none } else { some(Summary { number, counts, content }) }
     var expected = model.end_turn(number, reader, sent)
     if number == 10 and not model.has_found_out(reader) {
@@ -183,7 +205,7 @@ fn play(story_number: Int, plans: [Plan]) -> List<Text> {
     }
 
     expect_verdicts(page.lines, expected)
-    checked += expected
+    checked += warning + expected
     expect game.is_over == (model.has_found_out(reader) or number == 10)
     if game.is_over { break }
     expect_letters(game.respond("letters").lines, model)
@@ -258,6 +280,8 @@ test "careful and careless players meet every outcome, and each is as the model 
   outcomes: List<Text> = [
     "letter 5 came out of the flood",
     "letter 6 came out of the flood",
+    "(Then letter 5 arrives…",
+    "(Then letter 6 arrives…",
     "-2 Norbert waits…",
     "-2 Winifred waits…",
     "-6 \"And I am so glad…",

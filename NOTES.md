@@ -1,9 +1,11 @@
 # Notes
 
 ## Open questions about the spec
-- Should the aunts warn about the letter behind the flood again, on the turn that it arrives? Here they
-  judge only the letter on the desk, so "The style will pass" can be followed at once by a discovery.
-  They could judge both.
+- Should the aunts give a verdict unasked? Here, as in the ticket's cases, they give one after a change,
+  `show` or `check`. So a draft that's sent without any of those gets no warning, and can still end the
+  game. They could judge each draft as it's laid on the desk.
+- Should they say how the letter from the flood would fare if the one on the desk were burned? Here they
+  judge it only as it would be read after that one, so `burn` can bring remarks that weren't foretold.
 - Should a question count if it never arrived? Here a writer waits for an answer to the one that they
   drafted, even if it was cut, burned or held up by the flood. It could be dropped instead.
 
@@ -18,6 +20,8 @@
    and a letter that I left alone never is.
 7. A slip in typing a command never costs me my work or my turn.
 8. After the meeting, no warmth is left from claiming a love that the writer doesn't share.
+9. If I send the letter on the desk, and it doesn't go into the flood, the aunts have foretold every
+   remark on style that turn, up to the letter that gives us away, and any discovery.
 
 ## Other rules
 The game's `rules` command has the scoring, and `check` has the allowances.
@@ -47,6 +51,9 @@ The game's `rules` command has the scoring, and `check` has the allowances.
   in a letter outweighs praise.
 - Letter 5 or 6 is held up by a flood, and is read just after its writer's next turn. You're told first.
   No warmth is lost for that silence, even if you burn the letter.
+- On the turn that it arrives, each verdict on style is followed by one on the held letter, as it would
+  be read after the one on the desk, with the suspicion after both. There's none if it was burned, or if
+  the one on the desk already gives the aunts away.
 - A writer's own greeting, in their drafts and their note, is number 2 from 12 warmth and 3 from 24.
 - At the meeting both are too shy to speak, so each writes a note on the menu, and the letters are
   compared with that.

@@ -48,6 +48,10 @@ The readers have two limits:
   after its writer's next turn, which is always before the meeting, unless the game has ended by then.
   Nobody's suspicion moves when a letter is burned or goes into the flood, unless the delayed one
   arrives on that turn.
+- When you send a letter that doesn't go into the flood, the aunts' forecast for it has just the remarks
+  on style and the suspicion that follow, and so has their forecast for a letter that arrives behind it.
+  They stop short only at a letter that gives them away, and foresee a discovery just when one comes.
+  Wording and showing the forecasts are only tested.
 - An answer that the reader finds adds to their warmth, and so does speaking up for something that they
   love, if they take that topic in. The rest of the letter may still lose more. Finding answers and the
   first two topics in the text is only tested.
@@ -67,8 +71,8 @@ The compiler also checks that no judgment can use the clock, chance or a file.
   That takes the sentences as they're numbered, and src/prose.tests checks where they end.
 - That a fib ends 2 worse than idle words in its place, in drawn letters of up to two topics.
 - That `letters` shows what the remarks were counted from, in the same order.
-- The amounts of warmth, what's lost at the meeting, the choice of ending, the aunts' warnings, and that
-  what's printed is what was judged. Whole games are compared with a separate model, on both writers'
+- The amounts of warmth, what's lost at the meeting, the choice of ending, and that what's printed is
+  what was foreseen or judged. Whole games are compared with a separate model, on both writers'
   letters, all ten habits, both floods and every ending (src/whole_games.tests).
 - That every draft the two can write keeps to their habits, so that one you leave alone rings true at
   the meeting.

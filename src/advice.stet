@@ -19,7 +19,13 @@ pub fn verdict(edit page: Page, post: Correspondence, letter: Letter) {
     page.line("(It will be judged when it arrives. If it arrived today:)")
   }
 
-  for forecast in post.forecasts(letter) { style_verdict(edit page, forecast, writer) }
+  for at, forecast in post.forecasts(letter) {
+    if at > 0 {
+      page.line("(Then letter {post.story.flooded} arrives from the flood:)")
+    }
+
+    style_verdict(edit page, forecast, writer)
+  }
 }
 
 fn style_verdict(edit page: Page, forecast: Forecast, writer: Person) {

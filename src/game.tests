@@ -72,6 +72,25 @@ test "the aunts warn when the letter from the flood would give them away" {
   expect report.contains("suspicion 11 of 8") and report.contains("THE END: Steamed Open")
 }
 
+test "the letter from the flood is judged with the suspicion that the one on the desk leaves" {
+  var game = Game.new(2)
+  _ = game.enter(["send", "send", "greet 3", "send", "send"])
+  then = "(Then letter 5 arrives from the flood:) Aunt Dot:"
+  expect game.enter(["show"]).contains("{then} \"That takes her suspicion to 1 of 8.")
+  expect game.enter(["add Oh!!!"]).contains("{then} \"That takes her suspicion to 3 of 8.")
+  expect game.enter(["greet 5"]).ends_with("{then} \"The style will pass.\"")
+}
+
+test "the aunts don't look past a letter that gives them away, or for one that was burned" {
+  var game = Game.new(1), burned = Game.new(1)
+  _ = game.enter(["send"; 5])
+  warning = game.enter(["greet 5", "add Adequate, adequate adequate duly duly duly (((oh!!!!"])
+  expect warning.contains("We should be found out.") and not warning.contains("flood")
+
+  _ = burned.enter(["send", "send", "send", "burn", "send"])
+  expect not burned.enter(["check"]).contains("flood")
+}
+
 test "the aunts say what the letter amounts to" {
   var game = Game.new(1)
   expect game.enter(["add I see a tree. I hate moths. Do you swim?"]).contains(

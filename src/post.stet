@@ -93,9 +93,20 @@ pub fn Correspondence.draft(self) -> Letter {
 
 pub fn Correspondence.is_flooded(self) -> Bool { @next == @story.flooded }
 
-// What the recipient would notice if this letter arrived today.
+// What the recipient would notice if this letter arrived today, and then in the one from the flood,
+// if that's due and the aunts haven't been found out by then.
 pub fn Correspondence.forecasts(self, letter: Letter) -> List<Forecast> {
-  [@reader(@writer().other()).forecast(letter)]
+  first = @reader(@writer().other()).forecast(letter)
+  held = @leaving_flood() else return [first]
+  if first.suspicion >= suspicion_limit { return [first] }
+  [first, @recipient_after(letter).forecast(held)]
+}
+
+// The recipient as they would be, once they had read this letter.
+fn Correspondence.recipient_after(self, letter: Letter) -> Reader {
+  var recipient = copy @reader(@writer().other())
+  _ = recipient.read(@number(), letter, @question())
+  recipient
 }
 
 // Ends the turn by sending a letter, or by burning it if `letter` is none. Returns what the
@@ -146,6 +157,10 @@ pub fn Correspondence.dispatch(edit self, letter: Letter?) -> List<Judgment> {
 data Mail { number: LetterNumber, letter: Letter }
 
 // The letter that the flood held up arrives just behind its writer's next one.
+fn Correspondence.leaving_flood(self) -> Letter? {
+  if @next == @story.flooded + 2 { @held } else { none }
+}
+
 fn Correspondence.arrivals(self, sent: Letter?) -> List<Mail> {
   claim result == @due(sent)
   claim if sent is some(letter) and @next != @story.flooded {
@@ -162,9 +177,7 @@ fn Correspondence.arrivals(self, sent: Letter?) -> List<Mail> {
     arrivals.push(Mail { number: @number(), letter })
   }
 
-  if @held is some(letter) and @next == @story.flooded + 2 {
-    arrivals.push(Mail { number: @story.flooded, letter })
-  }
+  if @leaving_flood() is some(letter) { arrivals.push(Mail { number: @story.flooded, letter }) }
 
   arrivals
 }
@@ -227,10 +240,19 @@ pub proof fn the_post_holds_no_surprise(
   require after.follows(before, letter)
 
   spec recipient = before.writer().other()
-  spec forecasts = before.forecasts(letter)
-  claim after.reader(recipient).bears_out(forecasts, before.reader(recipient).opened.size)
-  claim forecasts.any(forecast => forecast.suspicion >= suspicion_limit)
-    == (after.reader(recipient).suspicion() >= suspicion_limit)
+  claim if before.forecasts(letter) returns forecasts {
+    after.reader(recipient).bears_out(forecasts, before.reader(recipient).opened.size)
+      and forecasts.any(forecast => forecast.suspicion >= suspicion_limit)
+        == (after.reader(recipient).suspicion() >= suspicion_limit)
+  }
+
+  spec opened = after.reader(recipient).opened
+  prove opened.size == before.reader(recipient).opened.size + before.due(letter).size
+  prove opened[..opened.size] == opened
+  reader.a_forecast_comes_true(before.reader(recipient), letter, after.reader(recipient))
+  if before.leaving_flood() is some(held) and before.recipient_after(letter) returns later {
+    reader.a_forecast_comes_true(later, held, after.reader(recipient))
+  }
 }
 
 // In one story, what a reader makes of each letter depends only on the letters that they've read.

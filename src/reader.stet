@@ -69,11 +69,14 @@ pub fn Reader.forecast(self, letter: Letter) -> Forecast {
 pub spec fn Reader.bears_out(self, forecasts: [Forecast], count: Size) -> Bool {
   end = count + forecasts.size
   end <= @opened.size
-    and (end == @opened.size or suspicion_over(@opened[..end], @writer) >= suspicion_limit)
-    and every at, forecast in forecasts {
-      forecast.remarks == @opened[count + at].remarks
-        and forecast.suspicion == suspicion_over(@opened[..count + at + 1], @writer)
-    }
+    and (end == @opened.size or suspicion_in(@opened[..end], @writer) >= suspicion_limit)
+    and every at, forecast in forecasts { @has_borne_out(forecast, count + at) }
+}
+
+spec fn Reader.has_borne_out(self, forecast: Forecast, at: Int) -> Bool {
+  0 <= at < @opened.size
+    and forecast.remarks == @opened[at].remarks
+    and forecast.suspicion == suspicion_in(@opened[..at + 1], @writer)
 }
 
 // The loves that the writer's letters have claimed to share.
@@ -126,7 +129,7 @@ pub fn Reader.warmth(self) -> Int {
 pub fn Reader.suspicion(self) -> Int { suspicion_over(@opened, @writer) }
 
 fn suspicion_over(opened: [Judgment], writer: Person) -> Int {
-  claim result == total_suspicion(opened.map(judgment => judgment.remarks), writer)
+  claim result == suspicion_in(opened, writer)
 
   var suspicion = 0
   for judgment in opened {
@@ -134,6 +137,10 @@ fn suspicion_over(opened: [Judgment], writer: Person) -> Int {
   }
 
   suspicion
+}
+
+spec fn suspicion_in(opened: [Judgment], writer: Person) -> Int {
+  total_suspicion(opened.map(judgment => judgment.remarks), writer)
 }
 
 // The suspicion that the remarks on each letter add up to, as the `rules` command tells it.
@@ -179,6 +186,24 @@ pub proof fn same_letters_same_suspicion(a: Reader, b: Reader) {
   claim a.suspicion() == b.suspicion()
 
   prove every at in 0..a.opened.size { voice_in(a.opened[..at]) == voice_in(b.opened[..at]) }
+}
+
+// A forecast comes true for any reader who has read the same letters, and then that one.
+pub proof fn a_forecast_comes_true(before: Reader, letter: Letter, after: Reader) {
+  spec count = before.opened.size
+
+  require before.writer == after.writer and count < after.opened.size
+  require every at in 0..count { before.opened[at].letter == after.opened[at].letter }
+  require after.opened[count].letter == letter
+
+  claim if before.forecast(letter) returns forecast { after.has_borne_out(forecast, count) }
+
+  prove every at in 0..=count {
+    voice_in(before.opened[..at]) == voice_in(after.opened[..at])
+  }
+
+  prove before.opened.map(judgment => judgment.remarks)
+    == after.opened[..count].map(judgment => judgment.remarks)
 }
 
 // Whether each reaction on record comes from the story, its letter and the letters read before it.

@@ -99,6 +99,75 @@ test "the aunts say what the letter amounts to" {
   )
 }
 
+const nothing_for_norbert =
+  "Aunt Dot: \"No question has reached Norbert, so there is nothing to answer.\""
+
+const nothing_for_winifred =
+  "Aunt Hester: \"No question has reached Winifred, so there is nothing to answer.\""
+
+test "a question behind the flood is owed an answer only once it has arrived" {
+  var game = Game.new(1)
+  expect game.enter(["send"; 4]).contains(nothing_for_norbert)
+  expect game.enter(["2 I have an adequate egg."]).contains("\"It has 2 sentences about drains.\"")
+  expect game.enter(["send"]).starts_with(
+    "Winifred reads letter 7. -1 2 sentences about drains. She counted. "
+      + "It sounds just like Norbert. Winifred: warmth -7,"
+  )
+
+  _ = game.enter(["send"])
+  expect game.enter(["5 I am afraid of adequate toast."]).contains(
+    "\"It answers the question about fears, answers the question about breakfast and has 3 "
+      + "sentences about drains.\""
+  )
+
+  expect game.enter(["send"]).starts_with(
+    "Winifred reads letter 9. +3 She asked about fears, and has actually been told. "
+      + "+3 She asked about breakfast, and has actually been told. -2 3 sentences"
+  )
+}
+
+test "two questions in one post get a reminder each, in the order of reading" {
+  var game = Game.new(2)
+  expect game.enter(["send"; 3]).contains(nothing_for_winifred)
+  reminders = "Aunt Hester: \"Norbert is waiting to hear about animals. He will look for a word "
+    + "like 'animal', 'cat', 'dog' or 'tortoise'.\" "
+    + "Aunt Hester: \"Norbert is waiting to hear about colours. He will look for a word "
+    + "like 'colour', 'green', 'blue' or 'red'.\""
+
+  expect game.enter(["send", "send"]).contains(reminders)
+  expect game.enter(["notes"]).ends_with(
+    "Norbert: warmth -5, suspicion 0 of 8 Winifred: warmth -9, suspicion 0 of 8 {reminders}"
+  )
+}
+
+test "a question that's cut is owed nothing, and answering it earns nothing" {
+  var game = Game.new(1)
+  expect game.enter(["cut 6"]).contains(
+    "\"It doesn't answer the question about the view, has 3 sentences about drains and no longer "
+      + "asks about childhood.\""
+  )
+
+  expect game.enter(["send"]).contains(nothing_for_winifred)
+  expect game.enter(["notes"]).ends_with(nothing_for_winifred)
+  answer = "2 Anyway, I was a small child, all knees, and honestly, I have not changed much since!"
+  expect game.enter(["cut 2", "cut 2", answer]).contains("\"It says nothing in particular.\"")
+  report = game.enter(["send"])
+  expect report.starts_with("Norbert reads letter 4. Then he frowns")
+  expect report.contains("Norbert: warmth 0, suspicion 2 of 8")
+}
+
+test "a question can be reworded, but one on another subject or in the stove is owed nothing" {
+  var game = Game.new(1)
+  expect not game.enter(["6 Did you like school?"]).contains("no longer")
+  expect game.enter(["send"]).contains("Norbert is waiting to hear about childhood.")
+  other = "5 By the way, and do say, how is your aunt, and is she still in the same hat?"
+  expect game.enter([other]).contains("and no longer asks about colours.\"")
+  expect game.enter(["send"]).contains(nothing_for_norbert)
+  expect game.enter(["burn"]).contains(nothing_for_winifred)
+  expect game.enter(["burn"]).contains(nothing_for_norbert)
+  expect game.enter(["send"]).starts_with("Winifred reads letter 7. -2 3 sentences about drains.")
+}
+
 test "check sets the counts side by side" {
   var game = Game.new(1)
   reply = game.enter(["cut 2", "check"])

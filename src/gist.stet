@@ -113,6 +113,13 @@ pub fn answers(letter: Letter, question: Question) -> Bool {
   )
 }
 
+// Any question will do, if it has a word that would make an answer.
+pub fn asks(letter: Letter, question: Question) -> Bool {
+  letter.sentences.any(
+    sentence => prose.is_question(sentence) and has_keyword(sentence, question.keywords)
+  )
+}
+
 // Counts the sentences that are about the writer's work.
 pub fn shop_talk(letter: Letter, writer: Person) -> Size {
   letter.sentences.count(sentence => has_keyword(sentence, shop_of(writer).keywords))

@@ -20,6 +20,10 @@ expect answers(Letter.of(1, "I had two eggs."), :breakfast)
 expect not answers(Letter.of(1, "I had two eggs."), :weather)
 expect not answers(Letter.of(1, "What did you have for breakfast?"), :breakfast)
 
+expect asks(Letter.of(1, "I am well. Did you like school?"), :childhood)
+expect not asks(Letter.of(1, "I liked school. Are you well?"), :childhood)
+expect not asks(Letter.of(1, "Did you like school?"), :weather)
+
 expect shop_talk(Letter.of(1, "Drains and gutters. An umbrella. A pipe."), :norbert) == 2
 
 test "a shortened \"not\" means the same as the word, before any word of liking or scorn" {

@@ -2,7 +2,8 @@
 // story's loves, questions and flood from the game, and must share none of its rules or amounts. It
 // returns the lines that the player should be shown, with … for wording that's left open.
 import ./cast { Person }
-import ./gist { Stance, Topic }
+import ./gist { Question, Stance, Topic }
+import ./page { listed }
 import ./story { Story }
 
 // In the order that `check` lists them. In the wording, # is the count.
@@ -22,8 +23,14 @@ pub table Trait   | his_allowance: Int | her_allowance: Int | wording: Str {
 // A sentence about one topic.
 pub data Saying { topic: Topic, stance: Stance }
 
-// What a letter says. `shop_talk` is the number of sentences about work.
-pub data Content { is_answer: Bool, sayings: List<Saying>, shop_talk: Int }
+// What a letter says. It names some subjects in statements, and asks about others. `shop_talk` is
+// the number of sentences about work.
+pub data Content {
+  stated: List<Question>,
+  asked: List<Question>,
+  sayings: List<Saying>,
+  shop_talk: Int,
+}
 
 // All that the model knows of a letter. There's a count for each Trait.
 pub data Summary { number: Int, counts: List<Int>, content: Content }
@@ -34,11 +41,26 @@ data Reading { letter: Summary, warmth: Int = 0, gains: Map<Topic, Int> = Map() 
 // `asked` is the topic that the last post asked this person about.
 data Heart { readings: List<Reading>, warmth: Int = 0, suspicion: Int = 0, asked: Topic? = none }
 
-pub type Model { story: Story, hearts: List<Heart>, held: Summary? }
+// `arrived` has the questions that arrived on each turn, by its number.
+pub type Model {
+  story: Story,
+  hearts: List<Heart>,
+  held: Summary?,
+  arrived: Map<Int, List<Question>>,
+}
+
+// Returns the question in the draft of this letter, if it has one.
+pub fn drafted(story: Story, number: Int) -> List<Question> {
+  if 2 <= number <= 9 { [story.question_for(number + 1)] } else { [] }
+}
 
 pub fn Model.new(story: Story, his_first: Summary, her_first: Summary) -> Model {
   hearts = [her_first, his_first].map(letter => Heart { readings: [Reading { letter }] })
-  Model { story, hearts, held: none }
+  Model { story, hearts, held: none, arrived: Map.of_pairs([(2, drafted(story, 2))]) }
+}
+
+fn Model.owed_by(self, number: Int) -> List<Question> {
+  @arrived.get(number - 1) else panic("that turn hasn't been played")
 }
 
 pub fn Model.has_found_out(self, reader: Person) -> Bool { @hearts[Int(reader)].suspicion >= 8 }
@@ -52,7 +74,7 @@ pub fn Model.own_greeting(self, writer: Person) -> Int {
   1 + [12, 24].count(step => @hearts[Int(writer)].warmth >= step)
 }
 
-pub fn Model.draft_content(self, writer: Person) -> Content {
+pub fn Model.draft_content(self, number: Int, writer: Person) -> Content {
   var sayings = List<Saying>()
   if @hearts[Int(writer)].asked is some(topic) {
     sayings.push(Saying {
@@ -61,13 +83,51 @@ pub fn Model.draft_content(self, writer: Person) -> Content {
     })
   }
 
-  Content { is_answer: false, sayings, shop_talk: 3 }
+  Content { stated: [], asked: drafted(@story, number), sayings, shop_talk: 3 }
 }
 
-// Returns what the aunts should say of style, while the letter is still on the desk.
+pub fn Model.reminders(self, number: Int, writer: Person) -> List<Text> {
+  aunt = writer.other().aunt
+  owed = @owed_by(number)
+  if owed.is_empty() {
+    return [
+      "{aunt}: \"No question has reached {writer.first_name}, so there is nothing to answer.\"",
+    ]
+  }
+
+  owed.map(question => "{aunt}: \"… is waiting to hear about {question.subject}. …")
+}
+
+fn Model.gist_of(self, letter: Summary, writer: Person) -> Text {
+  content = letter.content
+  var clauses = @owed_by(letter.number).map(question => {
+    verb = if content.stated.has(question) { "answers" } else { "doesn't answer" }
+    "{verb} the question about {question.subject}"
+  })
+
+  clauses += taken_in(content.sayings).map(saying => match saying.stance {
+    :tells => "speaks up for {saying.topic.noun}"
+    :asks => "asks about {saying.topic.noun}"
+    :scorns => "is rude about {saying.topic.noun}"
+  })
+
+  shop = if writer is :norbert { "drains" } else { "umbrellas" }
+  if content.shop_talk > 1 {
+    clauses.push("has {content.shop_talk} sentences about {shop}")
+  }
+
+  for question in drafted(@story, letter.number) {
+    if not content.asked.has(question) { clauses.push("no longer asks about {question.subject}") }
+  }
+
+  if clauses.is_empty() { clauses.push("says nothing in particular") }
+  "{writer.aunt}: \"It {listed(clauses)}.\""
+}
+
+// Returns what the aunts should say of the letter, while it's still on the desk.
 pub fn Model.warning(self, letter: Summary, reader: Person) -> List<Text> {
   var heart = copy @hearts[Int(reader)]
-  shown = heart.warning(letter, reader)
+  shown = [@gist_of(letter, reader.other())] + heart.warning(letter, reader)
   _ = heart.inspect(letter, reader)
   heart.readings.push(Reading { letter })
   if letter.number != @story.flooded + 2 or heart.suspicion >= 8 { return shown }
@@ -96,16 +156,21 @@ pub fn Model.end_turn(edit self, number: Int, reader: Person, sent: Summary?) ->
 
   if number == @story.flooded + 2 and @held is some(letter) { arrivals.push(letter) }
 
+  @arrived[number] = arrivals.flat_map(
+    letter => drafted(@story, letter.number).filter(question => letter.content.asked.has(question))
+  )
+
+  debts = arrivals.map(letter => @owed_by(letter.number))
   edit heart = @hearts[Int(reader)]
   if arrivals.is_empty() and number != @story.flooded {
     heart.warmth -= 2
     shown.push("-2 {reader.first_name} waits by the door…")
   }
 
-  for letter in arrivals {
+  for at, letter in arrivals {
     shown.push("{reader.first_name} reads letter {letter.number}.")
     remarks = heart.inspect(letter, reader)
-    shown += heart.warm_to(letter, reader, @story) + remarks
+    shown += heart.warm_to(letter, debts[at], reader, @story) + remarks
   }
 
   sayings = arrivals.flat_map(letter => letter.content.sayings)
@@ -169,10 +234,19 @@ fn taken_in(sayings: [Saying]) -> List<Saying> {
   })
 }
 
-fn Heart.warm_to(edit self, letter: Summary, reader: Person, story: Story) -> List<Text> {
-  asked = "…asked about {story.question_for(letter.number).subject}"
+fn Heart.warm_to(
+  edit self,
+  letter: Summary,
+  owed: [Question],
+  reader: Person,
+  story: Story,
+) -> List<Text> {
   var scores = List<(Int, Text)>(), gains = Map<Topic, Int>()
-  scores.push(if letter.content.is_answer { (3, "{asked}…told.") } else { (-1, "{asked}…wiser.") })
+  for question in owed {
+    asked = "…asked about {question.subject}"
+    is_answered = letter.content.stated.has(question)
+    scores.push(if is_answered { (3, "{asked}…told.") } else { (-1, "{asked}…wiser.") })
+  }
 
   for saying in taken_in(letter.content.sayings) {
     noun = saying.topic.noun

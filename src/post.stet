@@ -29,6 +29,27 @@ pub type Correspondence {
     has_read(recipient, @story.flooded, letter)
   }
 
+  // No letter gains or loses over the answer to a question that its writer hadn't read.
+  claim is_fair(@norbert, @winifred, @story.flooded)
+    and is_fair(@winifred, @norbert, @story.flooded)
+
+spec fn is_fair(reader: Reader, writer: Reader, flooded: Int) -> Bool {
+  every judgment in reader.opened {
+    every reaction in judgment.reactions {
+      if reaction is :answered(question) | :ignored(question) {
+        was_asked(writer, question, judgment.number, flooded)
+      }
+    }
+  }
+}
+
+// Whether the writer had read a letter that asks this, by the time that they wrote letter `number`.
+spec fn was_asked(writer: Reader, question: Question, number: Int, flooded: Int) -> Bool {
+  any judgment in writer.opened {
+    has_arrived(judgment.number, number, flooded) and gist.asks(judgment.letter, question)
+  }
+}
+
 spec fn has_arrived(number: Int, next: Int, flooded: Int) -> Bool {
   next > if number == flooded { number + 2 } else { number }
 }

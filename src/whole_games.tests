@@ -1,22 +1,37 @@
 // Plays both sides of whole games by typing commands, and compares what's printed with the model.
+import arrays
 import random
 import ./cast { Person }
 import ./game { Game }
 import ./gist { Question, Stance, Topic }
-import ./model { Content, Model, Saying, Summary, Trait }
+import ./model { Content, Model, Saying, Summary, Trait, drafted }
 import ./pencil { pencil_counts, printed_sentences }
 import ./story { Story }
 
 type Fate = rewritten | left_alone | burned
-type Answer = given | asked_back | missing
+type Treatment = stated | asked | missing
 type Sayings = List<Saying> where it.size <= 4
 type Few = Int where 0 <= it <= 3
 type Step = Int where -9 <= it <= 9
 type Shifts = List<(Trait, Step)> where it.size <= 5
 
 // What the player does with one letter. The shifts last into the writer's later letters, so that a
-// voice can drift.
-data Plan { fate: Fate, answer: Answer, sayings: Sayings, shop_talk: Few, shifts: Shifts }
+// voice can drift. `subjects` says how it treats the questions in its own draft, and in the other
+// writer's last draft and the one before that, whether or not those arrived.
+data Plan { fate: Fate, subjects: [Treatment; 3], sayings: Sayings, shop_talk: Few, shifts: Shifts }
+
+const attentive: [Treatment; 3] = [:asked, :stated, :stated]
+
+fn Plan.content(self, story: Story, number: Int) -> Content {
+  var content = Content { stated: [], asked: [], sayings: @sayings, shop_talk: @shop_talk }
+  for at, earlier in [0, 1, 3] {
+    questions = drafted(story, number - earlier)
+    if @subjects[at] is :stated { content.stated += questions }
+    if @subjects[at] is :asked { content.asked += questions }
+  }
+
+  content
+}
 
 fn shift(edit voice: List<Int>, shifts: Shifts) {
   for (habit, step) in shifts {
@@ -26,20 +41,20 @@ fn shift(edit voice: List<Int>, shifts: Shifts) {
 }
 
 // Writes a letter that says what's planned, and comes as near to the voice's counts as it can.
-fn compose(plan: Plan, writer: Person, question: Question, voice: [Int]) -> Text {
-  var sentences: List<Text> = match plan.answer {
-    :given => ["I mention {question.subject}."]
-    :asked_back => ["And {question.subject}?"]
-    :missing => []
+fn compose(content: Content, writer: Person, voice: [Int]) -> Text {
+  var sentences = List<Text>()
+  for (questions, stop) in [(content.stated, "."), (content.asked, "?")] {
+    subjects = questions.map(question => question.subject).join(" and ")
+    if not subjects.is_empty() { sentences.push("And {subjects}{stop}") }
   }
 
-  sentences += plan.sayings.map(saying => match saying.stance {
+  sentences += content.sayings.map(saying => match saying.stance {
     :tells => "I like {saying.topic.noun}."
     :asks => "And {saying.topic.noun}?"
     :scorns => "I never liked {saying.topic.noun}."
   })
 
-  sentences.grow_by(plan.shop_talk, if writer is :norbert { "Drains." } else { "Umbrellas." })
+  sentences.grow_by(content.shop_talk, if writer is :norbert { "Drains." } else { "Umbrellas." })
   while sentences.size + 1 < voice[Int(Trait.sentences)] { sentences.push("Well.") }
 
   var body = "{sentences.join(" ")} So"
@@ -73,7 +88,7 @@ fn unwrapped(lines: [Text]) -> List<Text> {
   for line in lines {
     has_margin_note = line.slice(5, 7) == "  " and line[4] != ' '
     is_speech = matches(line, "Aunt …: …") or line.starts_with("       \"Letter ")
-    is_aside = line.starts_with("(Then ")
+    is_aside = line.starts_with("(")
     if line.is_empty() or has_margin_note or is_speech or is_aside { entries.push("") }
 
     entries[entries.size - 1].add(" {line}")
@@ -99,6 +114,9 @@ const verdicts: List<Text> = [
   "-…",
   "0 …",
   "? …",
+  "Aunt …: \"… is waiting to hear about …",
+  "Aunt …: \"No question …",
+  "Aunt …: \"It …",
   "Aunt …: \"The style will pass.\"",
   "Aunt …: \"That takes …",
   "(Then letter …",
@@ -161,7 +179,7 @@ fn play(story_number: Int, plans: [Plan]) -> List<Text> {
   var game = Game.new(story_number), page = game.opening(), checked = List<Text>()
   firsts = Person.all.map(writer => {
     number = Int(writer) + 1
-    content = Content { is_answer: false, sayings: [], shop_talk: 0 }
+    content = Content { stated: [], asked: [], sayings: [], shop_talk: 0 }
     Summary { number, counts: counts_under("Letter {number} ", page.lines, writer), content }
   })
 
@@ -169,7 +187,7 @@ fn play(story_number: Int, plans: [Plan]) -> List<Text> {
   for turn, plan in plans {
     (number, writer, reader) = (turn + 3, Person.all[turn % 2], Person.all[1 - turn % 2])
     var counts = counts_under("Letter {number} ", page.lines, writer)
-    var content = model.draft_content(writer)
+    var content = model.draft_content(number, writer)
     expect counts[0] == model.own_greeting(writer)
 
     if plan.fate is not :left_alone {
@@ -177,14 +195,9 @@ fn play(story_number: Int, plans: [Plan]) -> List<Text> {
       shift(edit voice, plan.shifts)
       for _ in 1..counts[Int(Trait.sentences)] { _ = game.respond("cut 1") }
       _ = game.respond("greet {voice[0]}")
-      shown = game.respond("1 {compose(plan, writer, story.question_for(number), voice)}")
+      content = plan.content(story, number)
+      shown = game.respond("1 {compose(content, writer, voice)}")
       counts = counts_in(shown.lines, writer)
-      content = Content {
-        is_answer: plan.answer is :given,
-        sayings: plan.sayings,
-        shop_talk: plan.shop_talk,
-      }
-
       expect_verdicts(shown.lines, model.warning(Summary { number, counts, content }, reader))
     }
 
@@ -202,6 +215,8 @@ fn play(story_number: Int, plans: [Plan]) -> List<Text> {
       notes = Person.all.map(each => counts_under("{each.first_name}'s note", page.lines, each))
       expect notes.map(note => note[0]) == Person.all.map(each => model.own_greeting(each))
       expected += model.meet(notes)
+    } else if not model.has_found_out(reader) {
+      expected += model.reminders(number + 1, reader)
     }
 
     expect_verdicts(page.lines, expected)
@@ -233,7 +248,7 @@ test "each length of sentence earns what the model says" {
   (his, hers) = (step, Step(-step))
   _ = play(1, [his, hers].map(change => {
     shifts: Shifts = [(:sentence_length, change)]
-    Plan { fate: :rewritten, answer: :given, sayings: [], shop_talk: 0, shifts }
+    Plan { fate: :rewritten, subjects: attentive, sayings: [], shop_talk: 0, shifts }
   }))
 }
 
@@ -244,7 +259,7 @@ fn draw_plan(edit rng: random.Rng, care: Int, story: Story) -> Plan {
     sayings = rng.sample(shared, 2).map(topic => Saying { topic, stance: :tells })
     return Plan {
       fate: :rewritten,
-      answer: :given,
+      subjects: attentive,
       sayings,
       shop_talk: 0,
       shifts: [(:greeting, rng.below(2))],
@@ -253,7 +268,7 @@ fn draw_plan(edit rng: random.Rng, care: Int, story: Story) -> Plan {
 
   Plan {
     fate: if rng.below(2) == 0 { :rewritten } else { Fate.all[rng.below(3)] },
-    answer: Answer.all[rng.below(3)],
+    subjects: arrays.map([0; 3], _ => Treatment.all[rng.below(3)]),
     sayings: List.filled_by(rng.below(5), _ => Saying {
       topic: Topic.all[rng.below(8)],
       stance: Stance.all[rng.below(3)],
@@ -282,6 +297,12 @@ test "careful and careless players meet every outcome, and each is as the model 
     "letter 6 came out of the flood",
     "(Then letter 5 arrives…",
     "(Then letter 6 arrives…",
+    "…No question has reached Norbert…",
+    "…No question has reached Winifred…",
+    "…It answers the question…doesn't answer the question…",
+    "…It doesn't answer the question…answers the question…",
+    "…no longer asks about…",
+    "…It says nothing in particular…",
     "-2 Norbert waits…",
     "-2 Winifred waits…",
     "-6 \"And I am so glad…",

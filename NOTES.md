@@ -6,25 +6,27 @@
   game. They could judge each draft as it's laid on the desk.
 - Should they say how the letter from the flood would fare if the one on the desk were burned? Here they
   judge it only as it would be read after that one, so `burn` can bring remarks that weren't foretold.
-- Should a question count if it never arrived? Here a writer waits for an answer to the one that they
-  drafted, even if it was cut, burned or held up by the flood. It could be dropped instead.
 
 ## Rules that must always hold
 1. Nobody suspects me because of a letter that they haven't read.
 2. Every remark about style names a difference that I can count in the letters myself.
-3. The same revision gets the same judgment, given the same correspondence.
+3. The same revision gets the same judgment, given the same correspondence. That includes which
+   questions each letter owed.
 4. A small change passes, and a sudden one is noticed.
-5. Answering the reader's question earns warmth, and so does sharing one of their interests, if it's
-   among the first two topics in the letter.
+5. Answering a question that the letter owes earns warmth, and so does sharing one of the reader's
+   interests, if it's among the first two topics in the letter.
 6. At the meeting, a letter that has drifted too far is found out, however gradually it got there,
    and a letter that I left alone never is.
 7. A slip in typing a command never costs me my work or my turn.
 8. After the meeting, no warmth is left from claiming a love that the writer doesn't share.
 9. If I send the letter on the desk, and it doesn't go into the flood, the aunts have foretold every
    remark on style that turn, up to the letter that gives us away, and any discovery.
+10. No letter gains or loses warmth over the answer to a question that its writer hadn't read.
+11. A wedding is within reach, and README.md's game that ends well ends in one.
 
 ## Other rules
-The game's `rules` command has the scoring, and `check` has the allowances.
+The game's `rules` command has the scoring and says which questions a letter owes, and `check` has the
+allowances.
 - The letters that go unread are the drafts as they were before you revised them, a letter that you
   burn, and one that the flood holds up, until it arrives.
 - The same correspondence includes the story's number, which fixes the couple's interests, so the same
@@ -44,6 +46,10 @@ The game's `rules` command has the scoring, and `check` has the allowances.
 - Both writers' pet words are counted in both writers' letters, so borrowing one is noticed too.
 - A reader knows the voice of the last two letters that they read, in the order of reading. Going back
   to the old voice can be noticed as well, even in a draft that you leave alone.
+- Each question that's owed has its own reminder, clause in the aunt's summary and score line, in the
+  order of reading. With none owed, the reminder says that no question has reached the writer.
+- If the letter on the desk has lost its draft's question, the summary ends by saying so. A summary with
+  no clauses is "It says nothing in particular."
 - If a letter asks about a topic, the reader's next draft replies truthfully to the first such question.
   If two letters come together, that's the first that they read.
 - A sentence is rude about its topics if it has a word such as "hate" or "dull", or one such as "like"

@@ -40,8 +40,8 @@ The readers have two limits:
   limit. The meeting compares each letter that was read, and no other.
 - Two readers who have read the same letters from the same writer, in the same order, are equally
   suspicious, and make the same remarks on the next. If it's the same story and the letters have the
-  same numbers, each letter earns the same warmth too, and so the totals agree if both have waited in
-  vain equally often.
+  same numbers and owed the same answers, each letter earns the same warmth too, and so the totals agree
+  if both have waited in vain equally often.
 - `send` posts the letter as it stands on the desk, `burn` posts nothing, and no other command changes
   anything for either reader. A posted letter is read on that turn, unless it goes into the flood.
 - The flood holds the very letter that was sent into it. Nobody reads it early, and it's read just
@@ -52,9 +52,14 @@ The readers have two limits:
   on style and the suspicion that follow, and so has their forecast for a letter that arrives behind it.
   They stop short only at a letter that gives them away, and foresee a discovery just when one comes.
   Wording and showing the forecasts are only tested.
-- An answer that the reader finds adds to their warmth, and so does speaking up for something that they
-  love, if they take that topic in. The rest of the letter may still lose more. Finding answers and the
-  first two topics in the text is only tested.
+- No letter gains or loses warmth over the answer to a question, unless its writer had read a letter
+  that asks it before they wrote. From letter 4 on, a letter owes an answer to the draft's question in
+  each letter that was read on the turn before, if that still asks it, and to no other. One from the
+  flood is judged on what it owed when it was written. Finding a question in the text is only tested,
+  and so are the order of two, and the loss for leaving one unanswered.
+- An answer that's owed adds to the reader's warmth if they find it, and so does speaking up for
+  something that they love, if they take that topic in. The rest of the letter may still lose more.
+  Finding answers and the first two topics in the text is only tested.
 - A change to a sentence rewrites, adds or cuts just where you said, and leaves the greeting and the
   other sentences as they were. `swap` replaces just the phrase, `greet` changes just the greeting, and
   `reset` brings back the draft. A change is refused only if its sentence or phrase isn't found, or it
@@ -75,9 +80,9 @@ The compiler also checks that no judgment can use the clock, chance or a file.
   what was foreseen or judged. Whole games are compared with a separate model, on both writers'
   letters, all ten habits, both floods and every ending (src/whole_games.tests).
 - That every draft the two can write keeps to their habits, so that one you leave alone rings true at
-  the meeting.
+  the meeting, and that the reader finds a draft's question.
 - That a wedding is within reach, in a sample of stories.
 - The keywords, reading commands, and the rest of what's printed, mostly by examples.
 
 The proofs cover calls that return. Indexes and arithmetic that aren't proved safe are checked as the
-game runs, as is a new story's having a question for each letter and its flood on letter 5 or 6.
+game runs, as is a new story's having enough questions and its flood on letter 5 or 6.

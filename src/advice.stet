@@ -46,9 +46,11 @@ fn style_verdict(edit page: Page, forecast: Forecast, writer: Person) {
 }
 
 fn summary(post: Correspondence, letter: Letter) -> Text {
-  question = post.question()
-  answer = if gist.answers(letter, question) { "answers" } else { "doesn't answer" }
-  var points: List<Text> = ["{answer} the question about {question.subject}"]
+  var points = post.owed.map(question => {
+    answer = if gist.answers(letter, question) { "answers" } else { "doesn't answer" }
+    "{answer} the question about {question.subject}"
+  })
+
   points += gist.mentions(letter).map(mention_text)
 
   shop_talk = gist.shop_talk(letter, post.writer())
@@ -56,7 +58,11 @@ fn summary(post: Correspondence, letter: Letter) -> Text {
     points.push("has {shop_talk} sentences about {gist.shop_of(post.writer()).name}")
   }
 
-  "It {listed(points)}."
+  if post.story.question_in(post.number()) is some(question) and not gist.asks(letter, question) {
+    points.push("no longer asks about {question.subject}")
+  }
+
+  if points.is_empty() { "It says nothing in particular." } else { "It {listed(points)}." }
 }
 
 fn mention_text(mention: Mention) -> Text {
@@ -107,7 +113,7 @@ pub fn notes(edit page: Page, post: Correspondence) {
   page.line(unicode.format_table(rows, [:left, :left, :left, :left]))
   page.gap()
   for person in Person.all { page.line(report.standing(post.reader(person))) }
-  page.paragraph(scenes.reminder(post.writer(), post.question()))
+  scenes.reminders(edit page, post)
 }
 
 // A feeling is known once an aunt has told of it, or the person has read a letter that names it.

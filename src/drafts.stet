@@ -3,7 +3,7 @@
 import ./cast { Fondness, Person }
 import ./gist { Question, Topic }
 import ./letter { Letter }
-import ./story { LetterNumber, Story, first_revised, last_letter, writer_of }
+import ./story { LetterNumber, Story, first_revised, writer_of }
 
 // As they warm, their own greetings grow fonder, and catch up with yours.
 pub table Mood | fondness: Fondness {
@@ -28,7 +28,7 @@ pub fn draft(story: Story, number: LetterNumber, mood: Mood, news: News) -> Lett
   }
 
   parts.push(tidings(number))
-  if 1 < number < last_letter { parts.push(asking(writer, story.question_for(number + 1))) }
+  if story.question_in(number) is some(question) { parts.push(asking(writer, question)) }
   Letter.of(mood.fondness, parts.join(" "))
 }
 

@@ -1,13 +1,14 @@
 import ./gist
 import ./letter { Habit }
+import ./story { last_letter }
 import ./style
 
 // One story for each question that a given letter can ask.
 fn stories_for(number: LetterNumber) -> List<Story> {
-  asked_for = if 1 < number < last_letter { number + 1 } else { last_letter }
+  asker = if 1 < number < last_letter { number } else { last_letter - 1 }
   Question.all.map(question => {
     var story = Story.new(0)
-    while story.question_for(asked_for) != question { story = Story.new(story.number + 1) }
+    while story.question_in(asker) != question { story = Story.new(story.number + 1) }
     story
   })
 }
@@ -15,9 +16,9 @@ fn stories_for(number: LetterNumber) -> List<Story> {
 // Returns a story in which the letter asks the same question, but its writer feels the other way
 // about the topic.
 fn with_other_feeling(story: Story, number: LetterNumber, topic: Topic) -> Story {
-  (writer, asked_for) = (writer_of(number), min(number + 1, last_letter))
+  writer = writer_of(number)
   var other = Story.new(0)
-  while other.question_for(asked_for) != story.question_for(asked_for)
+  while other.question_in(number) != story.question_in(number)
       or other.loves(writer).has(topic) == story.loves(writer).has(topic) {
     other = Story.new(other.number + 1)
   }
@@ -66,6 +67,16 @@ test "a draft is dull: it answers nothing, names no topic and talks shop" {
       expect not Question.all.any(question => gist.answers(letter, question))
       expect gist.mentions(letter).is_empty()
       expect gist.shop_talk(letter, writer_of(number)) == 3
+    }
+  }
+}
+
+test "a draft asks the story's question, and no other" {
+  number = each(1..=last_letter)
+  for story in stories_for(number) {
+    letter = draft(story, number, :cool, :no_letter)
+    for question in Question.all {
+      expect gist.asks(letter, question) == (story.question_in(number) == question)
     }
   }
 }

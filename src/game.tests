@@ -168,6 +168,11 @@ test "a question can be reworded, but one on another subject or in the stove is 
   expect game.enter(["send"]).starts_with("Winifred reads letter 7. -2 3 sentences about drains.")
 }
 
+test "the rules say which questions are owed" {
+  var game = Game.new(1)
+  expect game.enter(["rules"]).contains("each question that arrived on the turn before it")
+}
+
 test "check sets the counts side by side" {
   var game = Game.new(1)
   reply = game.enter(["cut 2", "check"])
@@ -219,7 +224,12 @@ fn Game.play_well(edit self, extra: Str) -> Text {
     story = @post.story
     shared = story.loves(:norbert).filter(topic => story.loves(:winifred).has(topic))
     (one, other) = (shared[turn % 3].noun, shared[(turn + 1) % 3].noun)
-    subject = @post.question().subject
+    subject = if @post.owed.is_empty() {
+      "the post"
+    } else {
+      @post.owed.map(question => question.subject).join(" and ")
+    }
+
     lines = match @post.writer() {
       :norbert => [
         "I find {subject} adequate.",

@@ -27,7 +27,10 @@ pub fn help(edit page: Page) {
 
 pub fn rules(edit page: Page) {
   page.paragraph("WARMTH. A reader takes in the first {max_topics} topics that a letter names.")
-  page.scored(answer_warmth, "Answering the question, in a sentence that isn't one itself.")
+  page.scored(
+    answer_warmth,
+    "Answering a question that's owed, in a sentence that isn't one itself.",
+  )
   page.scored(Reception.delighted.warmth, "Speaking up for something that the reader loves.")
   page.scored(Reception.pleased_again.warmth, "Doing so again in a later letter.")
   page.scored(
@@ -46,11 +49,20 @@ pub fn rules(edit page: Page) {
     )
   }
 
-  page.scored(ignored_warmth, "Not answering the question.")
+  page.scored(ignored_warmth, "Not answering a question that's owed.")
   page.scored(Reception.bored.warmth, "Speaking up for something that the reader doesn't love.")
   page.scored(-1, "Each sentence about drains from him, or umbrellas from her, after the first.")
   page.scored(-silence_cost, "Sending nothing.")
   page.scored(Reception.wounded.warmth, "Being rude about something that the reader loves.")
+
+  page.paragraph("""
+    QUESTIONS. A draft's question arrives when its letter is read, if the letter still has a question
+    with a word that would answer it. Questions on other subjects are owed nothing. A letter owes an
+    answer to each question that arrived on the turn before it, and no other. After the flood that
+    can be two, which are scored separately, and one sentence may answer both. With none owed, nothing
+    is scored for answering. Burning a letter drops what it owed, and one that the flood holds up is
+    judged on what it owed when it was written.
+    """)
 
   page.paragraph("""
     SUSPICION. A reader compares each letter with the last {memory} that they read. Each habit has an

@@ -36,6 +36,7 @@ test "a greeting of the writer's own rings true, however their mood has changed 
   judgment = Judgment {
     number: 3,
     letter: drafts.menu_note(writer, then),
+    owed: [],
     remarks: [],
     reactions: [],
   }
@@ -73,8 +74,8 @@ fn kept_with(story: Story, additions: [Addition], fib_word: Str) -> Int {
   found = reckon(story, (draft, number) => {
     addition = additions[(number - 3) / 2]
     var body = "{draft.sentences.join(" ")} {"Drains. ".repeat(addition.shop_talk)}"
-    if addition.is_answer {
-      body.add("So much for {story.question_for(number).subject}. ")
+    if addition.is_answer and story.question_in(number - 1) is some(question) {
+      body.add("So much for {question.subject}. ")
     }
 
     if addition.has_true_love { body.add("I like {story.gossip(1).noun}. ") }
@@ -101,6 +102,7 @@ test "a letter that doesn't ring true loses its warmth, but not its chill" {
   warm = Judgment {
     number: 3,
     letter: Letter.of(1, "Hi"),
+    owed: [:fear],
     remarks: [],
     reactions: [:answered(:fear)],
   }

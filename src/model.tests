@@ -51,7 +51,7 @@ pub type Model {
 
 // Returns the question in the draft of this letter, if it has one.
 pub fn drafted(story: Story, number: Int) -> List<Question> {
-  if 2 <= number <= 9 { [story.question_for(number + 1)] } else { [] }
+  if 2 <= number <= 9 { [story.question_in(number) else panic("no question")] } else { [] }
 }
 
 pub fn Model.new(story: Story, his_first: Summary, her_first: Summary) -> Model {

@@ -5,16 +5,19 @@ import ./gist { Question }
 import ./letter { Letter }
 import ./reader { Forecast, Judgment, Reader, suspicion_limit }
 import ./story { LetterNumber, Story, first_revised, last_letter, writer_of }
+import ./warmth
 
-// `next` is the number of the letter on the desk, or one more than the last. `held` is the letter
-// that was sent into the flood, if one was.
+// `next` is the number of the letter on the desk, or one more than the last. `owed` has the
+// questions that arrived on the last turn, in the order of reading. `held` is the letter that was
+// sent into the flood, if one was.
 pub type Correspondence {
   pub readonly story: Story,
   norbert: Reader,
   winifred: Reader,
   next: Int,
   news: News,
-  held: Letter?,
+  pub readonly owed: List<Question>,
+  held: Mail?,
 } where first_revised <= next <= last_letter + 1
   claim @norbert.writer == :winifred and @winifred.writer == :norbert
   claim @norbert.keeps_to(@story) and @winifred.keeps_to(@story)
@@ -23,15 +26,26 @@ pub type Correspondence {
   claim every judgment in @norbert.opened { has_arrived(judgment.number, @next, @story.flooded) }
   claim every judgment in @winifred.opened { has_arrived(judgment.number, @next, @story.flooded) }
 
-  // The letter that the flood held isn't lost.
-  claim if @held is some(letter) and has_arrived(@story.flooded, @next, @story.flooded) {
+  // The letter that the flood held keeps its number, and isn't lost.
+  claim if @held is some(mail) { mail.number == @story.flooded }
+  claim if @held is some(mail) and has_arrived(@story.flooded, @next, @story.flooded) {
     recipient = if writer_of(@story.flooded) is :norbert { @winifred } else { @norbert }
-    has_read(recipient, @story.flooded, letter)
+    has_read(recipient, @story.flooded, mail.letter)
   }
 
   // No letter gains or loses over the answer to a question that its writer hadn't read.
   claim is_fair(@norbert, @winifred, @story.flooded)
     and is_fair(@winifred, @norbert, @story.flooded)
+
+  // That's because a letter that's still to be read owes no other.
+  claim every question in @owed {
+    was_asked(if @next % 2 == 1 { @norbert } else { @winifred }, question, @next, @story.flooded)
+  }
+
+  claim if @held is some(mail) {
+    writer = if @story.flooded % 2 == 1 { @norbert } else { @winifred }
+    every question in mail.owed { was_asked(writer, question, mail.number, @story.flooded) }
+  }
 
 spec fn is_fair(reader: Reader, writer: Reader, flooded: Int) -> Bool {
   every judgment in reader.opened {
@@ -50,6 +64,20 @@ spec fn was_asked(writer: Reader, question: Question, number: Int, flooded: Int)
   }
 }
 
+proof fn reading_keeps_it_fair(
+  before: Reader,
+  judgment: Judgment,
+  after: Reader,
+  writer: Reader,
+  flooded: Int,
+) {
+  require is_fair(before, writer, flooded) and is_fair(writer, before, flooded)
+  require after.opened == before.opened + [judgment]
+  require warmth.scores_only(judgment.reactions, judgment.owed)
+  require every question in judgment.owed { was_asked(writer, question, judgment.number, flooded) }
+  claim is_fair(after, writer, flooded) and is_fair(writer, after, flooded)
+}
+
 spec fn has_arrived(number: Int, next: Int, flooded: Int) -> Bool {
   next > if number == flooded { number + 2 } else { number }
 }
@@ -59,12 +87,14 @@ spec fn has_read(reader: Reader, number: Int, letter: Letter) -> Bool {
 }
 
 pub fn Correspondence.new(story: Story) -> Correspondence {
+  norbert = reader_of_first_letter(story, 2)
   Correspondence {
     story,
-    norbert: reader_of_first_letter(story, 2),
+    norbert,
     winifred: reader_of_first_letter(story, 1),
     next: first_revised,
     news: :letter(none),
+    owed: questions_in(norbert.opened, story),
     held: none,
   }
 }
@@ -73,6 +103,14 @@ fn reader_of_first_letter(story: Story, number: LetterNumber) -> Reader {
   writer = writer_of(number)
   letter = drafts.draft(story, number, :cool, :no_letter)
   Reader.new(writer, story.loves(writer.other()), number, letter)
+}
+
+// The questions that these letters bring. Each brings its draft's, if it still asks that.
+fn questions_in(opened: [Judgment], story: Story) -> List<Question> {
+  opened.filter_map(judgment => {
+    question = try story.question_in(judgment.number)
+    if gist.asks(judgment.letter, question) { question } else { none }
+  })
 }
 
 pub fn Correspondence.reader(self, person: Person) -> read Reader {
@@ -106,8 +144,6 @@ pub fn Correspondence.number(self) -> LetterNumber {
 
 pub fn Correspondence.writer(self) -> Person { writer_of(@number()) }
 
-pub fn Correspondence.question(self) -> Question { @story.question_for(@number()) }
-
 pub fn Correspondence.draft(self) -> Letter {
   drafts.draft(@story, @number(), @mood(@writer()), @news)
 }
@@ -120,13 +156,13 @@ pub fn Correspondence.forecasts(self, letter: Letter) -> List<Forecast> {
   first = @reader(@writer().other()).forecast(letter)
   held = @leaving_flood() else return [first]
   if first.suspicion >= suspicion_limit { return [first] }
-  [first, @recipient_after(letter).forecast(held)]
+  [first, @recipient_after(letter).forecast(held.letter)]
 }
 
 // The recipient as they would be, once they had read this letter.
 fn Correspondence.recipient_after(self, letter: Letter) -> Reader {
   var recipient = copy @reader(@writer().other())
-  _ = recipient.read(@number(), letter, @question())
+  _ = recipient.read(@number(), letter, @owed)
   recipient
 }
 
@@ -145,6 +181,13 @@ pub fn Correspondence.dispatch(edit self, letter: Letter?) -> List<Judgment> {
       == (old self).reader(person).opened + if person == (old self).writer() { [] } else { result }
   }
 
+  // The next letter owes an answer to each question that has just arrived, and to no other.
+  claim every question: Question {
+    @owed.has(question) == any judgment in result {
+      @story.question_in(judgment.number) == question and gist.asks(judgment.letter, question)
+    }
+  }
+
   // Nobody's suspicion moves because of a letter that's burned, or stuck behind the flood.
   claim if (letter is none or (old self).is_flooded())
       and (old self).next != (old self).story.flooded + 2 {
@@ -154,8 +197,14 @@ pub fn Correspondence.dispatch(edit self, letter: Letter?) -> List<Judgment> {
   }
 
   arrivals = @arrivals(letter)
+  spec writer = if @writer() is :norbert { @norbert } else { @winifred }
+  spec flooded = @story.flooded
+  prove every mail in arrivals {
+    every question in mail.owed { was_asked(writer, question, mail.number, flooded) }
+  }
+
   is_flooded = @is_flooded()
-  if is_flooded { @held = letter }
+  if is_flooded { @held = letter.map(sent => @mail(sent)) }
 
   edit recipient = if @writer() is :norbert { @winifred } else { @norbert }
   if arrivals.is_empty() and not is_flooded { recipient.wait_in_vain() }
@@ -165,20 +214,30 @@ pub fn Correspondence.dispatch(edit self, letter: Letter?) -> List<Judgment> {
   for at, mail in arrivals {
     // Without this, the proof needs a long search.
     invariant mail_of(recipient.opened) == read_before + arrivals[..at]
+    invariant is_fair(recipient, writer, flooded) and is_fair(writer, recipient, flooded)
 
-    judgments.push(recipient.read(mail.number, mail.letter, @story.question_for(mail.number)))
+    spec before = recipient
+    judgment = recipient.read(mail.number, mail.letter, mail.owed)
+    proof reading_keeps_it_fair(before, judgment, recipient, writer, flooded)
+    judgments.push(judgment)
   }
 
   asked = arrivals.filter_map(mail => gist.topic_asked(mail.letter)).first()
   @news = if arrivals.is_empty() { :no_letter } else { :letter(asked) }
+  @owed = questions_in(judgments, @story)
   @next += 1
   judgments
 }
 
-data Mail { number: LetterNumber, letter: Letter }
+// A letter is judged on the answers that it owed when it was written, however late it arrives.
+data Mail { number: LetterNumber, letter: Letter, owed: List<Question> }
+
+fn Correspondence.mail(self, letter: Letter) -> Mail {
+  Mail { number: @number(), letter, owed: @owed }
+}
 
 // The letter that the flood held up arrives just behind its writer's next one.
-fn Correspondence.leaving_flood(self) -> Letter? {
+fn Correspondence.leaving_flood(self) -> Mail? {
   if @next == @story.flooded + 2 { @held } else { none }
 }
 
@@ -190,28 +249,25 @@ fn Correspondence.arrivals(self, sent: Letter?) -> List<Mail> {
 
   claim every mail in result {
     (sent == mail.letter and @next != @story.flooded)
-      or (@held == mail.letter and @next == @story.flooded + 2)
+      or (@held == mail and @next == @story.flooded + 2)
   }
 
   var arrivals = List<Mail>()
-  if sent is some(letter) and not @is_flooded() {
-    arrivals.push(Mail { number: @number(), letter })
-  }
-
-  if @leaving_flood() is some(letter) { arrivals.push(Mail { number: @story.flooded, letter }) }
-
+  if sent is some(letter) and not @is_flooded() { arrivals.push(@mail(letter)) }
+  if @leaving_flood() is some(held) { arrivals.push(held) }
   arrivals
 }
 
 // The letters that have to arrive on this turn, in order.
 spec fn Correspondence.due(self, sent: Letter?) -> [Mail] {
   if @next > last_letter or @next == @story.flooded { return [] }
-  fresh: [Mail] = if sent is some(letter) { [Mail { number: @next, letter }] } else { [] }
-  if @held is some(letter) and @next == @story.flooded + 2 {
-    fresh + [Mail { number: @story.flooded, letter }]
+  fresh: [Mail] = if sent is some(letter) {
+    [Mail { number: @next, letter, owed: @owed }]
   } else {
-    fresh
+    []
   }
+
+  if @held is some(held) and @next == @story.flooded + 2 { fresh + [held] } else { fresh }
 }
 
 // Whether this is `before` one turn later, given what was sent on that turn.
@@ -227,14 +283,23 @@ pub spec fn Correspondence.follows(self, before: Correspondence, sent: Letter?) 
   is_silence = due.size == 0 and not is_flooded
   @story == before.story
     and @next == before.next + 1
-    and @held == (if is_flooded { sent } else { before.held })
+    and @held
+      == (if is_flooded {
+        sent.map(letter => Mail { number: @story.flooded, letter, owed: before.owed })
+      } else {
+        before.held
+      })
     and is_writer_unchanged
     and mail_of(recipient.opened) == mail_of(recipient_before.opened) + due
     and recipient.silences == recipient_before.silences + (if is_silence { 1 } else { 0 })
 }
 
 spec fn mail_of(opened: [Judgment]) -> [Mail] {
-  opened.map(judgment => Mail { number: judgment.number, letter: judgment.letter })
+  opened.map(judgment => Mail {
+    number: judgment.number,
+    letter: judgment.letter,
+    owed: judgment.owed,
+  })
 }
 
 // A letter that's sent into the flood is read two turns later, whatever is sent or burned on those.
@@ -272,12 +337,12 @@ pub proof fn the_post_holds_no_surprise(
   prove opened[..opened.size] == opened
   reader.a_forecast_comes_true(before.reader(recipient), letter, after.reader(recipient))
   if before.leaving_flood() is some(held) and before.recipient_after(letter) returns later {
-    reader.a_forecast_comes_true(later, held, after.reader(recipient))
+    reader.a_forecast_comes_true(later, held.letter, after.reader(recipient))
   }
 }
 
-// In one story, what a reader makes of each letter depends only on the letters that they've read.
-// Their warmth also depends on how often they waited in vain.
+// In one story, what a reader makes of each letter depends only on the letters that they've read,
+// and the answers that each owed. Their warmth also depends on how often they waited in vain.
 pub proof fn same_correspondence_same_judgments(
   a: Correspondence,
   b: Correspondence,

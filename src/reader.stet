@@ -3,7 +3,7 @@
 import ./cast { Person }
 import ./gist { Question, Topic }
 import ./letter { Letter }
-import ./story { LetterNumber, Story, first_revised }
+import ./story { LetterNumber, Story }
 import ./style { Remark }
 import ./warmth { Hopes, Reaction }
 
@@ -16,10 +16,11 @@ pub const suspicion_limit = 8
 // The warmth that's lost when no letter comes, and no flood explains it.
 pub const silence_cost = 2
 
-// A letter that has been read, and what its reader made of it.
+// A letter that has been read, the answers that it owed, and what its reader made of it.
 pub data Judgment {
   number: LetterNumber,
   letter: Letter,
+  owed: List<Question>,
   remarks: List<Remark>,
   reactions: List<Reaction>,
 }
@@ -39,7 +40,9 @@ pub type Reader {
 
 // The first letter was read before the aunts stepped in, and made no impression.
 pub fn Reader.new(writer: Person, loves: [Topic], number: LetterNumber, first: Letter) -> Reader {
-  opened: List<Judgment> = [Judgment { number, letter: first, remarks: [], reactions: [] }]
+  opened: List<Judgment> = [
+    Judgment { number, letter: first, owed: [], remarks: [], reactions: [] },
+  ]
   Reader { writer, loves, opened, silences: 0 }
 }
 
@@ -93,29 +96,25 @@ fn reactions_after(
   letter: Letter,
   writer: Person,
   loves: [Topic],
-  question: Question,
+  owed: [Question],
 ) -> List<Reaction> {
-  warmth.reactions_to(letter, writer, Hopes { question, loves, shared: loves_shared_in(opened) })
+  warmth.reactions_to(letter, writer, Hopes { owed, loves, shared: loves_shared_in(opened) })
 }
 
-pub fn Reader.read(
-  edit self,
-  number: LetterNumber,
-  letter: Letter,
-  question: Question,
-) -> Judgment {
+pub fn Reader.read(edit self, number: LetterNumber, letter: Letter, owed: [Question]) -> Judgment {
   claim @opened == old @opened + [result]
-  claim result.number == number and result.letter == letter
+  claim result.number == number and result.letter == letter and result.owed == owed
   claim @writer == old @writer and @loves == old @loves and @silences == old @silences
-  claim result.reactions == reactions_after(old @opened, letter, @writer, @loves, question)
+  claim result.reactions == reactions_after(old @opened, letter, @writer, @loves, owed)
 
   // An answer and this reader's own loves are rewarded, and every point goes into their warmth.
-  claim warmth.rewards_answer(result.reactions) == gist.answers(letter, question)
+  claim warmth.rewards_answers(result.reactions, letter, owed)
+    and warmth.scores_only(result.reactions, owed)
   claim warmth.rewards_loves(result.reactions, letter, @loves)
   claim @warmth() == (old self).warmth() + result.reactions.sum(reaction => reaction.warmth())
 
-  reactions = reactions_after(@opened, letter, @writer, @loves, question)
-  judgment = Judgment { number, letter, remarks: @remarks_on(letter), reactions }
+  reactions = reactions_after(@opened, letter, @writer, @loves, owed)
+  judgment = Judgment { number, letter, owed, remarks: @remarks_on(letter), reactions }
   @opened.push(judgment)
   judgment
 }
@@ -206,30 +205,28 @@ pub proof fn a_forecast_comes_true(before: Reader, letter: Letter, after: Reader
     == after.opened[..count].map(judgment => judgment.remarks)
 }
 
-// Whether each reaction on record comes from the story, its letter and the letters read before it.
+// Whether each reaction on record comes from the story, its letter, what that owed and the letters
+// read before it.
 pub spec fn Reader.keeps_to(self, story: Story) -> Bool {
   @loves == story.loves(@writer.other())
     and @opened.size > 0
     and @opened[0].reactions.size == 0
     and every at in 1..@opened.size {
       judgment = @opened[at]
-      judgment.number >= first_revised
-        and judgment.reactions == reactions_after(
-          @opened[..at],
-          judgment.letter,
-          @writer,
-          @loves,
-          story.question_for(judgment.number),
-        )
+      judgment.reactions
+        == reactions_after(@opened[..at], judgment.letter, @writer, @loves, judgment.owed)
     }
 }
 
-// In one story, two readers whose first `count` letters are the same made the same of each.
+// In one story, two readers whose first `count` letters are the same, and owed the same answers,
+// made the same of each.
 pub proof fn same_letters_same_judgments(a: Reader, b: Reader, story: Story, count: Size) {
   require a.writer == b.writer and a.keeps_to(story) and b.keeps_to(story)
   require count <= a.opened.size and count <= b.opened.size
   require every at in 0..count {
-    a.opened[at].number == b.opened[at].number and a.opened[at].letter == b.opened[at].letter
+    a.opened[at].number == b.opened[at].number
+      and a.opened[at].letter == b.opened[at].letter
+      and a.opened[at].owed == b.opened[at].owed
   }
 
   claim a.opened[..count] == b.opened[..count]

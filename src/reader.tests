@@ -6,7 +6,7 @@ fn new_reader() -> Reader { Reader.new(:norbert, [:moths], 1, of_length(5)) }
 fn suspicions(lengths: [Size]) -> List<Int> {
   var reader = new_reader(), found = List<Int>()
   for length in lengths {
-    _ = reader.read(3, of_length(length), :breakfast)
+    _ = reader.read(3, of_length(length), [:breakfast])
     found.push(reader.suspicion())
   }
 
@@ -30,14 +30,14 @@ test "suspicion fades while the letters sound right" {
 test "a shared love delights once, and pleases after that" {
   var reader = new_reader()
   letter = Letter.of(1, "Moths ate my toast today.")
-  expect reader.read(3, letter, :breakfast).warmth() == 3 + 4
-  expect reader.read(5, letter, :breakfast).warmth() == 3 + 1
+  expect reader.read(3, letter, [:breakfast]).warmth() == 3 + 4
+  expect reader.read(5, letter, [:breakfast]).warmth() == 3 + 1
   expect reader.warmth() == 11
 }
 
 test "silence costs warmth, and leaves suspicion alone" {
   var reader = new_reader()
-  _ = reader.read(3, of_length(8), :breakfast)
+  _ = reader.read(3, of_length(8), [:breakfast])
   (warmth_before, suspicion_before) = (reader.warmth(), reader.suspicion())
   reader.wait_in_vain()
   expect reader.warmth() == warmth_before - 2

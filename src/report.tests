@@ -3,7 +3,7 @@ import ./letter { Letter }
 fn report_on(letter: Letter) -> Text {
   first = Letter.of(1, "It is adequate. All is adequate.")
   var reader = Reader.new(:norbert, [:moths], 1, first), page = Page.new()
-  judgment(edit page, reader.read(3, letter, :breakfast), :norbert)
+  judgment(edit page, reader.read(3, letter, [:breakfast]), :norbert)
   page.line(standing(reader))
   page.lines.join("\n")
 }

@@ -38,7 +38,7 @@ pub fn turn(edit page: Page, post: Correspondence, draft: Letter) {
   letter_heading(edit page, post.number())
   show_letter(edit page, draft, post.writer())
   gossip(edit page, post.story, post.number())
-  page.paragraph(reminder(post.writer(), post.question()))
+  reminders(edit page, post)
 
   reader = post.writer().other()
   if post.is_flooded() {
@@ -73,7 +73,18 @@ pub fn greetings(edit page: Page, writer: Person) {
   }
 }
 
-pub fn reminder(writer: Person, question: Question) -> Text {
+pub fn reminders(edit page: Page, post: Correspondence) {
+  writer = post.writer()
+  for question in post.owed { page.paragraph(reminder(writer, question)) }
+  if post.owed.is_empty() {
+    page.paragraph(
+      "{writer.other().aunt}: \"No question has reached {writer.first_name}, so there is nothing "
+        + "to answer.\""
+    )
+  }
+}
+
+fn reminder(writer: Person, question: Question) -> Text {
   reader = writer.other()
   "{reader.aunt}: \"{reader.first_name} is waiting to hear about {question.subject}. "
     + "{capitalized(reader.he)} will look for a word like {examples(question.keywords)}.\""

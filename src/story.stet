@@ -23,7 +23,7 @@ pub type Story {
   norberts_loves: List<Topic>,
   winifreds_loves: List<Topic>,
   questions: List<Question>,
-} where questions.size > last_letter - first_revised
+} where questions.size >= last_letter - 2
 
 // The same number always gives the same story.
 pub fn Story.new(number: Int) -> Story {
@@ -64,9 +64,8 @@ pub fn Story.gossip_until(self, number: LetterNumber, person: Person) -> [Topic]
   @loves(person)[..letters_written]
 }
 
-// The question that this letter is expected to answer, which the draft before it asked.
-pub fn Story.question_for(self, number: LetterNumber) -> Question {
-  require number >= first_revised
-
-  @questions[number - first_revised]
+// The question that this letter's draft asks. The first and the last ask none.
+pub fn Story.question_in(self, number: LetterNumber) -> Question? {
+  if not 1 < number < last_letter { return none }
+  @questions[number - 2]
 }

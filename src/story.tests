@@ -14,9 +14,8 @@ test "the aunts begin with a shared love, and give every love away in the end" (
 
 test "no question is asked twice" (number: Int) {
   story = Story.new(number)
-  var asked = Set<Question>()
-  for letter in first_revised..=last_letter { asked.add(story.question_for(letter)) }
-  expect asked.size == 8
+  expect Set.of([2, 3, 4, 5, 6, 7, 8, 9].filter_map(letter => story.question_in(letter))).size == 8
+  expect story.question_in(1) is none and story.question_in(10) is none
 }
 
 expect Story.new(1) == Story.new(1)

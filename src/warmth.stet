@@ -73,8 +73,13 @@ pub fn Reaction.warmth(self) -> Int {
   }
 }
 
-// What a reader brings to a letter. `shared` has the loves that earlier letters said they share.
-pub data Hopes { question: Question, loves: List<Topic>, shared: List<Topic> }
+// What a reader brings to a letter. `owed` has the questions that it should answer, and `shared`
+// has the loves that earlier letters said they share.
+pub data Hopes { owed: List<Question>, loves: List<Topic>, shared: List<Topic> }
+
+fn reaction_about(question: Question, letter: Letter) -> Reaction {
+  if gist.answers(letter, question) { :answered(question) } else { :ignored(question) }
+}
 
 fn reaction_to(mention: Mention, hopes: Hopes) -> Reaction {
   topic = mention.topic
@@ -82,17 +87,16 @@ fn reaction_to(mention: Mention, hopes: Hopes) -> Reaction {
 }
 
 pub fn reactions_to(letter: Letter, writer: Person, hopes: Hopes) -> List<Reaction> {
-  // An answer always earns warmth, and nothing else is taken for one.
-  claim gist.answers(letter, hopes.question) == rewards_answer(result)
+  // An answer that's owed always earns warmth, and nothing else is taken for one.
+  claim rewards_answers(result, letter, hopes.owed)
 
   // So does telling of something that the reader loves.
   claim rewards_loves(result, letter, hopes.loves)
 
-  is_answered = gist.answers(letter, hopes.question)
-  var reactions: List<Reaction> = [
-    if is_answered { :answered(hopes.question) } else { :ignored(hopes.question) },
-  ]
+  // A question that isn't owed scores nothing, either way.
+  claim scores_only(result, hopes.owed)
 
+  var reactions = hopes.owed.map(question => reaction_about(question, letter))
   reactions += gist.mentions(letter).map(mention => reaction_to(mention, hopes))
 
   shop_talk = gist.shop_talk(letter, writer)
@@ -102,8 +106,17 @@ pub fn reactions_to(letter: Letter, writer: Person, hopes: Hopes) -> List<Reacti
   reactions
 }
 
-pub spec fn rewards_answer(reactions: [Reaction]) -> Bool {
-  reactions.any(reaction => reaction is :answered(_) and reaction.warmth() > 0)
+pub spec fn rewards_answers(reactions: [Reaction], letter: Letter, owed: [Question]) -> Bool {
+  every question: Question {
+    reactions.any(reaction => reaction == :answered(question) and reaction.warmth() > 0)
+      == (owed.has(question) and gist.answers(letter, question))
+  }
+}
+
+pub spec fn scores_only(reactions: [Reaction], owed: [Question]) -> Bool {
+  every reaction in reactions {
+    if reaction is :answered(question) | :ignored(question) { owed.has(question) }
+  }
 }
 
 pub spec fn rewards_loves(reactions: [Reaction], letter: Letter, loves: [Topic]) -> Bool {

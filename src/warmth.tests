@@ -1,4 +1,4 @@
-const hopes = Hopes { question: :breakfast, loves: [:moths, :sea], shared: [:sea] }
+const hopes = Hopes { owed: [:breakfast], loves: [:moths, :sea], shared: [:sea] }
 
 fn warmth_of(body: Str, fondness: Fondness = 1, writer: Person = :norbert) -> Int {
   reactions_to(Letter.of(fondness, body), writer, hopes).sum(reaction => reaction.warmth())
@@ -7,6 +7,13 @@ fn warmth_of(body: Str, fondness: Fondness = 1, writer: Person = :norbert) -> In
 test "an answer warms, and no answer chills" {
   expect warmth_of("I had toast.") == 3
   expect warmth_of("I had doubts.") == -1
+}
+
+test "each question that's owed is scored in its turn, and no other" {
+  letter = Letter.of(1, "I fear toast.")
+  expect reactions_to(letter, :norbert, Hopes { ..hopes, owed: [] }) == []
+  expect reactions_to(letter, :norbert, Hopes { ..hopes, owed: [:fear, :weather, :breakfast] })
+    == [:answered(:fear), :ignored(:weather), :answered(:breakfast)]
 }
 
 test "a topic is taken according to what's said of it, and whether the reader loves it" {

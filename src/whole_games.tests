@@ -292,6 +292,11 @@ test "careful and careless players meet every outcome, and each is as the model 
     }
   }
 
+  // The draws seldom repeat a fib. In story 1, only Winifred loves baking.
+  sayings: Sayings = [Saying { topic: :baking, stance: :tells }]
+  fib = Plan { fate: :rewritten, subjects: attentive, sayings, shop_talk: 0, shifts: [] }
+  seen += play(1, [fib; 4] + [Plan { ..fib, sayings: [] }; 4])
+
   outcomes: List<Text> = [
     "letter 5 came out of the flood",
     "letter 6 came out of the flood",

@@ -99,6 +99,21 @@ test "the aunts say what the letter amounts to" {
   )
 }
 
+test "the aunts know \"bored\" and \"churches\", but not \"may\"" {
+  var game = Game.new(1)
+  (sentence, clauses) = each(
+    ("Dancing bored me.", "doesn't answer the question about the view, is rude about dancing"),
+    (
+      "I am never bored by dancing.",
+      "doesn't answer the question about the view, speaks up for dancing",
+    ),
+    ("I see two churches.", "answers the question about the view"),
+    ("It may be so.", "doesn't answer the question about the view"),
+  )
+
+  expect game.enter(["2 {sentence}"]).contains("\"It {clauses} and has 2 sentences about drains.\"")
+}
+
 const nothing_for_norbert =
   "Aunt Dot: \"No question has reached Norbert, so there is nothing to answer.\""
 

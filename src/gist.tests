@@ -39,11 +39,43 @@ test "a shortened \"not\" means the same as the word, before any word of liking 
 
 expect said("I {each("can't", "won't", "shan't", "cannot")} abide moths.") == [(:moths, :scorns)]
 
-test "no keyword has two meanings" {
-  lists = Topic.all.map(topic => topic.keywords)
-    + Question.all.map(question => question.keywords)
-    + Shop.all.map(shop => shop.keywords)
+test "a verb of scorn is as rude in the past as in the present" {
+  adjectives = ["boring", "dull", "tedious", "horrid"]
+  verbs =
+    scornful_words.words().filter(word => not adjectives.has(word) and not word.ends_with("ed"))
+  for verb in verbs {
+    past = "{verb.trim_suffix("e")}ed"
+    expect said("Moths {past} me.") == [(:moths, :scorns)]
+    expect said("Moths never {past} me.") == said("Moths never {verb} me.")
+  }
+}
 
+const lists = Topic.all.map(topic => topic.keywords)
+  + Question.all.map(question => question.keywords)
+  + Shop.all.map(shop => shop.keywords)
+
+fn plural_of(noun: Str) -> Text {
+  if ["ss", "x", "z", "ch", "sh"].any(ending => noun.ends_with(ending)) { return "{noun}es" }
+  if noun.strip_suffix("y") is some(stem) and not "aeiou".has(stem[stem.size - 1]) {
+    return "{stem}ies"
+  }
+
+  "{noun}s"
+}
+
+test "a keyword counts in the plural, however that's spelled" {
+  no_such_plural = "astronomy rainy sunny foggy windy cloudy goldfish january february march july"
+  missing = lists.flat_map(
+    keywords => keywords.words()
+      .filter(keyword => not no_such_plural.words().has(keyword))
+      .map(keyword => plural_of(keyword))
+      .filter(plural => not has_keyword(plural, keywords))
+  )
+
+  expect missing == []
+}
+
+test "no keyword has two meanings" {
   for keyword in lists.flat_map(keywords => keywords.words().list()) {
     expect lists.count(keywords => is_among(keyword, keywords)) == 1
   }

@@ -52,9 +52,10 @@ allowances.
   no clauses is "It says nothing in particular."
 - If a letter asks about a topic, the reader's next draft replies truthfully to the first such question.
   If two letters come together, that's the first that they read.
-- A sentence is rude about its topics if it has a word such as "hate" or "dull", or one such as "like"
-  within three words after a "not", "n't", "no" or "never". There "dull" isn't rude. Rudeness anywhere
-  in a letter outweighs praise.
+- A keyword counts in the plural too, as in "eggs", "churches" and "babies".
+- A sentence is rude about its topics if it has a word such as "hate", "bored" or "dull", or one such as
+  "like" within three words after a "not", "n't", "no" or "never". There "dull" isn't rude. Rudeness
+  anywhere in a letter outweighs praise.
 - Letter 5 or 6 is held up by a flood, and is read just after its writer's next turn. You're told first.
   No warmth is lost for that silence, even if you burn the letter.
 - On the turn that it arrives, each verdict on style is followed by one on the held letter, as it would

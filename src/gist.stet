@@ -7,7 +7,7 @@ import ./prose
 pub table Topic | noun: Str   | keywords: Str {
   moths         | "moths"     | "moth caterpillar cocoon butterfly butterflies"
   stars         | "the stars" | "star comet moon planet telescope astronomy constellation"
-  baking        | "baking"    | "baking bake baked cake bun scone pie loaf pastry loaves bread"
+  baking        | "baking"    | "baking bake baked cake bun scone pie loaf pastry loaves bread pastries"
   sea           | "the sea"   | "sea seaside beach tide wave swim swimming bathing swam beaches ocean"
   mysteries     | "mysteries" | "mystery mysteries detective murder novel clue whodunit"
   dancing       | "dancing"   | "dancing dance danced waltz tango foxtrot polka waltzes waltzed dancer"
@@ -21,10 +21,10 @@ pub table Question | subject: Str  | keywords: Str {
   weather          | "the weather" | "weather rain sun fog wind snow frost drizzle rained raining rainy sunny foggy windy cloudy"
   colour           | "colours"     | "colour green blue red yellow brown grey pink purple orange beige black white color gray"
   animal           | "animals"     | "animal cat dog tortoise pet hen goat parrot horse rabbit goldfish"
-  window           | "the view"    | "window view tree chimney roof church wall yard hill overlook"
+  window           | "the view"    | "window view tree chimney roof church wall yard hill overlook churches"
   birthday         | "birthdays"   | "birthday born january june february march april july august september october november december"
   fear             | "fears"       | "afraid fear frighten scared frightened terrified spider thunder dark geese heights"
-  childhood        | "childhood"   | "child school young boy girl childhood grew children baby"
+  childhood        | "childhood"   | "child school young boy girl childhood grew children baby babies"
 }
 
 // Each writer's work, which bores the other.
@@ -48,7 +48,7 @@ const liking_words = "like liked love loved care cared enjoy enjoyed fond keen a
 
 const scornful_words =
   "hate hated detest detested loathe loathed dislike disliked despise despised "
-    + "bore boring dull tedious horrid"
+    + "bore bored boring dull tedious horrid"
 
 // A negation covers this many words after it, as in "not at all fond".
 const negation_reach = 3

@@ -2,14 +2,30 @@
 # A letter has no limit on its size, so this puts a very large one through each command.
 set -eu
 
-{
+add_many() {
   printf 'add '
   yes 'I do not much like the café, but moths are adequate!' | head -n 20000 | tr '\n' ' '
-  printf '\n1 '
+  printf '\n'
+}
+
+{
+  add_many
+  printf '1 '
   head -c 1000000 /dev/zero | tr '\0' 'a'
   printf '\nswap 1 b = c\ncheck\nundo\nnotes\nsend\n'
 } > input
 
 "$PROGRAM" < input > out
 grep -q 'This has 20,006 sentences, where the one before had 7' out
+grep -q 'THE END: Steamed Open' out
+
+# In story 1, letter 6 goes into the flood, and the aunts judge it again behind letter 8.
+{
+  printf 'send\nsend\nsend\n'
+  add_many
+  printf 'send\nsend\ncheck\nsend\n'
+} > input
+
+"$PROGRAM" < input > out
+grep -A 2 'Then letter 6 arrives' out | grep -q '20,005 sentences, where the two before had 5 and 5'
 grep -q 'THE END: Steamed Open' out

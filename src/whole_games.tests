@@ -1,5 +1,4 @@
 // Plays both sides of whole games by typing commands, and compares what's printed with the model.
-import arrays
 import random
 import ./cast { Person }
 import ./game { Game }
@@ -252,6 +251,8 @@ test "each length of sentence earns what the model says" {
   }))
 }
 
+fn draw_treatment(edit rng: random.Rng) -> Treatment { Treatment.all[rng.below(3)] }
+
 // Plans a letter as a player might who takes this much care, out of 10.
 fn draw_plan(edit rng: random.Rng, care: Int, story: Story) -> Plan {
   shared = story.loves(:norbert).filter(topic => story.loves(:winifred).has(topic))
@@ -268,7 +269,7 @@ fn draw_plan(edit rng: random.Rng, care: Int, story: Story) -> Plan {
 
   Plan {
     fate: if rng.below(2) == 0 { :rewritten } else { Fate.all[rng.below(3)] },
-    subjects: arrays.map([0; 3], _ => Treatment.all[rng.below(3)]),
+    subjects: [draw_treatment(edit rng), draw_treatment(edit rng), draw_treatment(edit rng)],
     sayings: List.filled_by(rng.below(5), _ => Saying {
       topic: Topic.all[rng.below(8)],
       stance: Stance.all[rng.below(3)],

@@ -1,11 +1,7 @@
 # Notes
 
 ## Open questions about the spec
-- Should the aunts give a verdict unasked? Here, as in the ticket's cases, they give one after a change,
-  `show` or `check`. So a draft that's sent without any of those gets no warning, and can still end the
-  game. They could judge each draft as it's laid on the desk.
-- Should they say how the letter from the flood would fare if the one on the desk were burned? Here they
-  judge it only as it would be read after that one, so `burn` can bring remarks that weren't foretold.
+None.
 
 ## Rules that must always hold
 1. Nobody suspects me because of a letter that they haven't read.
@@ -16,17 +12,20 @@
 5. Answering a question that the letter owes earns warmth, and so does sharing one of the reader's
    interests, if it's among the first two topics in the letter.
 6. At the meeting, a letter that has drifted too far is found out, however gradually it got there,
-   and a letter that I left alone never is.
+   and a letter that I left alone never is, whatever steps come before or after it.
 7. A slip in typing a command never costs me my work or my turn.
 8. After the meeting, no warmth is left from claiming a love that the writer doesn't share.
 9. If I send the letter on the desk, and it doesn't go into the flood, the aunts have foretold every
    remark on style that turn, up to the letter that gives us away, and any discovery.
 10. No letter gains or loses warmth over the answer to a question that its writer hadn't read.
 11. A wedding is within reach, and README.md's game that ends well ends in one.
+12. A voice moves only through letters that its owner has read.
+13. `rehearse` changes nothing. It finds just the differences that tea will find in those letters, so
+    long as the writer's steps and own greeting stay the same.
 
 ## Other rules
-The game's `rules` command has the scoring and says which questions a letter owes, and `check` has the
-allowances.
+The game's `rules` command has the scoring, says which questions a letter owes and explains steps, and
+`check` has the allowances.
 - The letters that go unread are the drafts as they were before you revised them, a letter that you
   burn, and one that the flood holds up, until it arrives.
 - The same correspondence includes the story's number, which fixes the couple's interests, so the same
@@ -62,6 +61,13 @@ allowances.
   be read after the one on the desk, with the suspicion after both. There's none if it was burned, or if
   the one on the desk already gives the aunts away.
 - A writer's own greeting, in their drafts and their note, is number 2 from 12 warmth and 3 from 24.
+- A reader takes a step on reading a letter that earns warmth for its sentence length and draws no
+  remark on style. Each takes two at most, and never loses one. A held letter counts when it's read.
+- After a step, that person's new drafts and their note end with one more sentence, which is counted and
+  revised like any other. The second step's replaces the first's.
+- A wedding takes two steps from each, as well as 33 kept by each. Without the steps, it's a courtship.
+- `rehearse` compares each writer's letters with the note that they'd write today. It lists by number
+  those that have been read, any that's still held and the one on the desk, and leaves out fibs and loves.
 - At the meeting both are too shy to speak, so each writes a note on the menu, and the letters are
   compared with that.
 - At the meeting no warmth is lost twice. What a fib earned is charged to the fib, and a letter that

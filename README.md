@@ -28,6 +28,12 @@ The readers have two limits:
 - Only the plain punctuation marks count. "？" makes no question, "…" ends no sentence and "，" is no
   comma.
 
+So have the aunts:
+- They give a verdict only after a change, `show` or `check`. A draft that's sent without any of those
+  gets no warning, and can still end the game.
+- They don't foretell what follows `burn`. A letter from the flood is judged only as it would be read
+  after the one on the desk.
+
 ## What's proved
 - A remark on style carries the letter's count of one habit, and the counts in the letters that it
   was compared with, and it differs from every one of them. Counting the text and wording the remark

@@ -13,6 +13,10 @@ pub table Person.other(self) -> Person {
 // A greeting's place on the ladder from the stiffest to the fondest.
 pub type Fondness = Int where 1 <= it <= 5
 
+// How far a person's own voice has moved toward the other's.
+pub const max_steps = 2
+pub type Steps = Int where 0 <= it <= max_steps
+
 pub table greeting(writer: Person, fondness: Fondness) -> Str {
   :norbert  | 1 => "Madam"
   :norbert  | 2 => "Dear Miss Ottley"

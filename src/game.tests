@@ -302,3 +302,45 @@ test "looking things up changes nothing" {
   reply = game.enter([each("show", "greet", "check", "notes", "letters", "rules", "help")])
   expect not reply.is_empty() and game == Game.new(1)
 }
+
+// Added to Norbert's drafts, the first makes 7 words a sentence, and each of the others 8 or more.
+const add_wall = "add My window has a view of a wall and I have no complaints."
+
+const add_waltz = "add I have been thinking that a man who can find a blockage in the night might "
+  + "also in time learn to waltz."
+
+const add_postman = "add It has come to my attention that I now look forward to the postman a good "
+  + "deal more than his character would seem to justify."
+
+const add_silence = "add I should like it to be known in advance that if I say nothing at tea it "
+  + "will not be for want of anything to say."
+
+fn her_step(number: Int) -> Text {
+  "It sounds just like Norbert. Winifred tries a short sentence on the blotter. (step {number} of 2)"
+}
+
+test "each of two steps is told after the letter that brings it, and there's no third" {
+  var game = Game.new(1)
+  expect not game.enter([add_wall, "send"]).contains("blotter")
+  expect game.enter(["send", add_waltz, "send"]).contains("{her_step(1)} Winifred: warmth 3,")
+  expect game.enter(["send", add_postman, "send"]).contains("{her_step(2)} Winifred: warmth 2,")
+  expect game.enter(["send", add_silence, "send"])
+    .contains("long enough to sit down in. It sounds just like Norbert. Winifred: warmth")
+}
+
+test "a letter that draws a remark brings no step, and nor does one that's burned" {
+  var game = Game.new(1)
+  report = game.enter([add_postman, "send"])
+  expect report.contains("sit down in. Then she frowns") and not report.contains("blotter")
+  expect not game.enter(["send", add_waltz, "burn"]).contains("blotter")
+  expect game.post.steps(:winifred) == 0
+}
+
+test "a held letter brings its step when it's read, so one post can bring both" {
+  var game = Game.new(2)
+  _ = game.enter([add_wall, "send", "send", add_waltz, "send", "send"])
+  expect game.post.steps(:winifred) == 0
+  report = game.enter([add_postman, "send"])
+  expect report.contains("{her_step(1)} The postman brings an older letter")
+  expect report.contains("{her_step(2)} Winifred: warmth -3, suspicion 0 of 8")
+}

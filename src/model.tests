@@ -39,7 +39,13 @@ pub data Summary { number: Int, counts: List<Int>, content: Content }
 data Reading { letter: Summary, warmth: Int = 0, gains: Map<Topic, Int> = Map() }
 
 // `asked` is the topic that the last post asked this person about.
-data Heart { readings: List<Reading>, warmth: Int = 0, suspicion: Int = 0, asked: Topic? = none }
+data Heart {
+  readings: List<Reading>,
+  warmth: Int = 0,
+  suspicion: Int = 0,
+  steps: Int = 0,
+  asked: Topic? = none,
+}
 
 // `arrived` has the questions that arrived on each turn, by its number.
 pub type Model {
@@ -217,11 +223,21 @@ fn Heart.inspect(edit self, letter: Summary, reader: Person) -> List<Text> {
   changes = @changes_in(letter, reader)
   if changes.is_empty() {
     if 0 < @suspicion < 8 { @suspicion -= 1 }
-    return ["It sounds just like …"]
+    return ["It sounds just like …"] + @take_step(letter, reader)
   }
 
   @suspicion += changes.sum(change => change.0)
   changes.map(((points, wording)) => "? \"This has {wording}. …(suspicion +{points})")
+}
+
+// This is for a letter that drew no remark.
+fn Heart.take_step(edit self, letter: Summary, reader: Person) -> List<Text> {
+  length = letter.counts[Int(Trait.sentence_length)]
+  is_pleasing = if reader is :winifred { length >= 8 } else { length <= 16 }
+  if not is_pleasing or @steps == 2 { return [] }
+  @steps += 1
+  tries = if reader is :winifred { "Winifred tries a short" } else { "Norbert tries a long" }
+  ["{tries} sentence on the blotter. (step {@steps} of 2)"]
 }
 
 // Returns how the letter treats each of the first two topics that it names.

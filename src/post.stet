@@ -1,5 +1,5 @@
 // The correspondence: whose turn it is, and which letters reach which reader.
-import ./cast { Person }
+import ./cast { Person, Steps }
 import ./drafts { Mood, News }
 import ./gist { Question }
 import ./letter { Letter }
@@ -121,6 +121,8 @@ pub fn Correspondence.reader(self, person: Person) -> read Reader {
 }
 
 pub fn Correspondence.mood(self, person: Person) -> Mood { Mood.at(@reader(person).warmth()) }
+
+pub fn Correspondence.steps(self, person: Person) -> Steps { @reader(person).steps() }
 
 pub fn Correspondence.is_finished(self) -> Bool { @next > last_letter }
 

@@ -1,6 +1,6 @@
 // What one sweetheart makes of the other's letters. A Reader holds only what it has read, and so
 // can't be swayed by a draft, or by a letter that's still in the post.
-import ./cast { Person }
+import ./cast { Person, Steps, max_steps }
 import ./gist { Question, Topic }
 import ./letter { Letter }
 import ./story { LetterNumber, Story }
@@ -123,6 +123,20 @@ pub fn Reader.wait_in_vain(edit self) { @silences += 1 }
 
 pub fn Reader.warmth(self) -> Int {
   @opened.sum(judgment => judgment.warmth()) - silence_cost * @silences
+}
+
+// The steps that this reader has taken in their own writing.
+pub fn Reader.steps(self) -> Steps {
+  var steps = 0
+  for judgment in @opened {
+    if judgment.brings_step(steps) { steps += 1 }
+  }
+
+  steps
+}
+
+pub fn Judgment.brings_step(self, taken: Steps) -> Bool {
+  taken < max_steps and @remarks.is_empty() and @reactions.any(reaction => reaction is :paced(_))
 }
 
 pub fn Reader.suspicion(self) -> Int { suspicion_over(@opened, @writer) }

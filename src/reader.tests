@@ -43,3 +43,31 @@ test "silence costs warmth, and leaves suspicion alone" {
   expect reader.warmth() == warmth_before - 2
   expect reader.suspicion() == suspicion_before == 1
 }
+
+// The steps taken after each of some letters, whose one sentence has this many words.
+fn steps_taken(lengths: [Size]) -> List<Int> {
+  var reader = new_reader(), found = List<Int>()
+  for length in lengths {
+    _ = reader.read(3, of_length(length), [:breakfast, :fear])
+    found.push(reader.steps())
+  }
+
+  found
+}
+
+test "a step takes warmth for sentence length and no remark, however cold the rest is" {
+  expect steps_taken([7, 7, 8]) == [0, 0, 1]
+  expect steps_taken([8, 8]) == [0, 1]
+  expect steps_taken([11, 11]) == [0, 1]
+}
+
+test "a remark on any other habit costs the step too" {
+  var reader = new_reader()
+  _ = reader.read(3, of_length(7), [])
+  _ = reader.read(5, Letter { ..of_length(8), fondness: 3 }, [])
+  expect reader.steps() == 0
+}
+
+test "a reader takes two steps at most, and never loses one" {
+  expect steps_taken([7, 9, 11, 13, 1]) == [0, 1, 2, 2, 2]
+}

@@ -1,5 +1,5 @@
 // Tells the player what a reader made of a letter.
-import ./cast { Person }
+import ./cast { Person, Steps, max_steps }
 import ./gist { Topic }
 import ./letter { Habit }
 import ./page { Page, listed }
@@ -21,13 +21,23 @@ pub fn delivery(edit page: Page, before: Correspondence, is_burned: Bool, judgme
     page.scored(-silence_cost, "{recipient.first_name} waits by the door, and nothing comes.")
   }
 
+  var steps = before.steps(recipient)
   for each in judgments {
     if each.number != before.number() {
       page.paragraph("The postman brings an older letter, still damp from the flood.")
     }
 
     judgment(edit page, each, writer)
+    if each.brings_step(steps) {
+      steps += 1
+      page.paragraph(step_text(recipient, steps))
+    }
   }
+}
+
+fn step_text(person: Person, step: Steps) -> Text {
+  length = if person is :norbert { "long" } else { "short" }
+  "{person.first_name} tries a {length} sentence on the blotter. (step {step} of {max_steps})"
 }
 
 fn judgment(edit page: Page, judgment: Judgment, writer: Person) {

@@ -120,6 +120,7 @@ const verdicts: List<Text> = [
   "Aunt …: \"That takes …",
   "(Then letter …",
   "It sounds just like …",
+  "… on the blotter. …",
   "Norbert reads letter …",
   "Winifred reads letter …",
   "Norbert: …",

@@ -1,6 +1,7 @@
-// What the two write when nobody helps. All of a writer's drafts keep to the same habits, so that
-// one that's left alone always sounds like them. The tests check that for every combination.
-import ./cast { Fondness, Person }
+// What the two write when nobody helps. A writer's drafts keep to the same habits, and their steps
+// move those so little that one that's left alone always rings true at the meeting. The tests check
+// that for every combination.
+import ./cast { Fondness, Person, Steps }
 import ./gist { Question, Topic }
 import ./letter { Letter }
 import ./story { LetterNumber, Story, first_revised, writer_of }
@@ -19,7 +20,7 @@ pub fn Mood.at(warmth: Int) -> Mood {
 // What the last post brought the writer.
 pub type News = no_letter | letter(asked: Topic?)
 
-pub fn draft(story: Story, number: LetterNumber, mood: Mood, news: News) -> Letter {
+pub fn draft(story: Story, number: LetterNumber, mood: Mood, steps: Steps, news: News) -> Letter {
   writer = writer_of(number)
   var parts = List<Text>()
   if number >= first_revised { parts.push(opening(writer, news is :no_letter, mood)) }
@@ -29,12 +30,12 @@ pub fn draft(story: Story, number: LetterNumber, mood: Mood, news: News) -> Lett
 
   parts.push(tidings(number))
   if story.question_in(number) is some(question) { parts.push(asking(writer, question)) }
-  Letter.of(mood.fondness, parts.join(" "))
+  in_own_voice(writer, mood, steps, parts.join(" "))
 }
 
 // What the writer puts on the back of the menu at the meeting, where nobody can revise it.
-pub fn menu_note(writer: Person, mood: Mood) -> Letter {
-  Letter.of(mood.fondness, match writer {
+pub fn menu_note(writer: Person, mood: Mood, steps: Steps) -> Letter {
+  in_own_voice(writer, mood, steps, match writer {
     :norbert => """
       I have duly arrived. I find I cannot speak. This menu is an adequate substitute.
       The table is of adequate height. Your hat is duly noted. It is more than adequate.
@@ -51,6 +52,20 @@ pub fn menu_note(writer: Person, mood: Mood) -> Letter {
       Here is the sugar, and the tongs, and the milk in case you were working up to it, as I am.
       """
   })
+}
+
+fn in_own_voice(writer: Person, mood: Mood, steps: Steps, body: Str) -> Letter {
+  letter = Letter.of(mood.fondness, body)
+  last = afterthought(writer, steps) else return letter
+  Letter { ..letter, sentences: letter.sentences + [last] }
+}
+
+table afterthought(writer: Person, steps: Steps) -> Str? {
+  _         | 0 => none
+  :norbert  | 1 => "Anyway, there is room for one more line and paper should not be wasted."
+  :norbert  | _ => "Anyway, I meant to stop there, but honestly one word leads to another where you are concerned."
+  :winifred | 1 => "I could go on, but that seems adequate."
+  :winifred | _ => "I duly stop."
 }
 
 table opening(writer: Person, had_no_letter: Bool, mood: Mood) -> Str {

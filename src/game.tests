@@ -344,3 +344,21 @@ test "a held letter brings its step when it's read, so one post can bring both" 
   expect report.contains("{her_step(1)} The postman brings an older letter")
   expect report.contains("{her_step(2)} Winifred: warmth -3, suspicion 0 of 8")
 }
+
+test "the new sentence is counted and cut like any other, and reset restores it" {
+  var game = Game.new(1)
+  ending = "6. I could go on, but that seems adequate. Must dash"
+  expect game.enter([add_wall, "send", "send", add_waltz, "send"]).contains(ending)
+  expect game.enter(["cut 6"]).contains("as a rule? Must dash")
+  counts = game.enter(["check"])
+  expect counts.contains(
+    "sentences 5 5, 5 3-7 6 words a sentence 20 20, 20 17-23 18 commas 15 15, 16 11-20 16"
+  )
+  expect counts.contains("\"adequate\" 0 0, 0 0-1 1")
+  expect game.enter(["reset"]).contains(ending)
+
+  // Letter 6 is in the flood when she takes her second step, and arrives as it was sent.
+  expect game.enter(["send", add_postman, "send"]).contains("hers is me? 6. I duly stop. Must dash")
+  letters = game.enter(["send", "letters"])
+  expect letters.count(ending) == 1 and letters.count("I duly stop.") == 1
+}

@@ -44,14 +44,14 @@ pub fn Reckoning.kept(self) -> Int {
 }
 
 pub fn reckoning(post: Correspondence, writer: Person) -> Reckoning {
-  claim result.note == drafts.menu_note(writer, post.mood(writer))
+  claim result.note == drafts.menu_note(writer, post.mood(writer), post.steps(writer))
 
   // They discuss each letter that was read, and no other.
   claim result.comparisons
     == post.reader(writer.other()).opened.map(judgment => compare(judgment, writer, result.note))
 
   reader = post.reader(writer.other())
-  note = drafts.menu_note(writer, post.mood(writer))
+  note = drafts.menu_note(writer, post.mood(writer), post.steps(writer))
   comparisons = reader.opened.map(judgment => compare(judgment, writer, note))
   fibs = reader.shared_loves()
     .filter(topic => not post.story.loves(writer).has(topic))

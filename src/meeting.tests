@@ -35,13 +35,13 @@ test "a greeting of the writer's own rings true, however their mood has changed 
   (then, now, writer) = (each(Mood.all), each(Mood.all), each(Person.all))
   judgment = Judgment {
     number: 3,
-    letter: drafts.menu_note(writer, then),
+    letter: drafts.menu_note(writer, then, each(0..=2)),
     owed: [],
     remarks: [],
     reactions: [],
   }
 
-  expect compare(judgment, writer, drafts.menu_note(writer, now)).rings_true()
+  expect compare(judgment, writer, drafts.menu_note(writer, now, each(0..=2))).rings_true()
 }
 
 test "a fib leaves you worse off than saying nothing, and the truth costs nothing" (number: Int) {

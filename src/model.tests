@@ -80,6 +80,8 @@ pub fn Model.own_greeting(self, writer: Person) -> Int {
   1 + [12, 24].count(step => @hearts[Int(writer)].warmth >= step)
 }
 
+pub fn Model.steps(self, person: Person) -> Int { @hearts[Int(person)].steps }
+
 pub fn Model.draft_content(self, number: Int, writer: Person) -> Content {
   var sayings = List<Saying>()
   if @hearts[Int(writer)].asked is some(topic) {

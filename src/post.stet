@@ -101,7 +101,7 @@ pub fn Correspondence.new(story: Story) -> Correspondence {
 
 fn reader_of_first_letter(story: Story, number: LetterNumber) -> Reader {
   writer = writer_of(number)
-  letter = drafts.draft(story, number, :cool, :no_letter)
+  letter = drafts.draft(story, number, :cool, 0, :no_letter)
   Reader.new(writer, story.loves(writer.other()), number, letter)
 }
 
@@ -147,7 +147,7 @@ pub fn Correspondence.number(self) -> LetterNumber {
 pub fn Correspondence.writer(self) -> Person { writer_of(@number()) }
 
 pub fn Correspondence.draft(self) -> Letter {
-  drafts.draft(@story, @number(), @mood(@writer()), @news)
+  drafts.draft(@story, @number(), @mood(@writer()), @steps(@writer()), @news)
 }
 
 pub fn Correspondence.is_flooded(self) -> Bool { @next == @story.flooded }

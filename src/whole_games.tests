@@ -76,9 +76,21 @@ fn counts_in(lines: [Text], writer: Person) -> List<Int> {
   greeting + pencil_counts(printed_sentences(lines))
 }
 
-fn counts_under(heading: Str, lines: [Text], writer: Person) -> List<Int> {
+fn lines_under(heading: Str, lines: [Text]) -> [Text] {
   at = lines.find_where(line => line.starts_with("=== {heading}")) else panic("no such heading")
-  counts_in(lines[at + 2..], writer)
+  lines[at + 2..]
+}
+
+fn counts_under(heading: Str, lines: [Text], writer: Person) -> List<Int> {
+  counts_in(lines_under(heading, lines), writer)
+}
+
+// Tells how many steps a writer has taken, by the last sentence of their draft or note.
+fn steps_under(heading: Str, lines: [Text], writer: Person) -> Int {
+  sentences = printed_sentences(lines_under(heading, lines))
+  endings = if writer is :norbert { ["wasted.", "concerned."] } else { ["adequate.", "stop."] }
+  at = endings.find_where(ending => sentences[sentences.size - 1].ends_with(ending)) else return 0
+  at + 1
 }
 
 // Returns each paragraph or item as one line.
@@ -189,6 +201,7 @@ fn play(story_number: Int, plans: [Plan]) -> List<Text> {
     var counts = counts_under("Letter {number} ", page.lines, writer)
     var content = model.draft_content(number, writer)
     expect counts[0] == model.own_greeting(writer)
+    expect steps_under("Letter {number} ", page.lines, writer) == model.steps(writer)
 
     if plan.fate is not :left_alone {
       edit voice = voices[Int(writer)]
@@ -214,6 +227,10 @@ fn play(story_number: Int, plans: [Plan]) -> List<Text> {
     if number == 10 and not model.has_found_out(reader) {
       notes = Person.all.map(each => counts_under("{each.first_name}'s note", page.lines, each))
       expect notes.map(note => note[0]) == Person.all.map(each => model.own_greeting(each))
+      for each in Person.all {
+        expect steps_under("{each.first_name}'s note", page.lines, each) == model.steps(each)
+      }
+
       expected += model.meet(notes)
     } else if not model.has_found_out(reader) {
       expected += model.reminders(number + 1, reader)

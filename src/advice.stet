@@ -1,8 +1,9 @@
 // What the aunts can tell the player before a letter is sent.
 import unicode
-import ./cast { Person }
+import ./cast { Person, max_steps }
 import ./gist { Mention, Topic }
 import ./letter { Habit, Letter }
+import ./meeting { Place, Prospect }
 import ./page { Page, listed }
 import ./post { Correspondence }
 import ./reader { Forecast, Reader, suspicion_limit }
@@ -95,6 +96,39 @@ pub fn counts(edit page: Page, reader: Reader, letter: Letter, draft: Letter) {
   page.gap()
   page.line(unicode.format_table(rows, [:left, :right, :right, :right, :right]))
   page.line("(Apart from the greeting, only the numbered sentences are counted.)")
+}
+
+// Says which of each writer's letters would ring true, if they met today.
+pub fn rehearsal(edit page: Page, post: Correspondence, on_desk: Letter) {
+  for writer in Person.all {
+    found = meeting.rehearsal(post, writer, on_desk)
+    page.paragraph("""
+      {writer.first_name} has taken {post.steps(writer)} of {max_steps} steps. At tea today, {writer.his}
+      note would have an average of {found.note.count(:sentence_length)} words a sentence.
+      """)
+
+    for each in found.prospects.sorted_by(each => each.number) { prospect(edit page, each, writer) }
+  }
+}
+
+fn prospect(edit page: Page, prospect: Prospect, writer: Person) {
+  name = "Letter {prospect.number}{whereabouts(prospect.place)}"
+  if prospect.differences.is_empty() {
+    page.item("       ", "{name} would ring true.")
+    return
+  }
+
+  differences = prospect.differences.map(
+    remark => "It has {report.difference(remark, writer, "{writer.his} note would have")}."
+  )
+
+  page.item("    ?  ", "{name} would not ring true. {differences.join(" ")}")
+}
+
+table whereabouts(place: Place) -> Str {
+  :with_reader => ""
+  :in_flood    => " (in the flood)"
+  :on_desk     => " (on the desk)"
 }
 
 // Lists what's known so far of who loves what, and the words that bring each topic up.

@@ -9,6 +9,7 @@ pub type Command =
   | show
   | greetings
   | check
+  | rehearse
   | notes
   | letters
   | rules
@@ -42,6 +43,7 @@ table command_named(name: Str) -> Command? {
   "undo"        => :undo
   "show" or ""  => :show
   "check"       => :check
+  "rehearse"    => :rehearse
   "notes"       => :notes
   "letters"     => :letters
   "rules"       => :rules

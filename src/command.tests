@@ -10,6 +10,7 @@ expect parse("") == :show
 expect parse("Send") == :send
 
 expect parse("Send my love to your aunt.") fails :takes_nothing
+expect parse("rehearse it") fails :takes_nothing
 expect parse("I keep moths.") fails :unknown
 expect parse("99999999999999999999 Moths.") fails :unknown
 expect parse("2") fails :bad_rewrite

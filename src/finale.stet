@@ -37,9 +37,10 @@ pub fn tea(edit page: Page, post: Correspondence) {
   ending = meeting.ending(reckonings)
   page.heading("Afterwards")
   page.paragraph(epilogue(ending, post.story.gossip(1)))
-  page.paragraph(
-    "(A courtship takes {courtship_warmth} warmth on both sides, and a wedding {wedding_warmth}.)"
-  )
+  page.paragraph("""
+    (A courtship takes {courtship_warmth} warmth on both sides. A wedding takes {wedding_warmth}, and
+    two steps from each.)
+    """)
 
   close(edit page, post, title(ending))
 }
@@ -91,8 +92,9 @@ fn discuss_letter(edit page: Page, comparison: Comparison, reckoning: Reckoning)
     return
   }
 
-  differences =
-    comparison.differences.map(remark => "It has {report.difference(remark, writer, "your note")}.")
+  differences = comparison.differences.map(
+    remark => "It has {report.difference(remark, writer, "your note had")}."
+  )
 
   page.scored(
     -comparison.cost(reckoning.fibs),

@@ -70,6 +70,7 @@ fn Game.obey(edit self, command: Command, edit page: Page) {
       advice.counts(edit page, @post.reader(@post.writer().other()), @desk.letter, @desk.draft)
       advice.verdict(edit page, @post, @desk.letter)
     }
+    :rehearse => advice.rehearsal(edit page, @post, @desk.letter)
     :notes => advice.notes(edit page, @post)
     :letters => scenes.letters_read(edit page, @post)
     :rules => manual.rules(edit page)
@@ -98,7 +99,7 @@ spec fn Game.has_obeyed(self, before: Game, command: Command) -> Bool {
     }
     :undo => is_same_turn and @desk.is_undone(before.desk)
     :quit => @is_over and @post == before.post
-    :show | :greetings | :check | :notes | :letters | :rules | :help => self == before
+    :show | :greetings | :check | :rehearse | :notes | :letters | :rules | :help => self == before
   }
 }
 

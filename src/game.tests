@@ -1,3 +1,6 @@
+import ./cast { Person }
+import ./meeting
+
 // Types the lines, and returns the reply to the last as one line.
 fn Game.enter(edit self, lines: [Str]) -> Text {
   var reply = Page.new()
@@ -231,7 +234,8 @@ test "a letter in another voice ends the game, after a warning" {
 }
 
 // Replaces the shop talk with an answer and two shared loves, and keeps the pet words. Each turn
-// makes the greeting fonder, and `extra` is added to Norbert's letters once more than before.
+// makes the greeting fonder, and the first two move the sentences' length. `extra` is added to
+// Norbert's letters once more than before.
 fn Game.play_well(edit self, extra: Str) -> Text {
   var reply = ""
   while not @is_over {
@@ -245,20 +249,27 @@ fn Game.play_well(edit self, extra: Str) -> Text {
       @post.owed.map(question => question.subject).join(" and ")
     }
 
+    (his_padding, her_padding) = if turn == 0 {
+      ("", " and on about it, and one of these days I surely will")
+    } else {
+      (" until the office opens on Monday", "")
+    }
+
     lines = match @post.writer() {
       :norbert => [
         "I find {subject} adequate.",
         "I duly find {one} adequate.",
         "I find {other} adequate too.",
-        "That is all for now{extra.repeat(turn + 1)}.",
+        "That is all for now as I have run out of ink and of paper{his_padding}{extra.repeat(turn + 1)}.",
       ]
       :winifred => [
-        "Anyway, as to {subject}, I could go on and on about it, and one day soon I will!",
-        "Anyway, I do adore {one}, and honestly, I think that I always have and always shall.",
-        "Anyway, there is {other} too, which I mention, as I have a feeling that you will understand!",
+        "Anyway, as to {subject}, I could go on{her_padding}!",
+        "Anyway, I do adore {one}, and honestly, I think I always shall.",
+        "Anyway, there is {other} too, which I mention, as you will understand!",
       ]
     }
 
+    if @post.steps(@post.writer()) > 0 { _ = @enter(["cut {@desk.letter.sentences.size}"]) }
     while @desk.letter.sentences.size > 2 { _ = @enter(["cut 2"]) }
     for line in reverse lines { _ = @enter(["after 1 {line}"]) }
     reply = @enter(["greet {turn + 2}", "send"])
@@ -276,7 +287,8 @@ test "a voice that drifts too far passes in the post, and costs the wedding at t
   var game = Game.new(1)
   reply = game.play_well(", yes, yes")
   expect game.post.reader(:winifred).opened.all(judgment => judgment.remarks.is_empty())
-  expect reply.contains("That isn't you. It has 8 commas, where your note had 0.")
+  expect reply.contains("That isn't you. It has 8 commas, where your note had 2.")
+  expect game.post.steps(:norbert) == 2 and game.post.steps(:winifred) == 2
   expect reply.contains("THE END: Walking Out")
 }
 
@@ -299,7 +311,8 @@ test "a letter from the flood is reread after the two that it was compared with"
 
 test "looking things up changes nothing" {
   var game = Game.new(1)
-  reply = game.enter([each("show", "greet", "check", "notes", "letters", "rules", "help")])
+  reply =
+    game.enter([each("show", "greet", "check", "rehearse", "notes", "letters", "rules", "help")])
   expect not reply.is_empty() and game == Game.new(1)
 }
 
@@ -361,4 +374,210 @@ test "the new sentence is counted and cut like any other, and reset restores it"
   expect game.enter(["send", add_postman, "send"]).contains("hers is me? 6. I duly stop. Must dash")
   letters = game.enter(["send", "letters"])
   expect letters.count(ending) == 1 and letters.count("I duly stop.") == 1
+}
+
+// Makes each turn's changes and sends the letter, and returns the last reply.
+fn Game.send_each(edit self, turns: [List<Text>]) -> Text {
+  var reply = ""
+  for changes in turns {
+    for change in changes { _ = @respond(change) }
+    reply = @enter(["send"])
+  }
+
+  reply
+}
+
+const by_inches: List<List<Text>> = [
+  [
+    "greet 2",
+    "2 My window has an adequate view of a wall.",
+    "3 I am told my waltz is nearly adequate.",
+    "4 I have duly read every mystery in the library.",
+  ],
+  [
+    "greet 2",
+    "2 Anyway, I was a small child, all knees, and always dancing!",
+    "3 Anyway, I do love a murder, though honestly, only in books.",
+  ],
+  [
+    "greet 3",
+    "2 Green is an adequate colour and I believe that you would suit it.",
+    "3 I duly confess that I have been practising the foxtrot alone.",
+    "4 One is not an adequate number for it in a room of this size.",
+  ],
+  [
+    "greet 3",
+    "2 Anyway, my birthday is in June, and I should like a detective!",
+    "3 Anyway, moths are, honestly, only butterflies on the late shift.",
+  ],
+  [
+    "greet 4",
+    "2 I keep forty moths in an adequate shoebox under the bed and read them a mystery most nights.",
+    "3 I have named the most adequate of them after you and she does not seem to mind it at all.",
+    "4 I duly took adequate notes in case you should want them.",
+  ],
+  [
+    "greet 3",
+    "2 Anyway, I have no cat, but a moth visits, and I call him Inspector!",
+    "3 Anyway, he dances round the lamp, and honestly, so do I.",
+  ],
+  [
+    "greet 5",
+    "2 I am afraid of not being adequate and have duly gone off my breakfast.",
+    "3 I shall carry a detective novel and one moth of adequate size.",
+  ],
+  [
+    "greet 4",
+    "1 Your letter came, and honestly, I have it by heart!",
+    "2 Anyway, it looks like rain, and for once, I do not mind!",
+    "3 Anyway, bring the moths, and honestly, your dancing shoes.",
+  ],
+]
+
+test "voices that are changed by inches ring true, and end in a wedding" {
+  var game = Game.new(1)
+  report = game.send_each(by_inches[..6])
+  expect report.contains("Norbert tries a long sentence on the blotter. (step 1 of 2) The postman")
+  expect report.contains("on the blotter. (step 2 of 2) Norbert: warmth 30,")
+
+  tea = game.send_each(by_inches[6..])
+  expect tea.contains("+3 Her sentences are brisk") and not tea.contains("isn't you")
+  expect tea.contains("7. Please pass the sugar. 8. Anyway, I meant to stop there,")
+  expect tea.contains("as I am. 6. I duly stop. Your friend")
+  expect tea.contains("the real Norbert: 39") and tea.contains("the real Winifred: 40")
+  expect tea.contains(
+    "(A courtship takes 14 warmth on both sides. A wedding takes 33, and two steps from each.) "
+      + "THE END: More Than Adequate"
+  )
+}
+
+const by_keywords: List<List<Text>> = [
+  ["swap 2 drain = window", "swap 3 drain = dancing", "swap 4 grating = hat", "greet 2"],
+  ["swap 2 umbrella = child", "swap 3 umbrella = dancing", "swap 4 umbrellas = mystery", "greet 2"],
+  ["swap 2 culvert = colour", "swap 3 culvert = mystery", "swap 4 culvert = dancing", "greet 3"],
+  [
+    "swap 2 umbrellas = birthday",
+    "swap 3 umbrella = dancing",
+    "swap 4 umbrellas = mystery",
+    "greet 3",
+  ],
+  ["swap 2 gutters = moth", "swap 3 gutters = dancing", "greet 4"],
+  ["swap 2 umbrella = animal", "swap 3 umbrellas = moth", "swap 4 umbrellas = dancing", "greet 4"],
+  [
+    "swap 3 drains = afraid mystery",
+    "swap 4 drains = breakfast",
+    "swap 6 drainage = dancing",
+    "greet 5",
+  ],
+  [
+    "swap 2 umbrella = weather",
+    "swap 3 umbrella = dancing",
+    "swap 4 umbrella = mystery",
+    "greet 5",
+  ],
+]
+
+test "keywords and fond greetings, with no steps, end in a courtship" {
+  var game = Game.new(1)
+  expect game.send_each(by_keywords).contains("THE END: Walking Out")
+  expect Person.all.all(writer => meeting.reckoning(game.post, writer).kept() >= 33)
+}
+
+test "letter 10 brings a step in time for the note" {
+  var game = Game.new(1)
+  _ = game.enter(["send"; 5])
+  expect not game.enter(["add I stop.", "send"]).contains("blotter")
+  tea = game.enter(["send", "add I stop. I do.", "send"])
+  expect tea.contains("Norbert tries a long sentence on the blotter. (step 1 of 2)")
+  expect tea.contains("Please pass the sugar. 8. Anyway, there is room for one more line")
+}
+
+test "the opening and the rules tell of steps" {
+  var game = Game.new(1)
+  expect game.opening().lines
+    .join(" ")
+    .contains(
+      "own voices.\"  \"Lengthen his sentences and shorten hers,\" says Aunt Hester, \"and they may "
+        + "start to do it themselves. There will be no wedding until they do.\""
+    )
+
+  rules = game.enter(["rules"])
+  expect rules.contains("After two steps, 11 words a sentence from him, or 12 from her, rings true")
+  expect rules.contains("A wedding takes 33 kept by each, and two steps from each.")
+}
+
+const norbert_at_first = "Norbert has taken 0 of 2 steps. At tea today, his note would have an average of 5 words a sentence."
+
+fn winifred_after(steps: Int, words: Int) -> Text {
+  "Winifred has taken {steps} of 2 steps. At tea today, her note would have an average of {words} "
+    + "words a sentence."
+}
+
+fn ringing_true(letters: [Str]) -> Text {
+  letters.map(letter => "Letter {letter} would ring true.").join(" ")
+}
+
+test "a rehearsal gives each difference in the letter on the desk, as it stands" {
+  var game = Game.new(1)
+  expect game.enter(["rehearse"]).contains("Letter 3 (on the desk) would ring true.")
+  _ = game.enter(["greet 4", "add Oh! Oh! Oh!"])
+  expect game.respond("rehearse").lines.join("\n") == """
+    Norbert has taken 0 of 2 steps. At tea today, his note would have an average
+    of 5 words a sentence.
+           Letter 1 would ring true.
+        ?  Letter 3 (on the desk) would not ring true. It has greeting number 4
+           ('My dear Winifred'), where his note would have 1. It has 3 exclamation
+           marks, where his note would have 0.
+
+    Winifred has taken 0 of 2 steps. At tea today, her note would have an average
+    of 21 words a sentence.
+           Letter 2 would ring true.
+
+    """
+}
+
+test "a rehearsal leaves out a burned letter" {
+  var game = Game.new(each(1, 2))
+  expect game.enter([add_postman, "send", "send", add_waltz, "burn", "rehearse"])
+    == "{norbert_at_first} {ringing_true(["1", "3"])} "
+      + "{winifred_after(0, 21)} {ringing_true(["2", "4", "6 (on the desk)"])}"
+}
+
+test "a rehearsal marks a held letter until it's read, and lists it by its number" {
+  var game = Game.new(2)
+  expect game.enter([add_wall, "send", "send", add_waltz, "send", "rehearse"])
+    == "{norbert_at_first} {ringing_true(["1", "3", "5 (in the flood)"])} "
+      + "{winifred_after(0, 21)} {ringing_true(["2", "4", "6 (on the desk)"])}"
+
+  expect game.enter(["send", add_postman, "rehearse"])
+    == "{norbert_at_first} {ringing_true(["1", "3", "5 (in the flood)", "7 (on the desk)"])} "
+      + "{winifred_after(0, 21)} {ringing_true(["2", "4", "6"])}"
+
+  expect game.enter(["send", "rehearse"])
+    == "{norbert_at_first} {ringing_true(["1", "3", "5", "7"])} "
+      + "{winifred_after(2, 18)} {ringing_true(["2", "4", "6", "8 (on the desk)"])}"
+}
+
+test "a letter that wouldn't ring true today may do so after its writer's steps" {
+  var game = Game.new(1)
+  _ = game.send_each(by_inches[..4])
+  for change in by_inches[4] { _ = game.respond(change) }
+  early = game.enter(["rehearse"])
+  expect early.contains(
+    "? Letter 7 (on the desk) would not ring true. It has an average of 11 words a sentence, where "
+      + "his note would have 5. {winifred_after(1, 19)}"
+  )
+
+  _ = game.enter(["send"])
+  _ = game.send_each(by_inches[5..7])
+  late = game.enter(["rehearse"])
+  expect late.contains("2 of 2 steps. At tea today, his note would have an average of 7 words")
+  expect late.contains("Letter 7 would ring true.")
+}
+
+test "the help and the rules tell of rehearsing" {
+  var game = Game.new(1)
+  expect game.enter(["help"])
+    .contains("go rehearse see which letters would ring true at tea today notes")
+  expect game.enter(["rules"]).contains("Type rehearse")
 }

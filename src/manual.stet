@@ -17,6 +17,7 @@ pub fn help(edit page: Page) {
       undo, reset            take back the last change, or all of them
       show                   see the letter again
       check                  count its habits, and see how far each can go
+      rehearse               see which letters would ring true at tea today
       notes                  see who loves what, so far as you know
       letters                reread the letters that have been read
       send                   post it
@@ -72,10 +73,26 @@ pub fn rules(edit page: Page) {
     """)
 
   page.paragraph("""
+    STEPS. A reader takes a step on reading a letter that earns warmth for its sentence length and
+    draws no remark on style. Each takes two at most, and never loses one. A letter from the flood
+    counts when it's read, and the last letter counts too. From then on, that person's new drafts and
+    their note at tea end with one more sentence, and the second step's replaces the first's. It's
+    counted and revised like any other. After two steps, {pace_target(:norbert, :lovely)} words a
+    sentence from him, or {pace_target(:winifred, :lovely)} from her, rings true at tea.
+    """)
+
+  page.paragraph("""
     THE MEETING. Each writes a note, much like their own drafts, and every letter that was read is
     compared with it. One that differs by more than twice the allowance loses the warmth that it
     earned. A love that the writer doesn't really share loses what it earned, and {fib_cost} more.
-    Any suspicion that's left comes off too. If both keep {courtship_warmth} there is a courtship,
-    and if both keep {wedding_warmth}, a wedding.
+    Any suspicion that's left comes off too. If both keep {courtship_warmth} there is a courtship.
+    A wedding takes {wedding_warmth} kept by each, and two steps from each.
+    """)
+
+  page.paragraph("""
+    REHEARSING. Type rehearse to compare each one's letters with the note that they would write today.
+    It takes in those that have been read, any in the flood and the one on the desk, and changes nothing.
+    Tea will find the same differences, unless the writer takes a step or their own greeting changes
+    with their warmth. It says nothing of loves, shared or not.
     """)
 }

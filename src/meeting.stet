@@ -1,10 +1,11 @@
 // The meeting, where each reader compares every letter with the person across the table.
-import ./cast { Person }
+import ./cast { Person, Steps, max_steps }
 import ./drafts
 import ./gist { Topic }
 import ./letter { Habit, Letter }
 import ./post { Correspondence }
 import ./reader { Judgment }
+import ./story { LetterNumber, writer_of }
 import ./style { Remark }
 
 // What each has to keep, after the meeting, for the two happy endings.
@@ -29,9 +30,10 @@ pub fn Comparison.cost(self, fibs: [Fib]) -> Int {
 // A love that the letters claimed to share, and that their writer doesn't.
 pub data Fib { topic: Topic, cost: Int }
 
-// What one reader finds out about the writer, whose real voice is in `note`.
+// What one reader finds out about the writer, whose real voice, after their `steps`, is in `note`.
 pub data Reckoning {
   writer: Person,
+  steps: Steps,
   note: Letter,
   comparisons: List<Comparison>,
   fibs: List<Fib>,
@@ -51,7 +53,7 @@ pub fn reckoning(post: Correspondence, writer: Person) -> Reckoning {
     == post.reader(writer.other()).opened.map(judgment => compare(judgment, writer, result.note))
 
   reader = post.reader(writer.other())
-  note = drafts.menu_note(writer, post.mood(writer), post.steps(writer))
+  note = note_today(post, writer)
   comparisons = reader.opened.map(judgment => compare(judgment, writer, note))
   fibs = reader.shared_loves()
     .filter(topic => not post.story.loves(writer).has(topic))
@@ -59,6 +61,7 @@ pub fn reckoning(post: Correspondence, writer: Person) -> Reckoning {
 
   Reckoning {
     writer,
+    steps: post.steps(writer),
     note,
     comparisons,
     fibs,
@@ -67,7 +70,10 @@ pub fn reckoning(post: Correspondence, writer: Person) -> Reckoning {
   }
 }
 
-// People are never quite like their letters, so only a glaring difference counts here.
+fn note_today(post: Correspondence, writer: Person) -> Letter {
+  drafts.menu_note(writer, post.mood(writer), post.steps(writer))
+}
+
 fn compare(judgment: Judgment, writer: Person, note: Letter) -> Comparison {
   claim result.judgment == judgment
   claim every remark in result.differences { style.is_true_of(remark, judgment.letter, [note]) }
@@ -78,8 +84,46 @@ fn compare(judgment: Judgment, writer: Person, note: Letter) -> Comparison {
       == style.has_changed(judgment.letter, [note], habit, 2 * style.allowance(writer, habit))
   }
 
-  remarks = style.remarks_on(judgment.letter, writer, [note])
-  Comparison { judgment, differences: remarks.filter(remark => remark.is_glaring(writer)) }
+  Comparison { judgment, differences: differences_in(judgment.letter, writer, note) }
+}
+
+// People are never quite like their letters, so only a glaring difference counts here.
+fn differences_in(letter: Letter, writer: Person, note: Letter) -> List<Remark> {
+  style.remarks_on(letter, writer, [note]).filter(remark => remark.is_glaring(writer))
+}
+
+pub type Place = with_reader | in_flood | on_desk
+
+// A letter, and the differences that would be found in it if they met today.
+pub data Prospect { number: LetterNumber, place: Place, differences: List<Remark> }
+
+// The prospects are in the order of reading, with the unread letters last.
+pub data Rehearsal { note: Letter, prospects: List<Prospect> }
+
+pub fn rehearsal(post: Correspondence, writer: Person, on_desk: Letter) -> Rehearsal {
+  note = note_today(post, writer)
+  var prospects = post.reader(writer.other()).opened
+    .map(judgment => prospect(judgment.number, :with_reader, judgment.letter, writer, note))
+
+  if writer_of(post.story.flooded) == writer and post.still_held() is some(held) {
+    prospects.push(prospect(post.story.flooded, :in_flood, held, writer, note))
+  }
+
+  if post.writer() == writer {
+    prospects.push(prospect(post.number(), :on_desk, on_desk, writer, note))
+  }
+
+  Rehearsal { note, prospects }
+}
+
+fn prospect(
+  number: LetterNumber,
+  place: Place,
+  letter: Letter,
+  writer: Person,
+  note: Letter,
+) -> Prospect {
+  Prospect { number, place, differences: differences_in(letter, writer, note) }
 }
 
 // The warmth that a letter earned by speaking up for the topic.
@@ -99,7 +143,10 @@ pub type Ending =
   | christmas_cards
 
 pub fn ending(reckonings: [Reckoning]) -> Ending {
-  if reckonings.all(each => each.kept() >= wedding_warmth) { return :wedding }
+  if reckonings.all(each => each.kept() >= wedding_warmth and each.steps == max_steps) {
+    return :wedding
+  }
+
   if reckonings.all(each => each.kept() >= courtship_warmth) { return :courtship }
   if reckonings.first_where(each => each.kept() < courtship_warmth <= each.warmth) is some(misled) {
     return :in_love_with_the_letters(misled.writer.other())

@@ -44,6 +44,14 @@ test "a greeting of the writer's own rings true, however their mood has changed 
   expect compare(judgment, writer, drafts.menu_note(writer, now, each(0..=2))).rings_true()
 }
 
+test "11 words a sentence from him, or 12 from her, rings true only after two steps" {
+  ((writer, length), steps) = (each((Person.norbert, 11), (Person.winifred, 12)), each(0..=2))
+  letter = Letter.of(1, "word ".repeat(length))
+  judgment = Judgment { number: 3, letter, owed: [], remarks: [], reactions: [] }
+  found = compare(judgment, writer, drafts.menu_note(writer, :cool, steps))
+  expect found.differences.any(remark => remark.habit is :sentence_length) == (steps < 2)
+}
+
 test "a fib leaves you worse off than saying nothing, and the truth costs nothing" (number: Int) {
   story = Story.new(number)
   plain = reckon(story, (draft, _) => draft)
@@ -112,18 +120,21 @@ test "a letter that doesn't ring true loses its warmth, but not its chill" {
   expect Comparison { judgment: cold, differences }.cost([]) == 0
 }
 
-// Each pair is a reader's warmth, and how much of it they keep.
-fn ending_for(winifred: (Int, Int), norbert: (Int, Int)) -> Ending {
+// Each pair is a reader's warmth, and how much of it they keep. Norbert's steps come first.
+fn ending_for(winifred: (Int, Int), norbert: (Int, Int), taken: [Steps; 2] = [2, 2]) -> Ending {
   ending(
     [(Person.norbert, winifred), (Person.winifred, norbert)].map(((writer, (warmth, kept))) => {
-      note = Letter.of(1, "Hello")
-      Reckoning { writer, note, comparisons: [], fibs: [], warmth, suspicion: warmth - kept }
+      (note, steps) = (Letter.of(1, "Hello"), taken[Int(writer)])
+      Reckoning { writer, steps, note, comparisons: [], fibs: [], warmth, suspicion: warmth - kept }
     })
   )
 }
 
 expect ending_for((33, 33), (40, 33)) == :wedding
 expect ending_for((40, 32), (40, 40)) == :courtship
+expect ending_for((40, 40), (40, 40), [2, 1]) == :courtship
+expect ending_for((40, 40), (40, 40), [1, 2]) == :courtship
+expect ending_for((14, 14), (14, 14), [0, 0]) == :courtship
 expect ending_for((14, 14), (14, 14)) == :courtship
 expect ending_for((40, 40), (14, 13)) == :in_love_with_the_letters(:norbert)
 expect ending_for((14, 14), (13, 13)) == :one_sided(:winifred)

@@ -307,6 +307,46 @@ fn Heart.warm_to(
   scores.map(((points, wording)) => "{signed(points)} {wording}")
 }
 
+// Returns what `rehearse` should say of one writer, given the counts in today's note.
+pub fn Model.rehearsal(self, writer: Person, on_desk: Summary, note: [Int]) -> List<Text> {
+  var letters = @letters_read(writer.other()).map(letter => (letter, "Letter {letter.number}"))
+  if @held is some(held) and not letters.any(each => each.0.number == held.number) {
+    letters.push((held, "Letter {held.number} (in the flood)"))
+  }
+
+  letters.push((on_desk, "Letter {on_desk.number} (on the desk)"))
+  letters.retain(each => (each.0.number % 2 == 1) == (writer is :norbert))
+  var shown: List<Text> = [
+    "{writer.first_name} has taken {@steps(writer)} of 2 steps. At tea today, {writer.his} note "
+      + "would have an average of {note[Int(Trait.sentence_length)]} words a sentence.",
+  ]
+
+  for (letter, name) in letters.sorted_by(each => each.0.number) {
+    differences = unlike_note(letter, note, writer.other(), "{writer.his} note would have")
+    shown.push(
+      if differences.is_empty() {
+        "{name} would ring true."
+      } else {
+        "? {name} would not ring true.{differences}"
+      }
+    )
+  }
+
+  shown
+}
+
+fn unlike_note(letter: Summary, note: [Int], reader: Person, wording: Str) -> Text {
+  var differences = ""
+  for at, habit in Trait.all {
+    count = letter.counts[at]
+    if habit.oddness(count, [note[at]], reader) == 2 {
+      differences.add(" It has {habit.amount(count)}, where {wording} {note[at]}.")
+    }
+  }
+
+  differences
+}
+
 // `notes` has the counts in Norbert's note, and then in Winifred's.
 pub fn Model.meet(self, notes: [List<Int>]) -> List<Text> {
   var shown = List<Text>()
@@ -315,7 +355,7 @@ pub fn Model.meet(self, notes: [List<Int>]) -> List<Text> {
   he_keeps = his.reckon(notes[1], :norbert, @story.loves(:winifred), edit shown)
 
   misled = "\"I was so fond of whoever wrote these,\" says"
-  ending: List<Text> = if min(he_keeps, she_keeps) >= 33 {
+  ending: List<Text> = if min(he_keeps, she_keeps) >= 33 and his.steps == 2 and hers.steps == 2 {
     ["THE END: More Than Adequate"]
   } else if min(he_keeps, she_keeps) >= 14 {
     ["THE END: Walking Out"]
@@ -351,14 +391,7 @@ fn Heart.reckon(
   }
 
   for reading in @readings.sorted_by(each => each.letter.number) {
-    var differences = ""
-    for at, habit in Trait.all {
-      count = reading.letter.counts[at]
-      if habit.oddness(count, [note[at]], reader) == 2 {
-        differences.add(" It has {habit.amount(count)}, where your note had {note[at]}.")
-      }
-    }
-
+    differences = unlike_note(reading.letter, note, reader, "your note had")
     quoted = "\"Letter {reading.letter.number}: '…'"
     var honest_warmth = reading.warmth
     for topic, gain in reading.gains {

@@ -152,6 +152,11 @@ pub fn Correspondence.draft(self) -> Letter {
 
 pub fn Correspondence.is_flooded(self) -> Bool { @next == @story.flooded }
 
+// The letter that's in the flood, from when it's sent until it's read.
+pub fn Correspondence.still_held(self) -> Letter? {
+  if @story.flooded < @next <= @story.flooded + 2 { @held?.letter } else { none }
+}
+
 // What the recipient would notice if this letter arrived today, and then in the one from the flood,
 // if that's due and the aunts haven't been found out by then.
 pub fn Correspondence.forecasts(self, letter: Letter) -> List<Forecast> {

@@ -70,14 +70,14 @@ pub fn change(remark: Remark, writer: Person) -> Text {
   difference(
     remark,
     writer,
-    if remark.known.size == 1 { "the one before" } else { "the two before" },
+    if remark.known.size == 1 { "the one before had" } else { "the two before had" },
   )
 }
 
 // Every remark on style is worded here, as in "4 commas, where the one before had 0".
 pub fn difference(remark: Remark, writer: Person, compared: Str) -> Text {
   known = listed(remark.known.map(count => "{count}"))
-  "{amount(remark.habit, remark.found, writer)}, where {compared} had {known}"
+  "{amount(remark.habit, remark.found, writer)}, where {compared} {known}"
 }
 
 fn amount(habit: Habit, count: Size, writer: Person) -> Text {

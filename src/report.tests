@@ -35,6 +35,7 @@ test "a remark names the habit, and the counts on both sides" {
 }
 
 test "every habit's wording has its counts" {
-  text = difference(Remark { habit: each(Habit.all), found: 5, known: [1, 2] }, :winifred, "they")
+  text =
+    difference(Remark { habit: each(Habit.all), found: 5, known: [1, 2] }, :winifred, "they had")
   expect text.contains("5 ") and text.ends_with(", where they had 1 and 2")
 }

@@ -32,6 +32,11 @@ pub fn opening(edit page: Page, post: Correspondence) {
     "But they notice things," says Aunt Dot. "Commas, pet words, all of it. So change them by inches.
     And they meet for tea after letter {last_letter}, when they will have only their own voices."
     """)
+
+  page.paragraph("""
+    "Lengthen his sentences and shorten hers," says Aunt Hester, "and they may start to do it
+    themselves. There will be no wedding until they do."
+    """)
 }
 
 pub fn turn(edit page: Page, post: Correspondence, draft: Letter) {

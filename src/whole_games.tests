@@ -1,6 +1,7 @@
 // Plays both sides of whole games by typing commands, and compares what's printed with the model.
 import random
 import ./cast { Person }
+import ./drafts { Mood }
 import ./game { Game }
 import ./gist { Question, Stance, Topic }
 import ./model { Content, Model, Saying, Summary, Trait, drafted }
@@ -100,7 +101,10 @@ fn unwrapped(lines: [Text]) -> List<Text> {
     has_margin_note = line.slice(5, 7) == "  " and line[4] != ' '
     is_speech = matches(line, "Aunt …: …") or line.starts_with("       \"Letter ")
     is_aside = line.starts_with("(")
-    if line.is_empty() or has_margin_note or is_speech or is_aside { entries.push("") }
+    is_prospect = line.starts_with("       Letter ")
+    if line.is_empty() or has_margin_note or is_speech or is_aside or is_prospect {
+      entries.push("")
+    }
 
     entries[entries.size - 1].add(" {line}")
   }
@@ -137,6 +141,8 @@ const verdicts: List<Text> = [
   "Winifred reads letter …",
   "Norbert: …",
   "Winifred: …",
+  "… has taken … steps. …",
+  "Letter … would ring true.",
   "\"Letter …",
   "Norbert's warmth …",
   "Winifred's warmth …",
@@ -185,6 +191,13 @@ fn expect_letters(lines: [Text], model: Model) {
   }
 }
 
+// The model has no text of its own, so this counts the note for the model's greeting and steps.
+fn note_counts(model: Model, writer: Person) -> List<Int> {
+  greeting = model.own_greeting(writer)
+  [greeting]
+    + pencil_counts(drafts.menu_note(writer, Mood.all[greeting - 1], model.steps(writer)).sentences)
+}
+
 // Returns all the verdicts that were expected, and were shown.
 fn play(story_number: Int, plans: [Plan]) -> List<Text> {
   story = Story.new(story_number)
@@ -218,6 +231,12 @@ fn play(story_number: Int, plans: [Plan]) -> List<Text> {
     warning = model.warning(Summary { number, counts, content }, reader)
     expect_verdicts(advice, warning)
 
+    rehearsal = Person.all.flat_map(
+      each => model.rehearsal(each, Summary { number, counts, content }, note_counts(model, each))
+    )
+
+    expect_verdicts(game.respond("rehearse").lines, rehearsal)
+
     is_burned = plan.fate is :burned
     page = game.respond(if is_burned { "burn" } else { "send" })
     if not is_burned and number != story.flooded { expect_foretold(advice, page.lines) }
@@ -237,7 +256,7 @@ fn play(story_number: Int, plans: [Plan]) -> List<Text> {
     }
 
     expect_verdicts(page.lines, expected)
-    checked += warning + expected
+    checked += warning + rehearsal + expected
     expect game.is_over == (model.has_found_out(reader) or number == 10)
     if game.is_over { break }
     expect_letters(game.respond("letters").lines, model)
@@ -272,7 +291,7 @@ test "each length of sentence earns what the model says" {
 fn draw_treatment(edit rng: random.Rng) -> Treatment { Treatment.all[rng.below(3)] }
 
 // Plans a letter as a player might who takes this much care, out of 10.
-fn draw_plan(edit rng: random.Rng, care: Int, story: Story) -> Plan {
+fn draw_plan(edit rng: random.Rng, care: Int, story: Story, writer: Person) -> Plan {
   shared = story.loves(:norbert).filter(topic => story.loves(:winifred).has(topic))
   if rng.below(10) < care {
     sayings = rng.sample(shared, 2).map(topic => Saying { topic, stance: :tells })
@@ -281,7 +300,10 @@ fn draw_plan(edit rng: random.Rng, care: Int, story: Story) -> Plan {
       subjects: attentive,
       sayings,
       shop_talk: 0,
-      shifts: [(:greeting, rng.below(2))],
+      shifts: [
+        (:greeting, rng.below(2)),
+        (:sentence_length, if writer is :norbert { rng.between(1, 2) } else { -2 }),
+      ],
     }
   }
 
@@ -304,7 +326,9 @@ test "careful and careless players meet every outcome, and each is as the model 
   for seed in 0..121 {
     var rng = random.new(seed)
     (story, care) = (Story.new(seed), [seed % 11, seed / 11])
-    shown = play(seed, List.filled_by(8, turn => draw_plan(edit rng, care[turn % 2], story)))
+    plans =
+      List.filled_by(8, turn => draw_plan(edit rng, care[turn % 2], story, Person.all[turn % 2]))
+    shown = play(seed, plans)
     seen += shown
     if shown.any(verdict => verdict.ends_with("reads letter {story.flooded}.")) {
       seen.push("letter {story.flooded} came out of the flood")
@@ -327,6 +351,10 @@ test "careful and careless players meet every outcome, and each is as the model 
     "…It doesn't answer the question…answers the question…",
     "…no longer asks about…",
     "…It says nothing in particular…",
+    "Norbert tries … (step 2 of 2)",
+    "Winifred tries … (step 2 of 2)",
+    "? Letter 5 (in the flood) would not…",
+    "? Letter 6 (in the flood) would not…",
     "-2 Norbert waits…",
     "-2 Winifred waits…",
     "-6 \"And I am so glad…",
@@ -345,6 +373,7 @@ test "careful and careless players meet every outcome, and each is as the model 
   amounts = Trait.all.map(habit => habit.wording.replace("#", "…"))
   remarks = amounts.map(amount => "? \"This has {amount}, where…")
     + amounts.map(amount => "…It has {amount}, where your note…")
+    + amounts.map(amount => "…It has {amount}, where … note would have…")
   expect (outcomes + remarks).filter(outcome => not seen.any(verdict => matches(verdict, outcome)))
     == []
 }

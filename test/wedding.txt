@@ -14,8 +14,8 @@ greet 3
 5 Is there adequate room in your life for moths?
 send
 greet 3
-2 Anyway, my birthday is in June, and I should like a new detective, or even a used one!
-3 Anyway, moths are only butterflies on the late shift, and honestly, I admire them.
+2 Anyway, my birthday is in June, and I should like a detective!
+3 Anyway, moths are only butterflies on the late shift, honestly.
 send
 greet 4
 2 Breakfast is one adequate egg and a murder mystery.

@@ -47,6 +47,7 @@ pub fn Reckoning.kept(self) -> Int {
 
 pub fn reckoning(post: Correspondence, writer: Person) -> Reckoning {
   claim result.note == drafts.menu_note(writer, post.mood(writer), post.steps(writer))
+  claim result.steps == post.steps(writer)
 
   // They discuss each letter that was read, and no other.
   claim result.comparisons
@@ -143,6 +144,11 @@ pub type Ending =
   | christmas_cards
 
 pub fn ending(reckonings: [Reckoning]) -> Ending {
+  claim (result is :wedding) == every each in reckonings { each.kept() >= 33 and each.steps == 2 }
+
+  // Missing steps cost no more than the wedding.
+  claim (result is :wedding | :courtship) == every each in reckonings { each.kept() >= 14 }
+
   if reckonings.all(each => each.kept() >= wedding_warmth and each.steps == max_steps) {
     return :wedding
   }

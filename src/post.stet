@@ -87,6 +87,8 @@ spec fn has_read(reader: Reader, number: Int, letter: Letter) -> Bool {
 }
 
 pub fn Correspondence.new(story: Story) -> Correspondence {
+  claim every person: Person { result.steps(person) == 0 }
+
   norbert = reader_of_first_letter(story, 2)
   Correspondence {
     story,
@@ -201,6 +203,17 @@ pub fn Correspondence.dispatch(edit self, letter: Letter?) -> List<Judgment> {
     every person: Person {
       @reader(person).suspicion() == (old self).reader(person).suspicion()
     }
+  }
+
+  // A voice moves only through letters that its owner reads, and never moves back.
+  claim every person: Person {
+    gained = if person == (old self).writer() {
+      0
+    } else {
+      result.count(each => reader.is_catching(each))
+    }
+
+    @steps(person) == min((old self).steps(person) + gained, 2)
   }
 
   arrivals = @arrivals(letter)
@@ -359,6 +372,7 @@ pub proof fn same_correspondence_same_judgments(
   require mail_of(a.reader(person).opened) == mail_of(b.reader(person).opened)
   claim a.reader(person).opened == b.reader(person).opened
   claim a.reader(person).suspicion() == b.reader(person).suspicion()
+  claim a.steps(person) == b.steps(person)
   claim if a.reader(person).silences == b.reader(person).silences {
     a.reader(person).warmth() == b.reader(person).warmth()
   }

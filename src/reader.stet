@@ -127,6 +127,8 @@ pub fn Reader.warmth(self) -> Int {
 
 // The steps that this reader has taken in their own writing.
 pub fn Reader.steps(self) -> Steps {
+  claim result == min(@opened.count(judgment => is_catching(judgment)), 2)
+
   var steps = 0
   for judgment in @opened {
     if judgment.brings_step(steps) { steps += 1 }
@@ -137,6 +139,12 @@ pub fn Reader.steps(self) -> Steps {
 
 pub fn Judgment.brings_step(self, taken: Steps) -> Bool {
   taken < max_steps and @remarks.is_empty() and @reactions.any(reaction => reaction is :paced(_))
+}
+
+// Whether the letter earned warmth for its sentence length, and drew no remark on style.
+pub spec fn is_catching(judgment: Judgment) -> Bool {
+  judgment.remarks.size == 0
+    and any reaction in judgment.reactions { reaction is :paced(_) and reaction.warmth() > 0 }
 }
 
 pub fn Reader.suspicion(self) -> Int { suspicion_over(@opened, @writer) }

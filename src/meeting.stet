@@ -96,12 +96,24 @@ fn differences_in(letter: Letter, writer: Person, note: Letter) -> List<Remark> 
 pub type Place = with_reader | in_flood | on_desk
 
 // A letter, and the differences that would be found in it if they met today.
-pub data Prospect { number: LetterNumber, place: Place, differences: List<Remark> }
+pub data Prospect { number: LetterNumber, place: Place, letter: Letter, differences: List<Remark> }
 
 // The prospects are in the order of reading, with the unread letters last.
 pub data Rehearsal { note: Letter, prospects: List<Prospect> }
 
 pub fn rehearsal(post: Correspondence, writer: Person, on_desk: Letter) -> Rehearsal {
+  require not post.is_finished()
+
+  // It has the writer's letters that were read, one that's held and one on the desk, and no other.
+  claim result.prospects.map(each => (each.number, each.place, each.letter))
+    == post.reader(writer.other()).opened.map(each => (each.number, Place.with_reader, each.letter))
+      + (if writer_of(post.story.flooded) == writer and post.still_held() is some(held) {
+        [(post.story.flooded, Place.in_flood, held)]
+      } else {
+        []
+      })
+      + (if post.writer() == writer { [(post.number(), Place.on_desk, on_desk)] } else { [] })
+
   note = note_today(post, writer)
   var prospects = post.reader(writer.other()).opened
     .map(judgment => prospect(judgment.number, :with_reader, judgment.letter, writer, note))
@@ -124,7 +136,31 @@ fn prospect(
   writer: Person,
   note: Letter,
 ) -> Prospect {
-  Prospect { number, place, differences: differences_in(letter, writer, note) }
+  Prospect { number, place, letter, differences: differences_in(letter, writer, note) }
+}
+
+// Tea finds just the differences that a rehearsal found in the same letter, so long as its writer's
+// steps and own greeting are the same.
+pub proof fn a_rehearsal_comes_true(
+  today: Correspondence,
+  on_desk: Letter,
+  at_tea: Correspondence,
+  writer: Person,
+) {
+  require not today.is_finished()
+  require today.steps(writer) == at_tea.steps(writer)
+  require today.mood(writer).fondness == at_tea.mood(writer).fondness
+
+  claim if rehearsal(today, writer, on_desk) returns rehearsed
+      and reckoning(at_tea, writer) returns found {
+    rehearsed.note == found.note and every foreseen in rehearsed.prospects {
+      every comparison in found.comparisons {
+        if comparison.judgment.letter == foreseen.letter {
+          comparison.differences == foreseen.differences
+        }
+      }
+    }
+  }
 }
 
 // The warmth that a letter earned by speaking up for the topic.

@@ -334,6 +334,10 @@ pub proof fn the_flooded_letter_arrives(
   require later[0].follows(at_flood, letter)
   require later[1].follows(later[0], reply) and later[2].follows(later[1], overtaker)
   claim has_read(later[2].reader(at_flood.writer().other()), at_flood.number(), letter)
+
+  // It's in the flood on just the turns between.
+  claim at_flood.still_held() is none and later[2].still_held() is none
+  claim later[0].still_held() == letter and later[1].still_held() == letter
 }
 
 // Sending a letter brings no remark on style and no discovery that the aunts didn't foresee.

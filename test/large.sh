@@ -12,10 +12,11 @@ add_many() {
   add_many
   printf '1 '
   head -c 1000000 /dev/zero | tr '\0' 'a'
-  printf '\nswap 1 b = c\ncheck\nundo\nnotes\nsend\n'
+  printf '\nswap 1 b = c\ncheck\nrehearse\nundo\nnotes\nsend\n'
 } > input
 
 "$PROGRAM" < input > out
+grep -q 'Letter 3 (on the desk) would not ring true. It has 20,006 sentences' out
 grep -q 'This has 20,006 sentences, where the one before had 7' out
 grep -q 'THE END: Steamed Open' out
 
@@ -23,9 +24,10 @@ grep -q 'THE END: Steamed Open' out
 {
   printf 'send\nsend\nsend\n'
   add_many
-  printf 'send\nsend\ncheck\nsend\n'
+  printf 'send\nsend\nrehearse\ncheck\nsend\n'
 } > input
 
 "$PROGRAM" < input > out
+grep -q 'Letter 6 (in the flood) would not ring true. It has 20,005 sentences' out
 grep -A 2 'Then letter 6 arrives' out | grep -q '20,005 sentences, where the two before had 5 and 5'
 grep -q 'THE END: Steamed Open' out

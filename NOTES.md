@@ -64,7 +64,8 @@ The game's `rules` command has the scoring, says which questions a letter owes a
 - A reader takes a step on reading a letter that earns warmth for its sentence length and draws no
   remark on style. Each takes two at most, and never loses one. A held letter counts when it's read.
 - After a step, that person's new drafts and their note end with one more sentence, which is counted and
-  revised like any other. The second step's replaces the first's.
+  revised like any other. The second step's replaces the first's. It has no allowance of its own, so it
+  can draw a remark in the post, even in a draft that you leave alone.
 - A wedding takes two steps from each, as well as 33 kept by each. Without the steps, it's a courtship.
 - `rehearse` compares each writer's letters with the note that they'd write today. It lists by number
   those that have been read, any that's still held and the one on the desk, and leaves out fibs and loves.
@@ -72,6 +73,7 @@ The game's `rules` command has the scoring, says which questions a letter owes a
   compared with that.
 - At the meeting no warmth is lost twice. What a fib earned is charged to the fib, and a letter that
   doesn't ring true loses the rest of what it earned, if that's more than nothing.
-- Once suspicion reaches its limit, a second letter in the same post doesn't lower it.
+- Once suspicion reaches its limit, a second letter in the same post doesn't lower it. That letter can
+  still bring a step.
 - An empty line shows the letter. A line with control characters or invalid UTF-8 is refused.
 - The end of the input ends the game with exit code 0. A bad option or unreadable input gives 2.

@@ -4,7 +4,9 @@ A game for the terminal. Norbert Tapp inspects drains, in five-word sentences. W
 lost umbrellas, in commas. Their aunts have set them writing to each other, and hand you eight of the
 letters to improve on the way. Answer the questions and bring up what they both love, but keep close
 to each one's habits, because the reader counts. A voice can be changed by inches, until they meet for
-tea and compare the letters with the person across the table.
+tea and compare the letters with the person across the table. Lengthen his sentences and shorten hers
+without a remark, and whoever reads them takes a step toward writing that way too. A wedding takes two
+steps from each.
 
     stet build
     tmp/main
@@ -19,9 +21,9 @@ Type one command to a line. This is a good first turn:
     check
     send
 
-`help` lists the commands, and `rules` gives the scoring. The readers look for keywords and don't
-understand English, so after each change the aunts tell you how the letter will be taken. A game
-isn't saved, but the same lines always replay it.
+`help` lists the commands, `rules` gives the scoring, and `rehearse` says which letters would ring
+true at tea today. The readers look for keywords and don't understand English, so after each change
+the aunts tell you how the letter will be taken. A game isn't saved, but the same lines always replay it.
 
 The readers have two limits:
 - Their keywords are fixed lists. "May" isn't on them, so "It is in May" answers nothing.
@@ -66,6 +68,14 @@ So have the aunts:
 - An answer that's owed adds to the reader's warmth if they find it, and so does speaking up for
   something that they love, if they take that topic in. The rest of the letter may still lose more.
   Finding answers and the first two topics in the text is only tested.
+- Both begin with no steps. Each takes one for every letter that they've read that earned warmth for its
+  sentence length and drew no remark, up to two, and nothing else adds one or takes one away. Which
+  lengths earn warmth is only tested, and so are telling of a step and the sentence that it adds.
+- There's a wedding just when each has kept 33 and taken two steps. Otherwise there's a courtship just
+  when each has kept 14. Working out what they keep is only tested.
+- A rehearsal takes in the writer's letters that have been read, any that's still in the flood and the
+  one on the desk, and no other. In the same letter, tea finds the same differences in the same order, so
+  long as the writer's steps and own greeting are the same. Sorting and wording the list are only tested.
 - A change to a sentence rewrites, adds or cuts just where you said, and leaves the greeting and the
   other sentences as they were. `swap` replaces just the phrase, `greet` changes just the greeting, and
   `reset` brings back the draft. A change is refused only if its sentence or phrase isn't found, or it
@@ -82,11 +92,11 @@ The compiler also checks that no judgment can use the clock, chance or a file.
   That takes the sentences as they're numbered, and src/prose.tests checks where they end.
 - That a fib ends 2 worse than idle words in its place, in drawn letters of up to two topics.
 - That `letters` shows what the remarks were counted from, in the same order.
-- The amounts of warmth, what's lost at the meeting, the choice of ending, and that what's printed is
+- The amounts of warmth, what's lost at the meeting, the unhappy endings, and that what's printed is
   what was foreseen or judged. Whole games are compared with a separate model, on both writers'
   letters, all ten habits, both floods and every ending (src/whole_games.tests).
 - That every draft the two can write keeps to their habits, so that one you leave alone rings true at
-  the meeting, and that the reader finds a draft's question.
+  the meeting, whatever steps come before or after it, and that the reader finds a draft's question.
 - That a wedding is within reach, in a sample of stories.
 - The keywords, reading commands, and the rest of what's printed, mostly by examples.
 

@@ -75,7 +75,7 @@ pub fn rules(edit page: Page) {
   page.paragraph("""
     STEPS. A reader takes a step on reading a letter that earns warmth for its sentence length and
     draws no remark on style. Each takes two at most, and never loses one. A letter from the flood
-    counts when it's read, and the last letter counts too. From then on, that person's new drafts and
+    counts when it's read, and the last letter counts too. After a step, that person's new drafts and
     their note at tea end with one more sentence, and the second step's replaces the first's. It's
     counted and revised like any other. After two steps, {pace_target(:norbert, :lovely)} words a
     sentence from him, or {pace_target(:winifred, :lovely)} from her, rings true at tea.

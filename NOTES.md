@@ -1,7 +1,9 @@
 # Notes
 
 ## Open questions about the spec
-None.
+- An answer works in both a fib and a true love, and the letter names the fib first. Should its point
+  survive the meeting, since the true love would have earned it too? For now it doesn't: the score line
+  gives the fib, so rule 8 takes the point.
 
 ## Rules that must always hold
 1. Nobody suspects me because of a letter that they haven't read.
@@ -22,6 +24,9 @@ None.
 12. A voice moves only through letters that its owner has read.
 13. `rehearse` changes nothing. It finds just the differences that tea will find in those letters, so
     long as the writer's steps and own greeting stay the same.
+14. No letter earns the point for working a love into an answer twice, or without also earning warmth
+    for an owed answer and for speaking up for the topic that the point's line gives.
+15. That point never takes the place of the warmth for the answer or for the love.
 
 ## Other rules
 The game's `rules` command has the scoring, says which questions a letter owes and explains steps, and
@@ -55,6 +60,9 @@ The game's `rules` command has the scoring, says which questions a letter owes a
 - A sentence is rude about its topics if it has a word such as "hate", "bored" or "dull", or one such as
   "like" within three words after a "not", "n't", "no" or "never". There "dull" isn't rude. Rudeness
   anywhere in a letter outweighs praise.
+- The point for working a love into an answer has its own score line, just after those for topics. If
+  two topics qualify, it gives the one that the letter names first, in any sentence. The aunts' summary
+  doesn't mention the point.
 - Letter 5 or 6 is held up by a flood, and is read just after its writer's next turn. You're told first.
   No warmth is lost for that silence, even if you burn the letter.
 - On the turn that it arrives, each verdict on style is followed by one on the held letter, as it would
@@ -73,6 +81,7 @@ The game's `rules` command has the scoring, says which questions a letter owes a
   compared with that.
 - At the meeting no warmth is lost twice. What a fib earned is charged to the fib, and a letter that
   doesn't ring true loses the rest of what it earned, if that's more than nothing.
+- What a fib earned includes each point for an answer whose score line gave that topic.
 - Once suspicion reaches its limit, a second letter in the same post doesn't lower it. That letter can
   still bring a step.
 - An empty line shows the letter. A line with control characters or invalid UTF-8 is refused.

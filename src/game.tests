@@ -438,13 +438,13 @@ test "voices that are changed by inches ring true, and end in a wedding" {
   var game = Game.new(1)
   report = game.send_each(by_inches[..6])
   expect report.contains("Norbert tries a long sentence on the blotter. (step 1 of 2) The postman")
-  expect report.contains("on the blotter. (step 2 of 2) Norbert: warmth 30,")
+  expect report.contains("on the blotter. (step 2 of 2) Norbert: warmth 33,")
 
   tea = game.send_each(by_inches[6..])
   expect tea.contains("+3 Her sentences are brisk") and not tea.contains("isn't you")
   expect tea.contains("7. Please pass the sugar. 8. Anyway, I meant to stop there,")
   expect tea.contains("as I am. 6. I duly stop. Your friend")
-  expect tea.contains("the real Norbert: 39") and tea.contains("the real Winifred: 40")
+  expect tea.contains("the real Norbert: 39") and tea.contains("the real Winifred: 43")
   expect tea.contains(
     "(A courtship takes 14 warmth on both sides. A wedding takes 33, and two steps from each.) "
       + "THE END: More Than Adequate"
@@ -580,4 +580,10 @@ test "the help and the rules tell of rehearsing" {
   expect game.enter(["help"])
     .contains("go rehearse see which letters would ring true at tea today notes")
   expect game.enter(["rules"]).contains("Type rehearse")
+}
+
+test "the rules list the point for a love in an answer under WARMTH" {
+  var game = Game.new(1)
+  rules = game.enter(["rules"])
+  expect rules.cut_text("QUESTIONS.").0.contains("later letter. +1 Working a love that earns")
 }

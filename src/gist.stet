@@ -107,9 +107,18 @@ pub fn topic_asked(letter: Letter) -> Topic? {
 }
 
 // Only a statement can be an answer, so asking the question back isn't one.
+fn is_answer(sentence: Str, question: Question) -> Bool {
+  not prose.is_question(sentence) and has_keyword(sentence, question.keywords)
+}
+
 pub fn answers(letter: Letter, question: Question) -> Bool {
+  letter.sentences.any(sentence => is_answer(sentence, question))
+}
+
+// Whether one sentence both answers the question and names the topic.
+pub fn answers_with(letter: Letter, question: Question, topic: Topic) -> Bool {
   letter.sentences.any(
-    sentence => not prose.is_question(sentence) and has_keyword(sentence, question.keywords)
+    sentence => is_answer(sentence, question) and has_keyword(sentence, topic.keywords)
   )
 }
 

@@ -3,7 +3,9 @@ import ./gist { max_topics }
 import ./meeting { courtship_warmth, fib_cost, wedding_warmth }
 import ./page { Page }
 import ./reader { memory, silence_cost, suspicion_limit }
-import ./warmth { Pace, Reception, answer_warmth, greeting_warmth, ignored_warmth, pace_target }
+import ./warmth {
+  Pace, Reception, answer_warmth, greeting_warmth, ignored_warmth, pace_target, worked_in_warmth,
+}
 
 pub fn help(edit page: Page) {
   page.gap()
@@ -34,6 +36,11 @@ pub fn rules(edit page: Page) {
   )
   page.scored(Reception.delighted.warmth, "Speaking up for something that the reader loves.")
   page.scored(Reception.pleased_again.warmth, "Doing so again in a later letter.")
+  page.scored(
+    worked_in_warmth,
+    "Working a love that earns either of those into the very sentence that gives an owed answer. "
+      + "This comes on top, once a letter.",
+  )
   page.scored(
     Reception.glad_to_be_asked.warmth,
     "Asking about it. Asking is never a fib or a bore.",

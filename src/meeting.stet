@@ -163,11 +163,12 @@ pub proof fn a_rehearsal_comes_true(
   }
 }
 
-// The warmth that a letter earned by speaking up for the topic.
+// The warmth that a letter earned by speaking up for the topic, and by working it into an answer.
 fn earned_by(topic: Topic, judgment: Judgment) -> Int {
   judgment.reactions
     .filter(
-      reaction => reaction is :mentioned(named, :delighted | :pleased_again) and named == topic
+      reaction => reaction is :mentioned(named, :delighted | :pleased_again) | :worked_in(named)
+        and named == topic
     )
     .sum(reaction => reaction.warmth())
 }

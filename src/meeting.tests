@@ -72,10 +72,37 @@ test "a fib loses what it earned in a letter that doesn't ring true, too" {
   expect ends[0] == ends[1] - 2
 }
 
+// In story 1, letter 9 owes an answer about breakfast. Both love moths, but only she loves baking.
+fn with_last_words(sentence: Str) -> Reckoning {
+  reckon(Story.new(1), (draft, number) => {
+    if number == 9 { with_sentence(draft, sentence) } else { draft }
+  })
+}
+
+test "a fib in an answer loses that point too, and only once if the letter doesn't ring true" {
+  stop = each(".", "!!!")
+  found = with_last_words("I bake eggs{stop}")
+  expect found.fibs == [Fib { topic: :baking, cost: 4 + 1 + 2 }]
+  expect found.kept() == with_last_words("I boil eggs{stop}").kept() - 2
+}
+
+test "with a fib and a true love in one answer, the point goes with the topic that its line gave" {
+  honest = with_last_words("Moths boil eggs.").kept()
+  expect with_last_words("Moths bake eggs.").kept() == honest - 2
+  expect with_last_words("Baked moth eggs.").kept() == honest - 2 - 1
+}
+
 type Few = Int where 0 <= it <= 3
 
 // What's added to one of Norbert's drafts. Three exclamation marks don't ring true.
-data Addition { is_answer: Bool, has_true_love: Bool, has_fib: Bool, shop_talk: Few, marks: Few }
+data Addition {
+  is_answer: Bool,
+  has_true_love: Bool,
+  has_fib: Bool,
+  is_fib_an_answer: Bool,
+  shop_talk: Few,
+  marks: Few,
+}
 
 // Returns what Winifred keeps, if the sentences that would fib are about `fib_word`.
 fn kept_with(story: Story, additions: [Addition], fib_word: Str) -> Int {
@@ -87,7 +114,14 @@ fn kept_with(story: Story, additions: [Addition], fib_word: Str) -> Int {
     }
 
     if addition.has_true_love { body.add("I like {story.gossip(1).noun}. ") }
-    if addition.has_fib { body.add("I like {fib_word}. ") }
+    if addition.has_fib {
+      if addition.is_fib_an_answer and story.question_in(number - 1) is some(question) {
+        body.add("As for {question.subject} ")
+      }
+
+      body.add("I like {fib_word}. ")
+    }
+
     Letter.of(draft.fondness, "{body}Oh{"!".repeat(addition.marks)}")
   })
 

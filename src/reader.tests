@@ -30,9 +30,9 @@ test "suspicion fades while the letters sound right" {
 test "a shared love delights once, and pleases after that" {
   var reader = new_reader()
   letter = Letter.of(1, "Moths ate my toast today.")
-  expect reader.read(3, letter, [:breakfast]).warmth() == 3 + 4
-  expect reader.read(5, letter, [:breakfast]).warmth() == 3 + 1
-  expect reader.warmth() == 11
+  expect reader.read(3, letter, [:breakfast]).warmth() == 3 + 4 + 1
+  expect reader.read(5, letter, [:breakfast]).warmth() == 3 + 1 + 1
+  expect reader.warmth() == 13
 }
 
 test "silence costs warmth, and leaves suspicion alone" {

@@ -117,6 +117,7 @@ fn reaction_text(reaction: Reaction, writer: Person) -> Text {
     :answered(question) => "{he} asked about {question.subject}, and has actually been told."
     :ignored(question) => "{he} asked about {question.subject}, and is none the wiser."
     :mentioned(topic, taken) => reception_text(topic, taken, writer.other())
+    :worked_in(topic) => "Even the answer has {topic.noun} in it. {he} underlines that part."
     :shop_talk(count) => "{count} sentences about {gist.shop_of(writer).name}. {he} counted."
     :greeted(fondness) => "{he} lingers over \"{cast.greeting(writer, fondness)}\"."
     :paced(pace) => pace_text(writer, pace)

@@ -20,6 +20,20 @@ test "a report accounts for each point of warmth" {
     """
 }
 
+test "the point for a love in an answer comes just after all the topics" {
+  expect report_on(Letter.of(2, "Moths find toast adequate. Buns are adequate.")) == """
+    Winifred reads letter 3.
+       +3  She asked about breakfast, and has actually been told.
+       +4  Moths! She leaves the porch lamp on all night.
+       -1  She has no feeling for baking, and looks at the clock.
+       +1  Even the answer has moths in it. She underlines that part.
+       +1  She lingers over "Dear Miss Ottley".
+
+    It sounds just like Norbert.
+    Winifred: warmth 8, suspicion 0 of 8
+    """
+}
+
 test "a remark names the habit, and the counts on both sides" {
   expect report_on(Letter.of(1, "Oh! Oh my! Oh my word!")) == """
     Winifred reads letter 3.

@@ -5,6 +5,7 @@ import ./letter { Letter }
 
 pub const answer_warmth = 3
 pub const ignored_warmth = -1
+pub const worked_in_warmth = 1
 
 // How a reader takes the mention of a topic.
 pub table Reception | warmth: Int {
@@ -58,6 +59,7 @@ pub type Reaction =
   | answered(Question)
   | ignored(Question)
   | mentioned(Topic, Reception)
+  | worked_in(Topic)  // An answer names one of the reader's loves.
   | shop_talk(sentences: Size)
   | greeted(Fondness)
   | paced(Pace)
@@ -67,6 +69,7 @@ pub fn Reaction.warmth(self) -> Int {
     :answered(_) => answer_warmth
     :ignored(_) => ignored_warmth
     :mentioned(_, taken) => taken.warmth
+    :worked_in(_) => worked_in_warmth
     :shop_talk(sentences) => 1 - sentences  // The first is forgiven.
     :greeted(fondness) => greeting_warmth(fondness)
     :paced(pace) => pace.warmth
@@ -86,6 +89,12 @@ fn reaction_to(mention: Mention, hopes: Hopes) -> Reaction {
   :mentioned(topic, reception(mention.stance, hopes.loves.has(topic), not hopes.shared.has(topic)))
 }
 
+fn is_worked_in(mention: Mention, letter: Letter, hopes: Hopes) -> Bool {
+  mention.stance is :tells
+    and hopes.loves.has(mention.topic)
+    and hopes.owed.any(question => gist.answers_with(letter, question, mention.topic))
+}
+
 pub fn reactions_to(letter: Letter, writer: Person, hopes: Hopes) -> List<Reaction> {
   // An answer that's owed always earns warmth, and nothing else is taken for one.
   claim rewards_answers(result, letter, hopes.owed)
@@ -97,7 +106,11 @@ pub fn reactions_to(letter: Letter, writer: Person, hopes: Hopes) -> List<Reacti
   claim scores_only(result, hopes.owed)
 
   var reactions = hopes.owed.map(question => reaction_about(question, letter))
-  reactions += gist.mentions(letter).map(mention => reaction_to(mention, hopes))
+  mentions = gist.mentions(letter)
+  reactions += mentions.map(mention => reaction_to(mention, hopes))
+  if mentions.first_where(mention => is_worked_in(mention, letter, hopes)) is some(love) {
+    reactions.push(:worked_in(love.topic))
+  }
 
   shop_talk = gist.shop_talk(letter, writer)
   if shop_talk > 1 { reactions.push(:shop_talk(shop_talk)) }

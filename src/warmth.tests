@@ -30,6 +30,36 @@ test "saying a thing twice gains nothing" {
   expect warmth_of("Toast. Eggs. Moths, moths. Moths.") == 3 + 4
 }
 
+// The topics for which the letter earns the point for a love in an answer.
+fn worked_in(body: Str, owed: [Question] = [:breakfast]) -> List<Topic> {
+  reactions_to(Letter.of(1, body), :norbert, Hopes { ..hopes, owed })
+    .filter_map(reaction => if reaction is :worked_in(topic) { topic } else { none })
+}
+
+test "a love in an answer earns a point on top of both, whether or not it's news" {
+  expect warmth_of("Moths ate my toast.") == 3 + 4 + 1
+  expect warmth_of("I swim before breakfast.") == 3 + 1 + 1
+  expect warmth_of("Toast. Any moths? Moths ate my eggs.") == 3 + 4 + 1
+}
+
+test "the point takes an owed answer and a love that's spoken up for, in one sentence" {
+  expect worked_in("I had toast. I keep moths.") == []
+  expect worked_in("Toast. Moths. Do moths eat toast?") == []
+  expect worked_in("Toast. My moths are green.") == []
+  expect worked_in("Moths ate my toast.", []) == []
+  expect worked_in("Moths. I waltz at breakfast.") == []
+  expect worked_in("I waltz. I swim. Moths ate my toast.") == []
+  expect worked_in("Moths ate my toast. I hate moths.") == []
+}
+
+test "the point comes once, for the first topic in the letter that qualifies" {
+  expect worked_in("Moths ate my toast. Moths ate my eggs.") == [:moths]
+  expect worked_in("I fear the sea. Moths ate my toast.", [:breakfast, :fear]) == [:sea]
+  expect worked_in("Do you swim? Moths ate my toast at sea.") == [:sea]
+  expect worked_in("I swim. Moths ate my toast.") == [:moths]
+  expect worked_in("I waltz with moths at breakfast.") == [:moths]
+}
+
 test "one sentence about work is forgiven" {
   expect warmth_of("Toast. A drain.") == 3
   expect warmth_of("Toast. A drain. A pipe. A gutter.") == 3 - 2

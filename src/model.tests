@@ -20,8 +20,8 @@ pub table Trait   | his_allowance: Int | her_allowance: Int | wording: Str {
   honestly        | 1                  | 1                  | "# use… of 'honestly'"
 }
 
-// A sentence about one topic.
-pub data Saying { topic: Topic, stance: Stance }
+// A sentence about one topic, which may name the subject of a question too.
+pub data Saying { topic: Topic, stance: Stance, subject: Question? = none }
 
 // What a letter says. It names some subjects in statements, and asks about others. `shop_talk` is
 // the number of sentences about work.
@@ -32,10 +32,22 @@ pub data Content {
   shop_talk: Int,
 }
 
+fn Saying.states(self, question: Question) -> Bool { @stance is not :asks and @subject == question }
+
+fn Content.states(self, question: Question) -> Bool {
+  @stated.has(question) or @sayings.any(saying => saying.states(question))
+}
+
+fn Content.asks(self, question: Question) -> Bool {
+  @asked.has(question)
+    or @sayings.any(saying => saying.stance is :asks and saying.subject == question)
+}
+
 // All that the model knows of a letter. There's a count for each Trait.
 pub data Summary { number: Int, counts: List<Int>, content: Content }
 
-// `gains` has what the letter earned by speaking up for each of the reader's loves.
+// `gains` has what the letter earned by speaking up for each of the reader's loves, in an answer
+// too.
 data Reading { letter: Summary, warmth: Int = 0, gains: Map<Topic, Int> = Map() }
 
 // `asked` is the topic that the last post asked this person about.
@@ -109,7 +121,7 @@ pub fn Model.reminders(self, number: Int, writer: Person) -> List<Text> {
 fn Model.gist_of(self, letter: Summary, writer: Person) -> Text {
   content = letter.content
   var clauses = @owed_by(letter.number).map(question => {
-    verb = if content.stated.has(question) { "answers" } else { "doesn't answer" }
+    verb = if content.states(question) { "answers" } else { "doesn't answer" }
     "{verb} the question about {question.subject}"
   })
 
@@ -125,7 +137,7 @@ fn Model.gist_of(self, letter: Summary, writer: Person) -> Text {
   }
 
   for question in drafted(@story, letter.number) {
-    if not content.asked.has(question) { clauses.push("no longer asks about {question.subject}") }
+    if not content.asks(question) { clauses.push("no longer asks about {question.subject}") }
   }
 
   if clauses.is_empty() { clauses.push("says nothing in particular") }
@@ -165,7 +177,7 @@ pub fn Model.end_turn(edit self, number: Int, reader: Person, sent: Summary?) ->
   if number == @story.flooded + 2 and @held is some(letter) { arrivals.push(letter) }
 
   @arrived[number] = arrivals.flat_map(
-    letter => drafted(@story, letter.number).filter(question => letter.content.asked.has(question))
+    letter => drafted(@story, letter.number).filter(question => letter.content.asks(question))
   )
 
   debts = arrivals.map(letter => @owed_by(letter.number))
@@ -248,7 +260,9 @@ fn taken_in(sayings: [Saying]) -> List<Saying> {
   for saying in sayings { _ = topics.push_unique(saying.topic) }
   topics.first_items(2).map(topic => {
     strongest = [Stance.scorns, :tells, :asks].map(stance => Saying { topic, stance })
-    strongest.filter(saying => sayings.has(saying))[0]
+    strongest.filter(
+      saying => sayings.any(each => each.topic == topic and each.stance == saying.stance)
+    )[0]
   })
 }
 
@@ -262,7 +276,7 @@ fn Heart.warm_to(
   var scores = List<(Int, Text)>(), gains = Map<Topic, Int>()
   for question in owed {
     asked = "…asked about {question.subject}"
-    is_answered = letter.content.stated.has(question)
+    is_answered = letter.content.states(question)
     scores.push(if is_answered { (3, "{asked}…told.") } else { (-1, "{asked}…wiser.") })
   }
 
@@ -280,6 +294,14 @@ fn Heart.warm_to(
 
     if is_loved and saying.stance is :tells { gains[saying.topic] = score.0 }
     scores.push(score)
+  }
+
+  answers = letter.content.sayings.filter(saying => owed.any(question => saying.states(question)))
+  underlined = gains.keys().filter(topic => answers.any(saying => saying.topic == topic))
+  if underlined is [topic, ..] {
+    he = if reader is :norbert { "He" } else { "She" }
+    scores.push((1, "Even the answer has {topic.noun} in it. {he} underlines that part."))
+    gains.increment(topic)
   }
 
   shop_talk = letter.content.shop_talk

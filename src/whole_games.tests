@@ -48,10 +48,13 @@ fn compose(content: Content, writer: Person, voice: [Int]) -> Text {
     if not subjects.is_empty() { sentences.push("And {subjects}{stop}") }
   }
 
-  sentences += content.sayings.map(saying => match saying.stance {
-    :tells => "I like {saying.topic.noun}."
-    :asks => "And {saying.topic.noun}?"
-    :scorns => "I never liked {saying.topic.noun}."
+  sentences += content.sayings.map(saying => {
+    also = if saying.subject is some(question) { " and {question.subject}" } else { "" }
+    match saying.stance {
+      :tells => "I like {saying.topic.noun}{also}."
+      :asks => "And {saying.topic.noun}{also}?"
+      :scorns => "I never liked {saying.topic.noun}{also}."
+    }
   })
 
   sentences.grow_by(content.shop_talk, if writer is :norbert { "Drains." } else { "Umbrellas." })
@@ -376,4 +379,35 @@ test "careful and careless players meet every outcome, and each is as the model 
     + amounts.map(amount => "…It has {amount}, where … note would have…")
   expect (outcomes + remarks).filter(outcome => not seen.any(verdict => matches(verdict, outcome)))
     == []
+}
+
+// Draws a sentence that's likely to name both a love of the reader's and a subject that's owed.
+fn draw_answer(edit rng: random.Rng, story: Story, number: Int) -> Saying {
+  topics = story.loves(Person.all[number % 2]) + [Topic.all[rng.below(8)]]
+  Saying {
+    topic: topics[rng.below(topics.size)],
+    stance: if rng.below(2) == 0 { :tells } else { Stance.all[rng.below(3)] },
+    subject: drafted(story, number - [0, 1, 1, 3][rng.below(4)]).first(),
+  }
+}
+
+test "answers that work in topics, true or not, earn and keep what the model says" {
+  set_time_limit(120s)
+  var seen = List<Text>()
+  for seed in 0..30 {
+    var rng = random.new(seed)
+    story = Story.new(seed)
+    seen += play(seed, List.filled_by(8, turn => Plan {
+      fate: :rewritten,
+      subjects: [:asked, draw_treatment(edit rng), draw_treatment(edit rng)],
+      sayings: List.filled_by(rng.between(1, 4), _ => draw_answer(edit rng, story, turn + 3)),
+      shop_talk: 0,
+      shifts: [(:exclamations, rng.below(2))],
+    }))
+  }
+
+  outcomes: List<Text> = [
+    "…He underlines…", "…She underlines…", "…so glad about…", "…That isn't you…",
+  ]
+  expect outcomes.filter(outcome => not seen.any(verdict => matches(verdict, outcome))) == []
 }

@@ -117,6 +117,8 @@ pub fn answers(letter: Letter, question: Question) -> Bool {
 
 // Whether one sentence both answers the question and names the topic.
 pub fn answers_with(letter: Letter, question: Question, topic: Topic) -> Bool {
+  claim if result { answers(letter, question) }
+
   letter.sentences.any(
     sentence => is_answer(sentence, question) and has_keyword(sentence, topic.keywords)
   )

@@ -111,6 +111,8 @@ pub fn Reader.read(edit self, number: LetterNumber, letter: Letter, owed: [Quest
   claim warmth.rewards_answers(result.reactions, letter, owed)
     and warmth.scores_only(result.reactions, owed)
   claim warmth.rewards_loves(result.reactions, letter, @loves)
+  claim warmth.rewards_working_in(result.reactions, letter, owed, @loves)
+    and warmth.working_in_only_adds(result.reactions, letter, owed)
   claim @warmth() == (old self).warmth() + result.reactions.sum(reaction => reaction.warmth())
 
   reactions = reactions_after(@opened, letter, @writer, @loves, owed)

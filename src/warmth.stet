@@ -105,13 +105,36 @@ pub fn reactions_to(letter: Letter, writer: Person, hopes: Hopes) -> List<Reacti
   // A question that isn't owed scores nothing, either way.
   claim scores_only(result, hopes.owed)
 
+  // A love in an owed answer earns one more point, once, and on top of the warmth for both.
+  claim rewards_working_in(result, letter, hopes.owed, hopes.loves)
+  claim working_in_only_adds(result, letter, hopes.owed)
+
   var reactions = hopes.owed.map(question => reaction_about(question, letter))
   mentions = gist.mentions(letter)
   reactions += mentions.map(mention => reaction_to(mention, hopes))
+  prove reactions.count(reaction => reaction is :worked_in(_)) == 0
+  prove rewards_answers(reactions, letter, hopes.owed)
+  prove rewards_loves(reactions, letter, hopes.loves)
   if mentions.first_where(mention => is_worked_in(mention, letter, hopes)) is some(love) {
+    prove has_love_in_answer(letter, hopes.owed, hopes.loves) by {
+      unfold has_love_in_answer(letter, hopes.owed, hopes.loves)
+    }
+
+    prove reactions.has(reaction_to(love, hopes))
     reactions.push(:worked_in(love.topic))
+    prove reactions.count(reaction => reaction is :worked_in(_)) == 1
   }
 
+  prove rewards_working_in(reactions, letter, hopes.owed, hopes.loves)
+  prove working_in_only_adds(reactions, letter, hopes.owed)
+  reactions + reactions_to_manner(letter, writer)
+}
+
+// These don't depend on what the reader hopes for.
+fn reactions_to_manner(letter: Letter, writer: Person) -> List<Reaction> {
+  claim every reaction in result { reaction is :shop_talk(_) | :greeted(_) | :paced(_) }
+
+  var reactions = List<Reaction>()
   shop_talk = gist.shop_talk(letter, writer)
   if shop_talk > 1 { reactions.push(:shop_talk(shop_talk)) }
   if letter.fondness > 1 { reactions.push(:greeted(letter.fondness)) }
@@ -140,6 +163,43 @@ pub spec fn rewards_loves(reactions: [Reaction], letter: Letter, loves: [Topic])
           and topic == mention.topic
           and reaction.warmth() > 0
       )
+    }
+  }
+}
+
+// Whether the letter earns the point just once if an owed answer names a love that it speaks up
+// for, and otherwise not at all.
+pub spec fn rewards_working_in(
+  reactions: [Reaction],
+  letter: Letter,
+  owed: [Question],
+  loves: [Topic],
+) -> Bool {
+  reactions.count(reaction => reaction is :worked_in(_))
+    == if has_love_in_answer(letter, owed, loves) { 1 } else { 0 }
+}
+
+spec fn has_love_in_answer(letter: Letter, owed: [Question], loves: [Topic]) -> Bool {
+  opaque
+
+  any mention in gist.mentions(letter) {
+    mention.stance is :tells
+      and loves.has(mention.topic)
+      and any question in owed { gist.answers_with(letter, question, mention.topic) }
+  }
+}
+
+// Whether the point comes beside the warmth for its own topic, and for an owed answer that names
+// it.
+pub spec fn working_in_only_adds(reactions: [Reaction], letter: Letter, owed: [Question]) -> Bool {
+  every point in reactions {
+    if point is :worked_in(topic) {
+      point.warmth() == 1
+        and (reactions.has(:mentioned(topic, :delighted))
+          or reactions.has(:mentioned(topic, :pleased_again)))
+        and any question in owed {
+          reactions.has(:answered(question)) and gist.answers_with(letter, question, topic)
+        }
     }
   }
 }

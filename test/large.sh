@@ -31,3 +31,12 @@ grep -q 'THE END: Steamed Open' out
 grep -q 'Letter 6 (in the flood) would not ring true. It has 20,005 sentences' out
 grep -A 2 'Then letter 6 arrives' out | grep -q '20,005 sentences, where the two before had 5 and 5'
 grep -q 'THE END: Steamed Open' out
+
+# The only answer is the last sentence, and it works in a love.
+{
+  add_many
+  printf 'add My window is adequate for dancing.\nsend\n'
+} > input
+
+"$PROGRAM" < input > out
+grep -q '+1  Even the answer has dancing in it. She underlines that part.' out

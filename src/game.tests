@@ -585,7 +585,7 @@ test "the help and the rules tell of rehearsing" {
 test "the rules list the point for a love in an answer under WARMTH" {
   var game = Game.new(1)
   rules = game.enter(["rules"])
-  expect rules.cut_text("QUESTIONS.").0.contains("later letter. +1 Working a love that earns")
+  expect rules.cut_text("QUESTIONS.").0.contains("+1 Speaking up for it in the very sentence")
 }
 
 fn underlined(noun: Str, he: Str) -> Text {

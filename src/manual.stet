@@ -37,13 +37,13 @@ pub fn rules(edit page: Page) {
   page.scored(Reception.delighted.warmth, "Speaking up for something that the reader loves.")
   page.scored(Reception.pleased_again.warmth, "Doing so again in a later letter.")
   page.scored(
-    worked_in_warmth,
-    "Working a love that earns either of those into the very sentence that gives an owed answer. "
-      + "This comes on top, once a letter.",
-  )
-  page.scored(
     Reception.glad_to_be_asked.warmth,
     "Asking about it. Asking is never a fib or a bore.",
+  )
+  page.scored(
+    worked_in_warmth,
+    "Speaking up for it in the very sentence that gives an owed answer. This comes once a letter, "
+      + "and only on top of the warmth for both.",
   )
   page.scored(
     greeting_warmth(2),

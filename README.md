@@ -2,11 +2,11 @@
 
 A game for the terminal. Norbert Tapp inspects drains, in five-word sentences. Winifred Ottley minds
 lost umbrellas, in commas. Their aunts have set them writing to each other, and hand you eight of the
-letters to improve on the way. Answer the questions and bring up what they both love, but keep close
-to each one's habits, because the reader counts. A voice can be changed by inches, until they meet for
-tea and compare the letters with the person across the table. Lengthen his sentences and shorten hers
-without a remark, and whoever reads them takes a step toward writing that way too. A wedding takes two
-steps from each.
+letters to improve on the way. Answer the questions and bring up what they both love, in one sentence if
+you can, but keep close to each one's habits, because the reader counts. A voice can be changed by
+inches, until they meet for tea and compare the letters with the person across the table. Lengthen his
+sentences and shorten hers without a remark, and whoever reads them takes a step toward writing that way
+too. A wedding takes two steps from each.
 
     stet build
     tmp/main
@@ -68,6 +68,10 @@ So have the aunts:
 - An answer that's owed adds to the reader's warmth if they find it, and so does speaking up for
   something that they love, if they take that topic in. The rest of the letter may still lose more.
   Finding answers and the first two topics in the text is only tested.
+- A letter earns 1 more, and only once, just when an answer that it owes names a love of the reader's
+  that it speaks up for and they take in. It then earns the warmth for speaking up for the point's own
+  topic, and for an owed answer that names it, as well. Finding both in one sentence is only tested, and
+  so are which of two topics the point gives, its score line, and its loss at the meeting.
 - Both begin with no steps. Each takes one for every letter that they've read that earned warmth for its
   sentence length and drew no remark, up to two, and nothing else adds one or takes one away. Which
   lengths earn warmth is only tested, and so are telling of a step and the sentence that it adds.
@@ -90,7 +94,9 @@ The compiler also checks that no judgment can use the clock, chance or a file.
 - That the counts are those of the letter as it's printed. Drawn text, with odd punctuation, accents and
   invisible characters, is counted again from the page by separate code (src/counting.tests).
   That takes the sentences as they're numbered, and src/prose.tests checks where they end.
-- That a fib ends 2 worse than idle words in its place, in drawn letters of up to two topics.
+- That a fib ends 2 worse than idle words in its place, in drawn letters of up to two topics, even if
+  it's worked into an answer. One example shows that it loses 1 more if it takes that point from a
+  true love.
 - That `letters` shows what the remarks were counted from, in the same order.
 - The amounts of warmth, what's lost at the meeting, the unhappy endings, and that what's printed is
   what was foreseen or judged. Whole games are compared with a separate model, on both writers'

@@ -37,56 +37,65 @@ So have the aunts:
   after the one on the desk.
 
 ## What's proved
-- A remark on style carries the letter's count of one habit, and the counts in the letters that it
-  was compared with, and it differs from every one of them. Counting the text and wording the remark
-  are only tested.
+The proofs start from what the game has made of your text. Reading that text is only tested: which
+command a line means, where its sentences end, its counts, its questions and answers, its first two
+topics, and whether it speaks up for a topic, asks about it or is rude. So is all that's printed.
+
+Style and suspicion:
+- A remark on style has the letter's count of one habit, and the counts in the letters that it was
+  compared with. The letter's count differs from all of those.
 - A habit draws a remark just when it's more than its allowance above all of those letters, or that
-  far below them all, and the range that's worked out for `check` is just what passes. At the meeting,
-  it's twice the allowance, from the writer's own note. The allowances themselves are only tested.
-- Letters are compared only with ones that the reader had already read, and suspicion is what the
-  remarks on those add up to, as `rules` tells it. The aunts are found out just when it reaches the
-  limit. The meeting compares each letter that was read, and no other.
-- Two readers who have read the same letters from the same writer, in the same order, are equally
-  suspicious, and make the same remarks on the next. If it's the same story and the letters have the
-  same numbers and owed the same answers, each letter earns the same warmth too, and so the totals agree
-  if both have waited in vain equally often.
+  far below them all. The range that's worked out for `check` is just what passes. At tea, the limit is
+  twice the allowance, from the writer's own note. The allowances themselves are only tested.
+- A letter in the post is compared only with ones that its reader had already read. Suspicion is what
+  the remarks add up to, as `rules` tells it, and the aunts are found out just when it reaches the
+  limit. Tea compares each letter that was read, and no other.
+- The same letters, read in the same order, leave a reader equally suspicious, and draw the same remarks
+  on the next one. Each also earns the same warmth, if the story, the letters' numbers and the answers
+  that they owed are the same.
+- When you send a letter that doesn't go into the flood, the aunts' forecast has just the remarks, the
+  suspicion and any discovery that follow. It covers a held letter that arrives behind yours, unless
+  yours has already given them away.
+
+The post:
 - `send` posts the letter as it stands on the desk, `burn` posts nothing, and no other command changes
   anything for either reader. A posted letter is read on that turn, unless it goes into the flood.
-- The flood holds the very letter that was sent into it. Nobody reads it early, and it's read just
-  after its writer's next turn, which is always before the meeting, unless the game has ended by then.
-  Nobody's suspicion moves when a letter is burned or goes into the flood, unless the delayed one
-  arrives on that turn.
-- When you send a letter that doesn't go into the flood, the aunts' forecast for it has just the remarks
-  on style and the suspicion that follow, and so has their forecast for a letter that arrives behind it.
-  They stop short only at a letter that gives them away, and foresee a discovery just when one comes.
-  Wording and showing the forecasts are only tested.
-- No letter gains or loses warmth over the answer to a question, unless its writer had read a letter
-  that asks it before they wrote. From letter 4 on, a letter owes an answer to the draft's question in
-  each letter that was read on the turn before, if that still asks it, and to no other. One from the
-  flood is judged on what it owed when it was written. Finding a question in the text is only tested,
-  and so are the order of two, and the loss for leaving one unanswered.
-- An answer that's owed adds to the reader's warmth if they find it, and so does speaking up for
-  something that they love, if they take that topic in. The rest of the letter may still lose more.
-  Finding answers and the first two topics in the text is only tested.
-- A letter earns 1 more, and only once, just when an answer that it owes names a love of the reader's
-  that it speaks up for and they take in. It then earns the warmth for speaking up for the point's own
-  topic, and for an owed answer that names it, as well. Finding both in one sentence is only tested, and
-  so are which of two topics the point gives, its score line, and its loss at the meeting.
-- Both begin with no steps. Each takes one for every letter that they've read that earned warmth for its
-  sentence length and drew no remark, up to two, and nothing else adds one or takes one away. Which
-  lengths earn warmth is only tested, and so are telling of a step and the sentence that it adds.
-- There's a wedding just when each has kept 33 and taken two steps. Otherwise there's a courtship just
-  when each has kept 14. Working out what they keep is only tested.
-- A rehearsal takes in the writer's letters that have been read, any that's still in the flood and the
-  one on the desk, and no other. In the same letter, tea finds the same differences in the same order, so
-  long as the writer's steps and own greeting are the same. Sorting and wording the list are only tested.
+- The flood holds the very letter that was sent into it. Nobody reads it early. If the game lasts, it's
+  read just after its writer's next turn, which is always before tea.
+- Nobody's suspicion moves when a letter is burned or goes into the flood, unless the held one arrives
+  on that turn.
+
+Warmth:
+- No letter gains or loses warmth over the answer to a question that its writer hadn't read.
+- From letter 4 on, a letter owes answers to just the questions that arrived on the turn before. A draft's
+  question arrives when its letter is read, if the letter still asks it. A held letter is judged on what
+  it owed when it was written. The order of two questions is only tested, and so is the loss for not
+  answering.
+- An answer that's owed earns warmth, and so does speaking up for something that the reader loves, if
+  it's one of the letter's first two topics. The rest of the letter may still lose more.
+- A letter earns 1 more, once at most, just when an owed answer names such a love. That's always on top
+  of the warmth for the answer and for that love. Finding both in one sentence is only tested, and so
+  is which of two loves gets the point.
+
+Steps and tea:
+- Both begin with no steps. Each takes one on reading a letter that earns warmth for its sentence length
+  and draws no remark, up to two. Nothing else adds one or takes one away. Which lengths earn warmth is
+  only tested, and so is the sentence that a step adds.
+- Tea ends in a wedding just when each has kept 33 warmth and taken two steps. Otherwise it's a courtship
+  just when each has kept 14. Working out what they keep is only tested.
+- `rehearse` takes in each writer's letters that have been read, any that's still in the flood and the
+  one on the desk, and no other. Tea finds the same differences in the same letter, so long as the
+  writer's steps and own greeting haven't changed.
+
+Revising:
 - A change to a sentence rewrites, adds or cuts just where you said, and leaves the greeting and the
   other sentences as they were. `swap` replaces just the phrase, `greet` changes just the greeting, and
-  `reset` brings back the draft. A change is refused only if its sentence or phrase isn't found, or it
-  would leave a sentence or the letter empty. Finding the phrase, and tidying the new text into
-  sentences, are only tested.
+  `reset` brings back the draft.
+- Once its line is understood, a change is refused only if its sentence or phrase isn't found, or it
+  would leave a sentence without a word or the letter empty. That `swap` finds a phrase that's there is
+  only tested.
 - A line or a change that's refused leaves the game as it was, and so does looking something up. `undo`
-  brings back the letter as it was before the last change. Which command a line means is only tested.
+  brings back the letter as it was before the last change.
 
 The compiler also checks that no judgment can use the clock, chance or a file.
 

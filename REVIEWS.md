@@ -56,3 +56,52 @@ The owner has already accepted README.md's limits. This is what they can cost:
   no newline, a folder as input, the game piped into itself, and the extremes of `--story`.
 - A 1 MB letter, 1,000 `add`s, 10,000 changes that are all undone, 300,000 stray marks, and 100,000 accents
   on one letter. Each took under 2 seconds.
+
+## 2027-01-08, second review, at ee71a96
+The code is the same, so both bugs above are still open. This review looked at warmth, steps, tea, the
+commands that look things up, and live play. It found one more small bug, which changes no score. Each
+input below starts a new game of story 1.
+
+### Bug
+**3. `notes` leaves out a love that the reader has just owned to, if the question was a third topic.**
+
+    2 I bake by the sea.
+    3 Do you like moths?
+    send
+    notes
+
+- Right: "loves" for moths under Winifred. She replies to the question, as NOTES.md says, so the draft on
+  the desk has "I have a great weakness for moths". `help` says that `notes` shows "who loves what, so
+  far as you know". With `2 I bake.` as the first line, the same reply comes and `notes` has "loves".
+- Seen: "?" for moths under Winifred. Likewise "?" in place of "no" after "I do not care for gardening".
+
+### For the owner to decide
+These follow a written rule or look deliberate.
+- **Should a plain denial count as speaking up for a topic?** `2 I have never baked.` earns "+4 Baking!".
+  After eight `send`s, Winifred quotes that very sentence, and then charges 6 for the fib that he loves
+  baking. `2 I do not dance.` also earns 4. A negation counts only before a word of liking or scorn. The
+  aunts' summary does say "speaks up for".
+- **Should rudeness about one thing spread to the whole sentence?** `2 I hate drains but I love dancing.`
+  loses 3 for dancing, and so does `2 I cannot stand still when I hear a waltz.` That's NOTES.md's rule.
+- **Does rule 12, "A voice moves only through letters that its owner has read", cover the greeting?** Its
+  claim is about steps alone, and a burn can lower a writer's own greeting through their warmth. Type
+  `greet 4`, `send`, `2 I danced as a child.`, `add I love moths.`, `send`, `send`, `burn` and `send`, and
+  `rehearse` says that Norbert's letter 3 would ring true. After one more `burn`, of Winifred's letter 8,
+  it wouldn't.
+- **Should "don't you?" excuse a fib?** `2 I love baking, don't you?` earns 1, which survives tea, though
+  Norbert doesn't love baking. Rule 8 leaves no warmth from such a claim, but `rules` says that asking is
+  never a fib.
+- **Should a sentence that opens with loose marks get its capital?** `2 ... and so i dance` gets none.
+  NOTES.md promises one, but a test expects none.
+
+### Tried, with nothing found
+- 2,000 games in stories 1 to 500, played a few lines at a time through a pipe, with fibs, rudeness, cut
+  questions, burns and floods. A separate script scored the printed letters, using the game's keywords.
+  It agreed on the points of each score line, steps, the suspicion foretold, `check`, `rehearse`, which
+  letters `letters` shows, each loss at tea and the ending. All five endings at tea came up, but no
+  discovery. A careful player who knew the loves reached a wedding in each of the 500 stories.
+- A terminal, with Ctrl-D on an empty line and in mid-line, an interrupt, an arrow key, a stop and resume,
+  non-blocking mode, and two idle minutes. Closed input and a full output device each give a message.
+- Sentence and greeting numbers out of range, swaps of punctuation or to nothing, a 1,000-word `swap` in a
+  100,000-word sentence, a 1 MB word, and 200 KB in each of eight letters. The large ones each took under
+  2 seconds.

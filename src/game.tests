@@ -691,3 +691,23 @@ test "the point is kept at the meeting, unless its letter doesn't ring true" {
   expect tea.contains("the real Norbert: 25")
   expect tea.contains("+28 His warmth") and tea.contains("the real Winifred: 28")
 }
+
+// The aunts' summary of Norbert's first draft in story 1, if its second sentence only does this.
+fn summary_with(clause: Str) -> Text {
+  "\"It doesn't answer the question about the view, {clause} and has 2 sentences about drains.\""
+}
+
+test "a \"no\" that's set off by a mark doesn't turn the rest of the sentence round" {
+  var game = Game.new(1)
+  (sentence, clause, warmth) = each(
+    ("No, I love dancing.", "speaks up for dancing", 2),
+    ("No - I love dancing.", "speaks up for dancing", 2),
+    ("No, I hate dancing.", "is rude about dancing", -5),
+    ("I have no cat; I love moths.", "speaks up for moths", 2),
+    ("No, I do not much like dancing.", "is rude about dancing", -5),
+    ("No, dancing is never dull.", "speaks up for dancing", 2),
+  )
+
+  expect game.enter(["2 {sentence}"]).contains(summary_with(clause))
+  expect game.enter(["send"]).contains("Winifred: warmth {warmth},")
+}

@@ -1,0 +1,85 @@
+// Compares what a reader makes of drawn sentences with a plain model. The sentences are assembled
+// from words and gaps whose parts are known, so the model never has to read any text.
+import ./gist { Mention, Stance }
+import ./letter { Letter }
+
+type Role = negation | liking | scorn | idle
+
+table Word  | text: Str  | role: Role {
+  plain_not | "not"      | :negation
+  no        | "No"       | :negation
+  not_ever  | "never"    | :negation
+  cannot    | "cannot"   | :negation
+  shortened | "don’t"    | :negation
+  love      | "love"     | :liking
+  fond      | "fond"     | :liking
+  hate      | "hates"    | :scorn
+  dull      | "DULL"     | :scorn
+  so        | "so"       | :idle
+  compound  | "tea-room" | :idle
+  number    | "1,000th"  | :idle
+  time      | "9:30pm"   | :idle
+}
+
+// What comes between two words. A pause has a comma, a colon, a semicolon or a dash.
+table Gap         | text: Str    | is_pause: Bool {
+  space           | " "          | false
+  bracket         | " ("         | false
+  quote           | "\" "        | false
+  hyphen_after    | "- "         | false
+  hyphen_before   | " -"         | false
+  invisible       | " \u{200b}"  | false
+  wide_comma      | "，"         | false
+  comma           | ", "         | true
+  tight_comma     | ","          | true
+  quoted_comma    | ",\" "       | true
+  colon           | ": "         | true
+  semicolon       | " ; "        | true
+  lone_hyphen     | " - "        | true
+  printers_hyphen | " \u{2010} " | true
+  two_hyphens     | "--"         | true
+  long_dash       | "—"          | true
+}
+
+type Wording = List<(Gap, Word)>
+
+fn written(wording: Wording) -> Text {
+  "Moths{wording.map(((gap, word)) => "{gap.text}{word.text}").join("")}."
+}
+
+fn model_stance(wording: Wording) -> Stance {
+  var reach = 0
+  for (gap, word) in wording {
+    if gap.is_pause { reach = 0 }
+    if word.role is :scorn and reach == 0 { return :scorns }
+    if word.role is :liking and reach > 0 { return :scorns }
+    reach = if word.role is :negation { 3 } else { max(reach - 1, 0) }
+  }
+
+  :tells
+}
+
+fn expect_read_as_modelled(wording: Wording) {
+  expect gist.mentions(Letter.of(1, written(wording)))
+    == [Mention { topic: :moths, stance: model_stance(wording) }]
+}
+
+test "any wording is read as the model says" (wording: Wording) { expect_read_as_modelled(wording) }
+
+test "a negation reaches as far as the model says, whatever gap comes after it and wherever" {
+  for negation in Word.all.filter(word => word.role is :negation) {
+    for last in [Word.love, :dull] {
+      for distance in 1..=4 {
+        for at in 1..=distance {
+          for gap in Gap.all {
+            var wording: Wording = [(:space, negation)]
+            wording.grow_by(distance - 1, (:space, :number))
+            wording.push((:space, last))
+            wording[at].0 = gap
+            expect_read_as_modelled(wording)
+          }
+        }
+      }
+    }
+  }
+}

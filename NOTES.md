@@ -57,9 +57,11 @@ The game's `rules` command has the scoring, says which questions a letter owes a
 - If a letter asks about a topic, the reader's next draft replies truthfully to the first such question.
   If two letters come together, that's the first that they read.
 - A keyword counts in the plural too, as in "eggs", "churches" and "babies".
+- The negations are "not", "n't", "cannot", "no" and "never". One reaches the next three words, but stops
+  at a comma, colon, semicolon or dash between words.
 - A sentence is rude about its topics if it has a word such as "hate", "bored" or "dull", or one such as
-  "like" within three words after a "not", "n't", "no" or "never". There "dull" isn't rude. Rudeness
-  anywhere in a letter outweighs praise.
+  "like" within a negation's reach. There "dull" isn't rude. Rudeness anywhere in a letter outweighs
+  praise.
 - The point for working a love into an answer has its own score line, just after those for topics. If
   two topics qualify, it gives the one that the letter names first, in any sentence. The aunts' summary
   doesn't mention the point.

@@ -50,7 +50,8 @@ const scornful_words =
   "hate hated detest detested loathe loathed dislike disliked despise despised "
     + "bore bored boring dull tedious horrid"
 
-// A negation covers this many words after it, as in "not at all fond".
+// A negation covers this many words after it, as in "not at all fond", unless its clause ends
+// first.
 const negation_reach = 3
 
 fn is_among(word: Str, keywords: Str) -> Bool {
@@ -70,10 +71,11 @@ fn is_negation(word: Str) -> Bool {
 fn stance_of(sentence: Str) -> Stance {
   if prose.is_question(sentence) { return :asks }
 
-  words = prose.words(sentence)
-  for at, word in words {
-    is_negated = words[..at].last_items(negation_reach).any(before => is_negation(before))
-    if is_among(word, if is_negated { liking_words } else { scornful_words }) { return :scorns }
+  for words in prose.clauses(sentence) {
+    for at, word in words {
+      is_negated = words[..at].last_items(negation_reach).any(before => is_negation(before))
+      if is_among(word, if is_negated { liking_words } else { scornful_words }) { return :scorns }
+    }
   }
 
   :tells

@@ -53,9 +53,12 @@ fn is_part_of_word(chars: [Char], at: Size) -> Bool {
   }
 }
 
+fn legible_lower_case(text: Str) -> List<Char> { legible(unicode.lower(unicode.nfc(text))) }
+
 // Returns the words in lower case, without the punctuation around them.
-pub fn words(text: Str) -> List<Text> {
-  chars = legible(unicode.lower(unicode.nfc(text)))
+pub fn words(text: Str) -> List<Text> { words_in(legible_lower_case(text)) }
+
+fn words_in(chars: [Char]) -> List<Text> {
   var found = List<Text>(), word = ""
   for at, c in chars {
     if is_part_of_word(chars, at) {
@@ -72,16 +75,38 @@ pub fn words(text: Str) -> List<Text> {
 fn is_stroke(c: Char) -> Bool { c is '-' | '‒' | '–' | '—' | '―' }
 
 // A run of strokes is one dash, unless it's a single hyphen that touches a word.
+fn begins_dash(chars: [Char], at: Size) -> Bool {
+  require 0 < at < chars.size - 1
+
+  (before, c, after) = (chars[at - 1], chars[at], chars[at + 1])
+  if not is_stroke(c) or is_stroke(before) { return false }
+  c != '-' or is_stroke(after) or not (is_in_word(before) or is_in_word(after))
+}
+
 pub fn count_dashes(text: Str) -> Size {
   chars = legible(" {text} ")
   var count = 0
   for at in 1..chars.size - 1 {
-    (before, c, after) = (chars[at - 1], chars[at], chars[at + 1])
-    if not is_stroke(c) or is_stroke(before) { continue }
-    if c != '-' or is_stroke(after) or not (is_in_word(before) or is_in_word(after)) { count += 1 }
+    if begins_dash(chars, at) { count += 1 }
   }
 
   count
+}
+
+// Returns the same words as `words`, split at each comma, colon, semicolon or dash between them.
+pub fn clauses(text: Str) -> List<List<Text>> {
+  chars = legible_lower_case(" {text} ")
+  var found = List<List<Text>>(), start = 0
+  for at in 1..chars.size - 1 {
+    is_mark = (chars[at] is ',' | ':' | ';') and not is_part_of_word(chars, at)
+    if is_mark or begins_dash(chars, at) {
+      found.push(words_in(chars[start..at]))
+      start = at
+    }
+  }
+
+  found.push(words_in(chars[start..]))
+  found
 }
 
 // Whether the word is the keyword, or its plural or possessive.

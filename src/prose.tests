@@ -9,6 +9,9 @@ expect words("İzmir नमस्ते").size == 2
 expect words("ade\u{ad}quate du\u{200b}ly \u{3164} \u{301}") == ["adequate", "duly"]
 expect words(" ?! - ").is_empty()
 
+expect clauses("No, not 1,000 tea-rooms - or so.")
+  == [["no"], ["not", "1,000", "tea-rooms"], ["or", "so"]]
+
 expect is_form_of("moths", "moth") and is_form_of("moth's", "moth")
 expect not is_form_of("mother", "moth")
 
@@ -75,6 +78,11 @@ test "splitting loses no word, and each sentence stays one sentence" (pieces: Li
     expect not words(sentence).is_empty()
     expect sentences(sentence) == [sentence]
   }
+}
+
+test "clauses have just the words of their text" (pieces: List<Piece>, rest: Text) {
+  text = "{pieces.map(piece => piece.text).join("")}{rest}"
+  expect clauses(text).flat_map(clause => clause) == words(text)
 }
 
 test "each sentence is as it was typed, apart from its spacing, its capital and its stop" (

@@ -711,3 +711,40 @@ test "a \"no\" that's set off by a mark doesn't turn the rest of the sentence ro
   expect game.enter(["2 {sentence}"]).contains(summary_with(clause))
   expect game.enter(["send"]).contains("Winifred: warmth {warmth},")
 }
+
+test "a denial earns nothing in the post, and is no fib at tea" {
+  var game = Game.new(1)
+  report = game.enter(["1 I have never baked.", "send"])
+  expect not report.contains("Baking") and report.contains("Winifred: warmth -3,")
+  tea = game.enter(["send"; 7])
+  expect not tea.contains("so glad") and tea.contains("the real Norbert: -12")
+}
+
+test "a keyword after a negation counts in rudeness, in a question, or if anything comes between" {
+  var game = Game.new(1)
+  (sentence, clause) = each(
+    ("I don't dance, I hate it.", "is rude about dancing"),
+    ("Do you not dance?", "asks about dancing"),
+    ("No, dancing is adequate.", "speaks up for dancing"),
+    ("I never stop dancing.", "speaks up for dancing"),
+  )
+
+  expect game.enter(["2 {sentence}"]).contains(summary_with(clause))
+}
+
+test "a negation hides no answer and no shop talk" {
+  var game = Game.new(1)
+  expect game.enter(["2 I have no window and no drains."])
+    .contains("\"It answers the question about the view and has 3 sentences about drains.\"")
+}
+
+test "a denied keyword takes no place among the topics, and works no love into an answer" {
+  var game = Game.new(1)
+  expect game.enter(["2 I never dance by the window.", "3 My buns and waltzes are adequate."])
+    .contains(
+      "\"It answers the question about the view, speaks up for baking and speaks up for dancing.\""
+    )
+
+  report = game.enter(["send"])
+  expect not report.contains("underlines") and report.contains("Winifred: warmth 11,")
+}

@@ -139,6 +139,39 @@ test "whatever else the letters say, a fib ends just 2 worse than idle words in 
     == kept_with(story, additions, "hats") - cost
 }
 
+// A sentence that denies a topic, and may go on to answer a question or speak up for another topic.
+data Denial { topic: Topic, is_answer: Bool, praised: Topic? }
+type Denials = List<Denial> where it.size <= 3
+
+// Begins each draft with its denials, in which `name` gives the word for the denied topic. Returns
+// the warmth that each letter earned, and then what each reader kept.
+fn warmth_with(story: Story, letters: [Denials], name: fn(Topic) -> Text) -> List<Int> {
+  var post = Correspondence.new(story), found = List<Int>()
+  for denials in letters {
+    subjects = post.owed.map(question => " or {question.subject}").join("")
+    sentences = denials.map(denial => {
+      answer = if denial.is_answer { subjects } else { "" }
+      praise = if denial.praised is some(topic) { " but I like {topic.noun}" } else { "" }
+      "I have no {name(denial.topic)}{answer}{praise}."
+    })
+
+    draft = post.draft()
+    judgments = post.dispatch(Letter { ..draft, sentences: sentences + draft.sentences })
+    found += judgments.map(judgment => judgment.warmth())
+  }
+
+  found + Person.all.map(writer => reckoning(post, writer).kept())
+}
+
+test "a denied topic does just what an idle word would, in the post and at tea" (
+  number: Int,
+  letters: [Denials; 8],
+) {
+  story = Story.new(number)
+  expect warmth_with(story, letters, topic => "{topic.keywords.cut(' ').0}")
+    == warmth_with(story, letters, _ => "hat")
+}
+
 test "a letter that doesn't ring true loses its warmth, but not its chill" {
   differences: List<Remark> = [Remark { habit: :commas, found: 9, known: [0] }]
   warm = Judgment {

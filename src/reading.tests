@@ -1,9 +1,9 @@
 // Compares what a reader makes of drawn sentences with a plain model. The sentences are assembled
 // from words and gaps whose parts are known, so the model never has to read any text.
-import ./gist { Mention, Stance }
+import ./gist { Mention, Stance, Topic }
 import ./letter { Letter }
 
-type Role = negation | liking | scorn | idle
+type Role = negation | liking | scorn | keyword(Topic) | idle
 
 table Word  | text: Str  | role: Role {
   plain_not | "not"      | :negation
@@ -15,6 +15,10 @@ table Word  | text: Str  | role: Role {
   fond      | "fond"     | :liking
   hate      | "hates"    | :scorn
   dull      | "DULL"     | :scorn
+  dance     | "dance"    | :keyword(:dancing)
+  waltzes   | "waltzes"  | :keyword(:dancing)
+  baked     | "baked"    | :keyword(:baking)
+  sea       | "sea's"    | :keyword(:sea)
   so        | "so"       | :idle
   compound  | "tea-room" | :idle
   number    | "1,000th"  | :idle
@@ -43,8 +47,9 @@ table Gap         | text: Str    | is_pause: Bool {
 
 type Wording = List<(Gap, Word)>
 
+// Every sentence names the window, which answers a question, and ends by naming moths.
 fn written(wording: Wording) -> Text {
-  "Moths{wording.map(((gap, word)) => "{gap.text}{word.text}").join("")}."
+  "Window{wording.map(((gap, word)) => "{gap.text}{word.text}").join("")} and moths."
 }
 
 fn model_stance(wording: Wording) -> Stance {
@@ -59,16 +64,33 @@ fn model_stance(wording: Wording) -> Stance {
   :tells
 }
 
+fn model_topics(wording: Wording, stance: Stance) -> List<Topic> {
+  var topics = List<Topic>(), previous = Role.idle
+  for (gap, word) in wording {
+    is_denied = stance is :tells and previous is :negation and not gap.is_pause
+    if word.role is :keyword(topic) and not is_denied { _ = topics.push_unique(topic) }
+    previous = word.role
+  }
+
+  topics + [Topic.moths]
+}
+
 fn expect_read_as_modelled(wording: Wording) {
-  expect gist.mentions(Letter.of(1, written(wording)))
-    == [Mention { topic: :moths, stance: model_stance(wording) }]
+  letter = Letter.of(1, written(wording))
+  stance = model_stance(wording)
+  topics = model_topics(wording, stance)
+  expect gist.mentions(letter) == topics.first_items(2).map(topic => Mention { topic, stance })
+  expect gist.answers(letter, :window)
+  for topic in Topic.all {
+    expect gist.answers_with(letter, :window, topic) == topics.has(topic)
+  }
 }
 
 test "any wording is read as the model says" (wording: Wording) { expect_read_as_modelled(wording) }
 
 test "a negation reaches as far as the model says, whatever gap comes after it and wherever" {
   for negation in Word.all.filter(word => word.role is :negation) {
-    for last in [Word.love, :dull] {
+    for last in [Word.love, :dull, :dance] {
       for distance in 1..=4 {
         for at in 1..=distance {
           for gap in Gap.all {
@@ -79,6 +101,20 @@ test "a negation reaches as far as the model says, whatever gap comes after it a
             expect_read_as_modelled(wording)
           }
         }
+      }
+    }
+  }
+}
+
+// Long drawn wordings are nearly all rude, so this tries every short one from a few pieces.
+test "any four of the words that matter are read as the model says" {
+  pieces = [Word.plain_not, :love, :dull, :dance, :baked].map(word => (Gap.space, word))
+    + [Word.dull, :waltzes].map(word => (Gap.comma, word))
+
+  for first in pieces {
+    for second in pieces {
+      for third in pieces {
+        for fourth in pieces { expect_read_as_modelled([first, second, third, fourth]) }
       }
     }
   }

@@ -27,6 +27,7 @@
 14. No letter earns the point for working a love into an answer twice, or without also earning warmth
     for an owed answer and for speaking up for the topic that the point's line gives.
 15. That point never takes the place of the warmth for the answer or for the love.
+16. A topic that a letter only denies never changes anyone's warmth, in the post or at tea.
 
 ## Other rules
 The game's `rules` command has the scoring, says which questions a letter owes and explains steps, and
@@ -62,6 +63,10 @@ The game's `rules` command has the scoring, says which questions a letter owes a
 - A sentence is rude about its topics if it has a word such as "hate", "bored" or "dull", or one such as
   "like" within a negation's reach. There "dull" isn't rude. Rudeness anywhere in a letter outweighs
   praise.
+- In a statement that isn't rude, a topic's keyword straight after a negation, with none of those marks
+  between, is denied. It takes no place among the first two topics, and works no love into an answer.
+  Other keywords for that topic still count, and so do answers, drains and umbrellas after a negation.
+  The sentence can still be the one that's quoted at tea.
 - The point for working a love into an answer has its own score line, just after those for topics. If
   two topics qualify, it gives the one that the letter names first, in any sentence. The aunts' summary
   doesn't mention the point.

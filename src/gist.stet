@@ -81,21 +81,35 @@ fn stance_of(sentence: Str) -> Stance {
   :tells
 }
 
+fn topics_of(word: Str) -> List<Topic> { Topic.all.filter(topic => is_among(word, topic.keywords)) }
+
 // Returns the topics in the order that the sentence names them, with repeats.
 pub fn topics_in(sentence: Str) -> List<Topic> {
-  prose.words(sentence).flat_map(word => Topic.all.filter(topic => is_among(word, topic.keywords)))
+  prose.words(sentence).flat_map(word => topics_of(word))
+}
+
+// Returns a mention for each keyword, in order. In a statement that isn't rude, a keyword straight
+// after a negation is only denied, and is left out.
+fn mentions_in(sentence: Str) -> List<Mention> {
+  stance = stance_of(sentence)
+  var found = List<Mention>()
+  for words in prose.clauses(sentence) {
+    for at, word in words {
+      if stance is :tells and at > 0 and is_negation(words[at - 1]) { continue }
+      for topic in topics_of(word) { found.push(Mention { topic, stance }) }
+    }
+  }
+
+  found
 }
 
 // Returns the topics that the reader takes in. If the letter comes back to one, a statement counts
 // over a question, and scorn counts over both.
 pub fn mentions(letter: Letter) -> List<Mention> {
   var stances = Map<Topic, Stance>()
-  for sentence in letter.sentences {
-    stance = stance_of(sentence)
-    for topic in topics_in(sentence) {
-      edit so_far = stances.get_or_insert(topic, stance)
-      if so_far is :asks or stance is :scorns { so_far = stance }
-    }
+  for mention in letter.sentences.flat_map(mentions_in) {
+    edit so_far = stances.get_or_insert(mention.topic, mention.stance)
+    if so_far is :asks or mention.stance is :scorns { so_far = mention.stance }
   }
 
   var found = stances.map((topic, stance) => Mention { topic, stance })
@@ -117,12 +131,13 @@ pub fn answers(letter: Letter, question: Question) -> Bool {
   letter.sentences.any(sentence => is_answer(sentence, question))
 }
 
-// Whether one sentence both answers the question and names the topic.
+// Whether one sentence both answers the question and mentions the topic.
 pub fn answers_with(letter: Letter, question: Question, topic: Topic) -> Bool {
   claim if result { answers(letter, question) }
 
   letter.sentences.any(
-    sentence => is_answer(sentence, question) and has_keyword(sentence, topic.keywords)
+    sentence => is_answer(sentence, question)
+      and mentions_in(sentence).any(mention => mention.topic == topic)
   )
 }
 

@@ -748,3 +748,22 @@ test "a denied keyword takes no place among the topics, and works no love into a
   report = game.enter(["send"])
   expect not report.contains("underlines") and report.contains("Winifred: warmth 11,")
 }
+
+test "a rude question outweighs praise, and takes the point for a love in an answer" {
+  var game = Game.new(1)
+  report = game.enter(["2 I dance by the window.", "3 Why is dancing so dull?", "send"])
+  expect report.contains("-3 She happens to love dancing")
+    and report.contains("Winifred: warmth 0,")
+  expect report.contains("I have a great weakness for dancing")
+}
+
+test "a question is rude only for a word of scorn that no negation reaches" {
+  var game = Game.new(1)
+  (sentence, clause) = each(
+    ("I hate dancing, don't you?", "is rude about dancing"),
+    ("Isn't dancing dull?", "asks about dancing"),
+    ("Don't you love dancing?", "asks about dancing"),
+  )
+
+  expect game.enter(["2 {sentence}"]).contains(summary_with(clause))
+}

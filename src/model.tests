@@ -20,8 +20,16 @@ pub table Trait   | his_allowance: Int | her_allowance: Int | wording: Str {
   honestly        | 1                  | 1                  | "# use… of 'honestly'"
 }
 
-// A sentence about one topic, which may name the subject of a question too.
-pub data Saying { topic: Topic, stance: Stance, subject: Question? = none }
+// A sentence about one topic, which may name the subject of a question too. Scorn may be put as a
+// statement or as a question.
+pub data Saying {
+  topic: Topic,
+  stance: Stance,
+  subject: Question? = none,
+  is_scorn_asked: Bool = false,
+}
+
+fn Saying.is_question(self) -> Bool { @stance is :asks or (@stance is :scorns and @is_scorn_asked) }
 
 // What a letter says. It names some subjects in statements, and asks about others. `shop_talk` is
 // the number of sentences about work.
@@ -32,7 +40,7 @@ pub data Content {
   shop_talk: Int,
 }
 
-fn Saying.states(self, question: Question) -> Bool { @stance is not :asks and @subject == question }
+fn Saying.states(self, question: Question) -> Bool { not @is_question() and @subject == question }
 
 fn Content.states(self, question: Question) -> Bool {
   @stated.has(question) or @sayings.any(saying => saying.states(question))
@@ -40,7 +48,7 @@ fn Content.states(self, question: Question) -> Bool {
 
 fn Content.asks(self, question: Question) -> Bool {
   @asked.has(question)
-    or @sayings.any(saying => saying.stance is :asks and saying.subject == question)
+    or @sayings.any(saying => saying.is_question() and saying.subject == question)
 }
 
 // All that the model knows of a letter. There's a count for each Trait.
@@ -194,7 +202,7 @@ pub fn Model.end_turn(edit self, number: Int, reader: Person, sent: Summary?) ->
   }
 
   sayings = arrivals.flat_map(letter => letter.content.sayings)
-  heart.asked = sayings.first_where(saying => saying.stance is :asks)?.topic
+  heart.asked = sayings.first_where(saying => saying.is_question())?.topic
   shown.push("{reader.first_name}: warmth {heart.warmth}, suspicion {heart.suspicion} of 8")
   if heart.suspicion >= 8 { shown.push("THE END: Steamed Open") }
   shown

@@ -47,21 +47,22 @@ table Gap         | text: Str    | is_pause: Bool {
 
 type Wording = List<(Gap, Word)>
 
-// Every sentence names the window, which answers a question, and ends by naming moths.
-fn written(wording: Wording) -> Text {
-  "Window{wording.map(((gap, word)) => "{gap.text}{word.text}").join("")} and moths."
+// Every sentence names the window, which is the subject of a question, and ends by naming moths.
+fn written(wording: Wording, is_question: Bool) -> Text {
+  stop = if is_question { "?" } else { "." }
+  "Window{wording.map(((gap, word)) => "{gap.text}{word.text}").join("")} and moths{stop}"
 }
 
-fn model_stance(wording: Wording) -> Stance {
+fn model_stance(wording: Wording, is_question: Bool) -> Stance {
   var reach = 0
   for (gap, word) in wording {
     if gap.is_pause { reach = 0 }
     if word.role is :scorn and reach == 0 { return :scorns }
-    if word.role is :liking and reach > 0 { return :scorns }
+    if word.role is :liking and reach > 0 and not is_question { return :scorns }
     reach = if word.role is :negation { 3 } else { max(reach - 1, 0) }
   }
 
-  :tells
+  if is_question { :asks } else { :tells }
 }
 
 fn model_topics(wording: Wording, stance: Stance) -> List<Topic> {
@@ -76,13 +77,19 @@ fn model_topics(wording: Wording, stance: Stance) -> List<Topic> {
 }
 
 fn expect_read_as_modelled(wording: Wording) {
-  letter = Letter.of(1, written(wording))
-  stance = model_stance(wording)
-  topics = model_topics(wording, stance)
-  expect gist.mentions(letter) == topics.first_items(2).map(topic => Mention { topic, stance })
-  expect gist.answers(letter, :window)
-  for topic in Topic.all {
-    expect gist.answers_with(letter, :window, topic) == topics.has(topic)
+  for is_question in [false, true] {
+    letter = Letter.of(1, written(wording, is_question))
+    stance = model_stance(wording, is_question)
+    topics = model_topics(wording, stance)
+    expect gist.mentions(letter) == topics.first_items(2).map(topic => Mention { topic, stance })
+
+    // Rude or not, a question asks, gets a reply and answers nothing.
+    expect gist.asks(letter, :window) == is_question
+    expect gist.topic_asked(letter) == if is_question { topics.first() } else { none }
+    expect gist.answers(letter, :window) == not is_question
+    for topic in Topic.all {
+      expect gist.answers_with(letter, :window, topic) == (topics.has(topic) and not is_question)
+    }
   }
 }
 

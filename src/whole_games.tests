@@ -53,6 +53,7 @@ fn compose(content: Content, writer: Person, voice: [Int]) -> Text {
     match saying.stance {
       :tells => "I like {saying.topic.noun}{also}."
       :asks => "And {saying.topic.noun}{also}?"
+      :scorns if saying.is_scorn_asked => "Who hates {saying.topic.noun}{also}?"
       :scorns => "I never liked {saying.topic.noun}{also}."
     }
   })
@@ -388,6 +389,7 @@ fn draw_answer(edit rng: random.Rng, story: Story, number: Int) -> Saying {
     topic: topics[rng.below(topics.size)],
     stance: if rng.below(2) == 0 { :tells } else { Stance.all[rng.below(3)] },
     subject: drafted(story, number - [0, 1, 1, 3][rng.below(4)]).first(),
+    is_scorn_asked: rng.below(2) == 0,
   }
 }
 

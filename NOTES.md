@@ -28,6 +28,7 @@
     for an owed answer and for speaking up for the topic that the point's line gives.
 15. That point never takes the place of the warmth for the answer or for the love.
 16. A topic that a letter only denies never changes anyone's warmth, in the post or at tea.
+17. No letter earns warmth for a topic that it's rude about, even in a question.
 
 ## Other rules
 The game's `rules` command has the scoring, says which questions a letter owes and explains steps, and
@@ -60,9 +61,11 @@ The game's `rules` command has the scoring, says which questions a letter owes a
 - A keyword counts in the plural too, as in "eggs", "churches" and "babies".
 - The negations are "not", "n't", "cannot", "no" and "never". One reaches the next three words, but stops
   at a comma, colon, semicolon or dash between words.
-- A sentence is rude about its topics if it has a word such as "hate", "bored" or "dull", or one such as
+- A statement is rude about its topics if it has a word such as "hate", "bored" or "dull", or one such as
   "like" within a negation's reach. There "dull" isn't rude. Rudeness anywhere in a letter outweighs
   praise.
+- A question is rude only for a word of scorn that no negation reaches, so "Don't you love dancing?" asks.
+  A rude one is still a question: it answers nothing, can be owed an answer, and gets a reply.
 - In a statement that isn't rude, a topic's keyword straight after a negation, with none of those marks
   between, is denied. It takes no place among the first two topics, and works no love into an answer.
   Other keywords for that topic still count, and so do answers, drains and umbrellas after a negation.

@@ -69,16 +69,16 @@ fn is_negation(word: Str) -> Bool {
 }
 
 fn stance_of(sentence: Str) -> Stance {
-  if prose.is_question(sentence) { return :asks }
-
+  is_question = prose.is_question(sentence)
   for words in prose.clauses(sentence) {
     for at, word in words {
       is_negated = words[..at].last_items(negation_reach).any(before => is_negation(before))
+      if is_negated and is_question { continue }  // "Don't you love it?" only asks.
       if is_among(word, if is_negated { liking_words } else { scornful_words }) { return :scorns }
     }
   }
 
-  :tells
+  if is_question { :asks } else { :tells }
 }
 
 fn topics_of(word: Str) -> List<Topic> { Topic.all.filter(topic => is_among(word, topic.keywords)) }

@@ -61,7 +61,10 @@ pub fn rules(edit page: Page) {
   page.scored(Reception.bored.warmth, "Speaking up for something that the reader doesn't love.")
   page.scored(-1, "Each sentence about drains from him, or umbrellas from her, after the first.")
   page.scored(-silence_cost, "Sending nothing.")
-  page.scored(Reception.wounded.warmth, "Being rude about something that the reader loves.")
+  page.scored(
+    Reception.wounded.warmth,
+    "Being rude about something that the reader loves, even in a question.",
+  )
 
   page.paragraph("""
     QUESTIONS. A draft's question arrives when its letter is read, if the letter still has a question

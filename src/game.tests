@@ -767,3 +767,13 @@ test "a question is rude only for a word of scorn that no negation reaches" {
 
   expect game.enter(["2 {sentence}"]).contains(summary_with(clause))
 }
+
+test "the notes keep what a reply has told, even if it's cut or burned" {
+  var game = Game.new(1)
+  _ = game.enter(["2 I bake by the sea.", "3 Do you like moths?", "4 Is your bicycle adequate?"])
+  expect game.enter(["notes"]).contains("moths ? ?")
+  for line in ["send", "cut 2", "burn"] {
+    notes = game.enter([line, "notes"])
+    expect notes.contains("moths ? loves") and notes.contains("bicycles ? ?")
+  }
+}

@@ -58,13 +58,15 @@ pub data Summary { number: Int, counts: List<Int>, content: Content }
 // too.
 data Reading { letter: Summary, warmth: Int = 0, gains: Map<Topic, Int> = Map() }
 
-// `asked` is the topic that the last post asked this person about.
+// `asked` is the topic that the last post asked this person about. `revealed` has those on which a
+// score line or a reply has shown their feeling.
 data Heart {
   readings: List<Reading>,
   warmth: Int = 0,
   suspicion: Int = 0,
   steps: Int = 0,
   asked: Topic? = none,
+  revealed: List<Topic> = [],
 }
 
 // `arrived` has the questions that arrived on each turn, by its number.
@@ -124,6 +126,20 @@ pub fn Model.reminders(self, number: Int, writer: Person) -> List<Text> {
   }
 
   owed.map(question => "{aunt}: \"… is waiting to hear about {question.subject}. …")
+}
+
+// Returns each topic's row in `notes`. An aunt gives away one love with each letter up to this one.
+pub fn Model.notes(self, number: Int) -> List<Text> {
+  Topic.all.map(topic => {
+    feelings = Person.all.map(person => {
+      loves = @story.loves(person)
+      is_known = loves[..(number + 1 - Int(person)) / 2].has(topic)
+        or @hearts[Int(person)].revealed.has(topic)
+      if not is_known { "?" } else if loves.has(topic) { "loves" } else { "no" }
+    })
+
+    "{topic.noun} {feelings.join(" ")} …"
+  })
 }
 
 fn Model.gist_of(self, letter: Summary, writer: Person) -> Text {
@@ -203,6 +219,7 @@ pub fn Model.end_turn(edit self, number: Int, reader: Person, sent: Summary?) ->
 
   sayings = arrivals.flat_map(letter => letter.content.sayings)
   heart.asked = sayings.first_where(saying => saying.is_question())?.topic
+  if heart.asked is some(topic) { heart.revealed.push(topic) }
   shown.push("{reader.first_name}: warmth {heart.warmth}, suspicion {heart.suspicion} of 8")
   if heart.suspicion >= 8 { shown.push("THE END: Steamed Open") }
   shown
@@ -302,6 +319,7 @@ fn Heart.warm_to(
 
     if is_loved and saying.stance is :tells { gains[saying.topic] = score.0 }
     scores.push(score)
+    @revealed.push(saying.topic)
   }
 
   answers = letter.content.sayings.filter(saying => owed.any(question => saying.states(question)))

@@ -195,6 +195,13 @@ fn expect_letters(lines: [Text], model: Model) {
   }
 }
 
+fn expect_notes(lines: [Text], expected: [Text]) {
+  for at, pattern in expected {
+    row = lines[at + 1].words().list().join(" ")
+    if not matches(row, pattern) { expect row == pattern }
+  }
+}
+
 // The model has no text of its own, so this counts the note for the model's greeting and steps.
 fn note_counts(model: Model, writer: Person) -> List<Int> {
   greeting = model.own_greeting(writer)
@@ -240,6 +247,7 @@ fn play(story_number: Int, plans: [Plan]) -> List<Text> {
     )
 
     expect_verdicts(game.respond("rehearse").lines, rehearsal)
+    expect_notes(game.respond("notes").lines, model.notes(number))
 
     is_burned = plan.fate is :burned
     page = game.respond(if is_burned { "burn" } else { "send" })

@@ -58,6 +58,9 @@ The game's `rules` command has the scoring, says which questions a letter owes a
   no clauses is "It says nothing in particular."
 - If a letter asks about a topic, the reader's next draft replies truthfully to the first such question.
   If two letters come together, that's the first that they read.
+- `notes` shows a feeling once an aunt, a score line or a reply has told of it. A reply counts from when
+  its draft reaches the desk, even if you cut it or burn the letter. A third topic that gets no reply
+  reveals nothing.
 - A keyword counts in the plural too, as in "eggs", "churches" and "babies".
 - The negations are "not", "n't", "cannot", "no" and "never". One reaches the next three words, but stops
   at a comma, colon, semicolon or dash between words.

@@ -150,9 +150,11 @@ pub fn notes(edit page: Page, post: Correspondence) {
   scenes.reminders(edit page, post)
 }
 
-// A feeling is known once an aunt has told of it, or the person has read a letter that names it.
+// A feeling is known once an aunt has told of it, or the person has replied about it or taken it in
+// from a letter.
 fn known_feeling(post: Correspondence, person: Person, topic: Topic) -> Text {
   is_known = post.story.gossip_until(post.number(), person).has(topic)
+    or post.replies.has((person, topic))
     or post.reader(person).opened.any(
       judgment => judgment.reactions.any(
         reaction => reaction is :mentioned(named, _) and named == topic

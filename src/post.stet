@@ -1,7 +1,7 @@
 // The correspondence: whose turn it is, and which letters reach which reader.
 import ./cast { Person, Steps }
 import ./drafts { Mood, News }
-import ./gist { Question }
+import ./gist { Question, Topic }
 import ./letter { Letter }
 import ./reader { Forecast, Judgment, Reader, suspicion_limit }
 import ./story { LetterNumber, Story, first_revised, last_letter, writer_of }
@@ -9,13 +9,15 @@ import ./warmth
 
 // `next` is the number of the letter on the desk, or one more than the last. `owed` has the
 // questions that arrived on the last turn, in the order of reading. `held` is the letter that was
-// sent into the flood, if one was.
+// sent into the flood, if one was. `replies` has each topic that a writer's drafts have replied
+// about.
 pub type Correspondence {
   pub readonly story: Story,
   norbert: Reader,
   winifred: Reader,
   next: Int,
   news: News,
+  pub readonly replies: List<(Person, Topic)>,
   pub readonly owed: List<Question>,
   held: Mail?,
 } where first_revised <= next <= last_letter + 1
@@ -96,6 +98,7 @@ pub fn Correspondence.new(story: Story) -> Correspondence {
     winifred: reader_of_first_letter(story, 1),
     next: first_revised,
     news: :letter(none),
+    replies: [],
     owed: questions_in(norbert.opened, story),
     held: none,
   }
@@ -244,6 +247,7 @@ pub fn Correspondence.dispatch(edit self, letter: Letter?) -> List<Judgment> {
 
   asked = arrivals.filter_map(mail => gist.topic_asked(mail.letter)).first()
   @news = if arrivals.is_empty() { :no_letter } else { :letter(asked) }
+  if asked is some(topic) { @replies.push((@writer().other(), topic)) }
   @owed = questions_in(judgments, @story)
   @next += 1
   judgments

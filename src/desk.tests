@@ -12,6 +12,7 @@ expect after(:insert_after(0, "None")) == "None.|One drain.|Two drains."
 expect after(:insert_after(1, "Half")) == "One drain.|Half.|Two drains."
 expect after(:cut(2)) == "One drain."
 expect after(:swap(2, "two", "many")) == "One drain.|Many drains."
+expect after(each(:add("Three;"), :insert_after(2, "Three ,"))) == "One drain.|Two drains.|Three."
 
 expect after(:cut(3)) fails :no_such_sentence
 expect after(:rewrite(0, "Moths")) fails :no_such_sentence

@@ -777,3 +777,19 @@ test "the notes keep what a reply has told, even if it's cut or burned" {
     expect notes.contains("moths ? loves") and notes.contains("bicycles ? ?")
   }
 }
+
+test "the full stop that's supplied replaces the marks at the end, which then aren't counted" {
+  var game = Game.new(1)
+  expect game.enter([
+    "2 I waited,",
+    "3 I waited;",
+    "4 I waited, and waited :",
+    "swap 5 adequate. = adequate,,",
+  ])
+    .contains(
+      "2. I waited. 3. I waited. 4. I waited, and waited. 5. My lodgings remain adequate. 6."
+    )
+
+  counts = game.enter(["check"])
+  expect counts.contains("commas 1 0 0-2") and counts.contains("semicolons 0 0 0-1")
+}

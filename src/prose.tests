@@ -93,9 +93,40 @@ test "each sentence is as it was typed, apart from its spacing, its capital and 
   spaced = typed.words().list().join(" ")
   (_, tail) = unicode.split_suffix_where(spaced, c => not unicode.is_letter(c))
   marks = "{tail} ".replace("\"", "")
-  stop = if marks.contains(". ") or marks.contains("? ") { "" } else { "." }
-  expect unicode.lower(shown) == unicode.lower("{spaced}{stop}")
+  has_stop = marks.contains(". ") or marks.contains("? ")
+  (unfinished, _) = unicode.split_suffix_where(spaced, c => c is ',' | ' ')
+  expect unicode.lower(shown) == unicode.lower(if has_stop { spaced } else { "{unfinished}." })
   expect shown.count("Mr.") == typed.count("Mr.") and shown.count("rain") == typed.count("rain")
+}
+
+table Dangling     | text: Str {
+  comma            | ","
+  colon            | ":"
+  semicolon        | ";"
+  spaced           | " ,"
+  widely_spaced    | "\u{a0} :"
+  before_invisible | ";\u{200b}"
+  among_invisibles | " \u{ad} , \u{200b}"
+}
+
+test "a supplied stop replaces all the commas, colons and semicolons at the end, and nothing else" (
+  first: Dangling,
+  rest: List<Dangling>,
+) {
+  marks = ([first] + rest).map(mark => mark.text).join("")
+  for kept in [
+    "I waited",
+    "So, so; so",
+    "At 9:30",
+    "Oh —",
+    "Oh :)",
+    "\"Oh,\"",
+    "Cafe\u{301}",
+    "Oh ❤\u{fe0f}",
+  ] {
+    expect sentences(kept) == ["{kept}."]
+    expect sentences("Yes. {kept}{marks}") == ["Yes.", "{kept}."]
+  }
 }
 
 test "a character that can't be seen moves no sentence's end, and hides no question" (

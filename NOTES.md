@@ -41,6 +41,8 @@ The game's `rules` command has the scoring, says which questions a letter owes a
   Mrs., Ms., Dr. or St. Other marks may come before that space, unless they end in a comma, colon,
   semicolon or dash, as in "etc.,". What you type gets a capital and a full stop if it lacks them.
   Stray marks stay with the sentence before them, so "Do you? :)" is still a question.
+- A full stop that's supplied replaces any commas, colons and semicolons at the very end, with the spaces
+  before them, and those aren't counted. It does so after another stop too, so a last "etc.," is "etc..".
 - "Don't", "tea-room" and "1,000" are one word each, and `swap` never takes part of a word.
 - Words a sentence is rounded to the nearest.
 - An accent is part of its word, and a character that can't be seen isn't counted and splits no word.

@@ -93,12 +93,14 @@ pub fn count_dashes(text: Str) -> Size {
   count
 }
 
+fn is_separator(c: Char) -> Bool { c is ',' | ';' | ':' }
+
 // Returns the same words as `words`, split at each comma, colon, semicolon or dash between them.
 pub fn clauses(text: Str) -> List<List<Text>> {
   chars = legible_lower_case(" {text} ")
   var found = List<List<Text>>(), start = 0
   for at in 1..chars.size - 1 {
-    is_mark = (chars[at] is ',' | ':' | ';') and not is_part_of_word(chars, at)
+    is_mark = is_separator(chars[at]) and not is_part_of_word(chars, at)
     if is_mark or begins_dash(chars, at) {
       found.push(words_in(chars[start..at]))
       start = at
@@ -116,7 +118,7 @@ pub fn is_form_of(word: Str, keyword: Str) -> Bool {
 
 fn is_stop(c: Char) -> Bool { c is '.' | '?' | '!' }
 
-fn is_pause(c: Char) -> Bool { (c is ',' | ';' | ':') or is_stroke(plain(c)) }
+fn is_pause(c: Char) -> Bool { is_separator(c) or is_stroke(plain(c)) }
 
 fn is_quote(c: Char) -> Bool { c is '"' | '\'' | '”' | '’' }
 
@@ -152,10 +154,26 @@ pub fn capitalized(text: Str) -> Text {
   "{unicode.upper(first)}{text[first.size..]}"
 }
 
+// Drops any commas, colons and semicolons at the very end, with the spaces before them.
+fn without_dangling_marks(sentence: Str) -> Str {
+  (_, tail) =
+    unicode.split_suffix_where(sentence, c => is_separator(c) or c == ' ' or is_invisible(c))
+  if not tail.chars.any(is_separator) { return sentence }
+
+  // An invisible character that comes first may be part of an emoji.
+  (_, dropped) = unicode.split_prefix_where(tail, is_invisible)
+  sentence[..sentence.size - dropped.size]
+}
+
 // Gives a sentence its capital letter and its full stop, if it lacks them.
 fn tidied(sentence: Str) -> Text {
-  stop = if stops_of(sentence).is_empty() { "." } else { "" }
-  (marks, rest) = unicode.split_prefix_where(sentence, c => not (is_word_char(c) or c == ' '))
+  (body, stop) = if stops_of(sentence).is_empty() {
+    (without_dangling_marks(sentence), ".")
+  } else {
+    (sentence, "")
+  }
+
+  (marks, rest) = unicode.split_prefix_where(body, c => not (is_word_char(c) or c == ' '))
   "{marks}{capitalized(rest)}{stop}"
 }
 

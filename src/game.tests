@@ -793,3 +793,23 @@ test "the full stop that's supplied replaces the marks at the end, which then ar
   counts = game.enter(["check"])
   expect counts.contains("commas 1 0 0-2") and counts.contains("semicolons 0 0 0-1")
 }
+
+test "swap finds words as they look, and leaves the rest of the sentence its characters" {
+  var game = Game.new(1)
+  (sentence, swap, swapped) = each(
+    ("I don’t dance.", "don't = do", "I do dance."),
+    ("It's Dot’s tea\u{2011}room.", "it’s = This is", "This is Dot’s tea\u{2011}room."),
+    ("It's Dot’s tea\u{2011}room.", "tea-room = hat", "It's Dot’s hat."),
+    ("The cafe\u{301} is ade\u{ad}quate.", "adequate = shut", "The cafe\u{301} is shut."),
+    ("The cafe\u{301} is shut.", "café = shop", "The shop is shut."),
+  )
+
+  expect game.enter(["2 {sentence}", "swap 2 {swap}"]).contains("2. {swapped} 3.")
+}
+
+test "swap takes no word for part of another, or for one that has an accent" {
+  var game = Game.new(1)
+  _ = game.enter(["2 The tea\u{2011}room is a cafe\u{301} or café."])
+  expect game.enter(["swap 2 {each("tea", "cafe")} = hat"])
+    == "Those words aren't in that sentence."
+}

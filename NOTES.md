@@ -29,6 +29,7 @@
 15. That point never takes the place of the warmth for the answer or for the love.
 16. A topic that a letter only denies never changes anyone's warmth, in the post or at tea.
 17. No letter earns warmth for a topic that it's rude about, even in a question.
+18. `swap` never takes part of a word.
 
 ## Other rules
 The game's `rules` command has the scoring, says which questions a letter owes and explains steps, and
@@ -43,13 +44,16 @@ The game's `rules` command has the scoring, says which questions a letter owes a
   Stray marks stay with the sentence before them, so "Do you? :)" is still a question.
 - A full stop that's supplied replaces any commas, colons and semicolons at the very end, with the spaces
   before them, and those aren't counted. It does so after another stop too, so a last "etc.," is "etc..".
-- "Don't", "tea-room" and "1,000" are one word each, and `swap` never takes part of a word.
+- "Don't", "tea-room" and "1,000" are one word each.
 - Words a sentence is rounded to the nearest.
 - An accent is part of its word, and a character that can't be seen isn't counted and splits no word.
 - A run of hyphens or long dashes is one dash, but a single hyphen that touches a word is none.
 - Round, square and curly brackets are alike. A letter has as many as it opens or closes, whichever
   is more, so a pair counts once.
-- A printer's apostrophe or hyphen is the same as the keyboard's.
+- A printer's apostrophe or hyphen is the same as the keyboard's, for `swap` too.
+- `swap` ignores case and invisible characters, and a separate accent matches the accented letter, in the
+  phrase or the sentence. "Cafe" isn't "café". The rest of the sentence keeps its characters, even
+  invisible ones beside the phrase. A phrase with nothing to see is never found.
 - The greeting is one of five, and brings its own farewell. Neither counts toward any other habit.
 - Both writers' pet words are counted in both writers' letters, so borrowing one is noticed too.
 - A reader knows the voice of the last two letters that they read, in the order of reading. Going back

@@ -197,25 +197,58 @@ pub fn sentences(text: Str) -> List<Text> {
   found
 }
 
-// Replaces the first place where the phrase appears, in either case, without cutting into a word.
-// Returns none if there's no such place.
+// Texts that look alike, apart from their case, have the same spelling.
+fn spelling(text: Str) -> Text {
+  if text.is_ascii() { return text.lower_ascii() }
+  var seen = ""
+  for c in text.chars {
+    if not is_invisible(c) { seen.push_char(plain(c)) }
+  }
+
+  unicode.fold_simple(unicode.nfd(seen))
+}
+
+data Span { start: Int, end: Int }
+
+// For each byte of the text's spelling, says where in the text its character is.
+fn spelling_origins(text: Str) -> List<Span> {
+  var origins = List<Span>()
+  for (start, c) in unicode.char_indices(text) {
+    end = start + c.utf8_size()
+    size = if c <= '~' { 1 } else { spelling(text[start..end]).size }
+    origins.grow_by(size, Span { start, end })
+  }
+
+  origins
+}
+
+// Replaces the first place that's spelled like the phrase, without cutting into a word. Returns
+// none if there's no such place.
 pub fn with_phrase_replaced(text: Str, phrase: Str, replacement: Str) -> Text? {
-  // Only the phrase goes, and the text on both sides of it stays.
+  // Only the phrase goes, never from inside a word, and the text on both sides of it stays.
   claim if result is some(changed) {
-    any at in 0..text.size {
-      text.slice(at, at + phrase.size) is some(found)
-        and unicode.equals_no_case(found, phrase)
-        and changed.bytes == text.bytes[..at] + replacement.bytes + text.bytes[at + phrase.size..]
+    any start in 0..=text.size {
+      any end in start..=text.size {
+        text.slice(start, end) is some(found)
+          and spelling(found) == spelling(phrase).trim()
+          and not (mid_word_offsets(text)[start] or mid_word_offsets(text)[end])
+          and changed.bytes == text.bytes[..start] + replacement.bytes + text.bytes[end..]
+      }
     }
   }
 
-  is_mid_word = mid_word_offsets(text)
-  for at in 0..text.size {
-    candidate = text.slice(at, at + phrase.size) else continue
-    if is_mid_word[at] or is_mid_word[at + phrase.size] { continue }
-    if unicode.equals_no_case(candidate, phrase) {
-      return "{text[..at]}{replacement}{text[at + phrase.size..]}"
-    }
+  spelled_phrase = spelling(phrase)
+  wanted = spelled_phrase.trim()
+  if wanted.is_empty() { return none }
+
+  (spelled, origins, is_mid_word) = (spelling(text), spelling_origins(text), mid_word_offsets(text))
+  for at in 0..=spelled.size - wanted.size {
+    (start, end) = (origins[at].start, origins[at + wanted.size - 1].end)
+    if is_mid_word[start] or is_mid_word[end] { continue }
+    if not spelled.bytes[at..].starts_with(wanted) { continue }
+
+    // The bytes that matched may be only part of a character, as "<" is of "≮".
+    if spelling(text[start..end]) == wanted { return "{text[..start]}{replacement}{text[end..]}" }
   }
 
   none

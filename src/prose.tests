@@ -244,3 +244,7 @@ test "invisible characters around a phrase are ignored, and stay in the sentence
 
 expect with_phrase_replaced("A \u{200b} b.", "\u{200b}", "x") is none
 expect with_phrase_replaced("1 ≮ 0 < 2.", "<", "x") == "1 ≮ 0 x 2."
+
+test "each byte of a spelling has an origin" (text: Text) {
+  expect spelling_origins(text).size == spelling(text).size
+}

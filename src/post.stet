@@ -200,6 +200,11 @@ pub fn Correspondence.dispatch(edit self, letter: Letter?) -> List<Judgment> {
     }
   }
 
+  // The reply that the next draft will have is put on record, and nothing else is added or lost.
+  claim @replies
+    == old @replies
+      + if @news is :letter(some(topic)) { [((old self).writer().other(), topic)] } else { [] }
+
   // Nobody's suspicion moves because of a letter that's burned, or stuck behind the flood.
   claim if (letter is none or (old self).is_flooded())
       and (old self).next != (old self).story.flooded + 2 {
@@ -226,6 +231,7 @@ pub fn Correspondence.dispatch(edit self, letter: Letter?) -> List<Judgment> {
     every question in mail.owed { was_asked(writer, question, mail.number, flooded) }
   }
 
+  next_writer = @writer().other()
   is_flooded = @is_flooded()
   if is_flooded { @held = letter.map(sent => @mail(sent)) }
 
@@ -247,7 +253,7 @@ pub fn Correspondence.dispatch(edit self, letter: Letter?) -> List<Judgment> {
 
   asked = arrivals.filter_map(mail => gist.topic_asked(mail.letter)).first()
   @news = if arrivals.is_empty() { :no_letter } else { :letter(asked) }
-  if asked is some(topic) { @replies.push((@writer().other(), topic)) }
+  if asked is some(topic) { @replies.push((next_writer, topic)) }
   @owed = questions_in(judgments, @story)
   @next += 1
   judgments

@@ -68,9 +68,8 @@ fn is_negation(word: Str) -> Bool {
   (word is "not" | "no" | "never" | "cannot") or word.ends_with("n't")
 }
 
-fn stance_of(sentence: Str) -> Stance {
-  is_question = prose.is_question(sentence)
-  for words in prose.clauses(sentence) {
+fn stance_of(clauses: [List<Text>], is_question: Bool) -> Stance {
+  for words in clauses {
     for at, word in words {
       is_negated = words[..at].last_items(negation_reach).any(before => is_negation(before))
       if is_negated and is_question { continue }  // "Don't you love it?" only asks.
@@ -91,9 +90,10 @@ pub fn topics_in(sentence: Str) -> List<Topic> {
 // Returns a mention for each keyword, in order. In a statement that isn't rude, a keyword straight
 // after a negation is only denied, and is left out.
 fn mentions_in(sentence: Str) -> List<Mention> {
-  stance = stance_of(sentence)
+  clauses = prose.clauses(sentence)
+  stance = stance_of(clauses, prose.is_question(sentence))
   var found = List<Mention>()
-  for words in prose.clauses(sentence) {
+  for words in clauses {
     for at, word in words {
       if stance is :tells and at > 0 and is_negation(words[at - 1]) { continue }
       for topic in topics_of(word) { found.push(Mention { topic, stance }) }

@@ -40,3 +40,17 @@ grep -q 'THE END: Steamed Open' out
 
 "$PROGRAM" < input > out
 grep -q '+1  Even the answer has dancing in it. She underlines that part.' out
+
+# One sentence has 50,000 denials, then a phrase to swap, and ends in 100,000 commas.
+{
+  printf '2 '
+  yes 'I don’t dance,' | head -n 50000 | tr '\n' ' '
+  printf 'but I don’t bake'
+  yes ' ,' | head -n 100000 | tr -d '\n'
+  printf "\nswap 2 don't bake = bake\nsend\n"
+} > input
+
+"$PROGRAM" < input > out
+grep -q '+4  Baking!' out
+test "$(grep -c 'Dancing!' out)" = 0
+grep -q 'This has 50,000 commas' out

@@ -106,8 +106,22 @@ fn mentions_in(sentence: Str) -> List<Mention> {
 // Returns the topics that the reader takes in. If the letter comes back to one, a statement counts
 // over a question, and scorn counts over both.
 pub fn mentions(letter: Letter) -> List<Mention> {
+  claim every mention in result { brings_up(letter, mention.topic) }
+  claim every mention in result {
+    if is_rude_about(letter, mention.topic) { mention.stance is :scorns }
+  }
+
+  in_order = letter.sentences.flat_map(mentions_in)
   var stances = Map<Topic, Stance>()
-  for mention in letter.sentences.flat_map(mentions_in) {
+  for at, mention in in_order {
+    invariant every topic, _ in stances {
+      any each in in_order[..at] { each.topic == topic }
+    }
+
+    invariant every each in in_order[..at] {
+      if each.stance is :scorns { stances.get(each.topic) == Stance.scorns }
+    }
+
     edit so_far = stances.get_or_insert(mention.topic, mention.stance)
     if so_far is :asks or mention.stance is :scorns { so_far = mention.stance }
   }
@@ -115,6 +129,19 @@ pub fn mentions(letter: Letter) -> List<Mention> {
   var found = stances.map((topic, stance) => Mention { topic, stance })
   found.truncate(max_topics)
   found
+}
+
+// Whether any sentence does more than deny the topic.
+pub spec fn brings_up(letter: Letter, topic: Topic) -> Bool {
+  any sentence in letter.sentences {
+    any mention in mentions_in(sentence) { mention.topic == topic }
+  }
+}
+
+pub spec fn is_rude_about(letter: Letter, topic: Topic) -> Bool {
+  any sentence in letter.sentences {
+    mentions_in(sentence).has(Mention { topic, stance: :scorns })
+  }
 }
 
 // Returns the first topic that the letter asks about, which the reader will reply to.

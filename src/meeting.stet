@@ -53,6 +53,13 @@ pub fn reckoning(post: Correspondence, writer: Person) -> Reckoning {
   claim result.comparisons
     == post.reader(writer.other()).opened.map(judgment => compare(judgment, writer, result.note))
 
+  // A topic is no fib unless one of those letters did more than deny it.
+  claim every fib in result.fibs {
+    any judgment in post.reader(writer.other()).opened {
+      gist.brings_up(judgment.letter, fib.topic)
+    }
+  }
+
   reader = post.reader(writer.other())
   note = note_today(post, writer)
   comparisons = reader.opened.map(judgment => compare(judgment, writer, note))

@@ -38,6 +38,11 @@ pub type Reader {
     @opened[at].remarks == style.remarks_on(@opened[at].letter, @writer, voice_in(@opened[..at]))
   }
 
+  // No topic on record was only denied, or earned warmth in a letter that's rude about it.
+  claim every judgment in @opened {
+    warmth.scores_topics_as_meant(judgment.reactions, judgment.letter)
+  }
+
 // The first letter was read before the aunts stepped in, and made no impression.
 pub fn Reader.new(writer: Person, loves: [Topic], number: LetterNumber, first: Letter) -> Reader {
   opened: List<Judgment> = [
@@ -83,7 +88,13 @@ spec fn Reader.has_borne_out(self, forecast: Forecast, at: Int) -> Bool {
 }
 
 // The loves that the writer's letters have claimed to share.
-pub fn Reader.shared_loves(self) -> List<Topic> { loves_shared_in(@opened) }
+pub fn Reader.shared_loves(self) -> List<Topic> {
+  claim every topic in result {
+    any judgment in @opened { gist.brings_up(judgment.letter, topic) }
+  }
+
+  loves_shared_in(@opened)
+}
 
 fn loves_shared_in(opened: [Judgment]) -> List<Topic> {
   opened

@@ -109,6 +109,10 @@ pub fn reactions_to(letter: Letter, writer: Person, hopes: Hopes) -> List<Reacti
   claim rewards_working_in(result, letter, hopes.owed, hopes.loves)
   claim working_in_only_adds(result, letter, hopes.owed)
 
+  // A topic that's only denied scores nothing, and one that any sentence is rude about earns
+  // nothing.
+  claim scores_topics_as_meant(result, letter)
+
   var reactions = hopes.owed.map(question => reaction_about(question, letter))
   mentions = gist.mentions(letter)
   reactions += mentions.map(mention => reaction_to(mention, hopes))
@@ -152,6 +156,15 @@ pub spec fn rewards_answers(reactions: [Reaction], letter: Letter, owed: [Questi
 pub spec fn scores_only(reactions: [Reaction], owed: [Question]) -> Bool {
   every reaction in reactions {
     if reaction is :answered(question) | :ignored(question) { owed.has(question) }
+  }
+}
+
+pub spec fn scores_topics_as_meant(reactions: [Reaction], letter: Letter) -> Bool {
+  every reaction in reactions {
+    if reaction is :mentioned(topic, _) | :worked_in(topic) {
+      gist.brings_up(letter, topic)
+        and if gist.is_rude_about(letter, topic) { reaction.warmth() <= 0 }
+    }
   }
 }
 

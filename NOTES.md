@@ -1,9 +1,7 @@
 # Notes
 
 ## Open questions about the spec
-- An answer works in both a fib and a true love, and the letter names the fib first. Should its point
-  survive the meeting, since the true love would have earned it too? For now it doesn't: the score line
-  gives the fib, so rule 8 takes the point.
+None.
 
 ## Rules that must always hold
 1. Nobody suspects me because of a letter that they haven't read.
@@ -16,12 +14,13 @@
 6. At the meeting, a letter that has drifted too far is found out, however gradually it got there,
    and a letter that I left alone never is, whatever steps come before or after it.
 7. A slip in typing a command never costs me my work or my turn.
-8. After the meeting, no warmth is left from claiming a love that the writer doesn't share.
+8. After the meeting, no warmth is left from claiming a love that the writer doesn't share. A question
+   claims nothing, so "I love baking, don't you?" is no fib.
 9. If I send the letter on the desk, and it doesn't go into the flood, the aunts have foretold every
    remark on style that turn, up to the letter that gives us away, and any discovery.
 10. No letter gains or loses warmth over the answer to a question that its writer hadn't read.
 11. A wedding is within reach, and README.md's game that ends well ends in one.
-12. A voice moves only through letters that its owner has read.
+12. A step comes only from a letter that its taker has read.
 13. `rehearse` changes nothing. It finds just the differences that tea will find in those letters, so
     long as the writer's steps and own greeting stay the same.
 14. No letter earns the point for working a love into an answer twice, or without also earning warmth
@@ -41,7 +40,8 @@ The game's `rules` command has the scoring, says which questions a letter owes a
 - A sentence ends at a full stop, question mark or exclamation mark before a space, except after Mr.,
   Mrs., Ms., Dr. or St. Other marks may come before that space, unless they end in a comma, colon,
   semicolon or dash, as in "etc.,". What you type gets a capital and a full stop if it lacks them.
-  Stray marks stay with the sentence before them, so "Do you? :)" is still a question.
+  Stray marks stay with the sentence before them, so "Do you? :)" is still a question. One that opens
+  with loose marks, as "... and so" does, gets no capital.
 - A full stop that's supplied replaces any commas, colons and semicolons at the very end, with the spaces
   before them, and those aren't counted. It does so after another stop too, so a last "etc.," is "etc..".
 - "Don't", "tea-room" and "1,000" are one word each.
@@ -75,19 +75,21 @@ The game's `rules` command has the scoring, says which questions a letter owes a
   praise.
 - A question is rude only for a word of scorn that no negation reaches, so "Don't you love dancing?" asks.
   A rude one is still a question: it answers nothing, can be owed an answer, and gets a reply.
-- In a statement that isn't rude, a topic's keyword straight after a negation, with none of those marks
-  between, is denied. It takes no place among the first two topics, and works no love into an answer.
+- In a statement that isn't rude, a topic's keyword straight after a negation, and in its reach, is only
+  denied. It takes no place among the first two topics, and works no love into an answer.
   Other keywords for that topic still count, and so do answers, drains and umbrellas after a negation.
   The sentence can still be the one that's quoted at tea.
 - The point for working a love into an answer has its own score line, just after those for topics. If
   two topics qualify, it gives the one that the letter names first, in any sentence. The aunts' summary
   doesn't mention the point.
 - Letter 5 or 6 is held up by a flood, and is read just after its writer's next turn. You're told first.
-  No warmth is lost for that silence, even if you burn the letter.
+  No warmth is lost for that silence, even if you burn the letter. Burning also costs nothing when the
+  held letter arrives that turn.
 - On the turn that it arrives, each verdict on style is followed by one on the held letter, as it would
   be read after the one on the desk, with the suspicion after both. There's none if it was burned, or if
   the one on the desk already gives the aunts away.
-- A writer's own greeting, in their drafts and their note, is number 2 from 12 warmth and 3 from 24.
+- A writer's own greeting, in their drafts and their note, is number 2 from 12 warmth and 3 from 24. Unlike
+  their steps, it follows their warmth, which a burn can lower.
 - A reader takes a step on reading a letter that earns warmth for its sentence length and draws no
   remark on style. Each takes two at most, and never loses one. A held letter counts when it's read.
 - After a step, that person's new drafts and their note end with one more sentence, which is counted and
@@ -100,7 +102,8 @@ The game's `rules` command has the scoring, says which questions a letter owes a
   compared with that.
 - At the meeting no warmth is lost twice. What a fib earned is charged to the fib, and a letter that
   doesn't ring true loses the rest of what it earned, if that's more than nothing.
-- What a fib earned includes each point for an answer whose score line gave that topic.
+- What a fib earned includes each point for an answer whose score line gave that topic. The point
+  goes with the fib even if the answer had a true love in it too.
 - Once suspicion reaches its limit, a second letter in the same post doesn't lower it. That letter can
   still bring a step.
 - An empty line shows the letter. A line with control characters or invalid UTF-8 is refused.

@@ -813,3 +813,24 @@ test "swap takes no word for part of another, or for one that has an accent" {
   expect game.enter(["swap 2 {each("tea", "cafe")} = hat"])
     == "Those words aren't in that sentence."
 }
+
+test "burning costs nothing when the held letter arrives that turn, as the rules say" {
+  var game = Game.new(1)
+  expect game.enter(["rules"]).contains("or when the held letter arrives that turn.")
+  _ = game.enter(["send"; 5])
+  expect game.enter(["burn"]).starts_with("Aunt Dot lights the stove with it. The postman brings")
+  expect game.post.reader(:norbert).silences == 0
+}
+
+test "a false love that ends in a question is no fib" {
+  var game = Game.new(1)
+  expect game.enter(["1 I love baking, don't you?", "send"]).contains("+1 She loves baking")
+  expect game.enter(["send"; 7]).contains("the real Norbert: -11")
+}
+
+test "a burn can lower its recipient's own greeting" {
+  var game = Game.new(1)
+  draft = game.enter(["2 I dance by the window.", "3 My buns are adequate.", "send"])
+  expect draft.contains("Winifred: warmth 12,") and draft.contains("Dear Mr Tapp,")
+  expect game.enter(["send", "burn"]).contains("Good morning Mr Tapp,")
+}

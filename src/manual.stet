@@ -60,7 +60,10 @@ pub fn rules(edit page: Page) {
   page.scored(ignored_warmth, "Not answering a question that's owed.")
   page.scored(Reception.bored.warmth, "Speaking up for something that the reader doesn't love.")
   page.scored(-1, "Each sentence about drains from him, or umbrellas from her, after the first.")
-  page.scored(-silence_cost, "Sending nothing.")
+  page.scored(
+    -silence_cost,
+    "Sending nothing. Burning costs nothing on the flood's own turn, or when the held letter arrives that turn.",
+  )
   page.scored(
     Reception.wounded.warmth,
     "Being rude about something that the reader loves, even in a question.",

@@ -213,7 +213,7 @@ pub fn Correspondence.dispatch(edit self, letter: Letter?) -> List<Judgment> {
     }
   }
 
-  // A voice moves only through letters that its owner reads, and never moves back.
+  // A step comes only from a letter that its taker reads, and is never lost.
   claim every person: Person {
     gained = if person == (old self).writer() {
       0

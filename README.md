@@ -25,10 +25,13 @@ Type one command to a line. This is a good first turn:
 true at tea today. The readers look for keywords and don't understand English, so after each change
 the aunts tell you how the letter will be taken. A game isn't saved, but the same lines always replay it.
 
-The readers have two limits:
+The readers have four limits:
 - Their keywords are fixed lists. "May" isn't on them, so "It is in May" answers nothing.
 - Only the plain punctuation marks count. "？" makes no question, "…" ends no sentence and "，" is no
   comma.
+- Rudeness covers its whole sentence, so "I hate drains but I love dancing" is rude about dancing.
+- A "not" reaches three words at most, and stops at a comma, colon, semicolon or dash. So
+  "I do not, honestly, like moths" is taken for praise.
 
 So have the aunts:
 - They give a verdict only after a change, `show` or `check`. A draft that's sent without any of those
@@ -39,7 +42,8 @@ So have the aunts:
 ## What's proved
 The proofs start from what the game has made of your text. Reading that text is only tested: which
 command a line means, where its sentences end, its counts, its questions and answers, its first two
-topics, and whether it speaks up for a topic, asks about it or is rude. So is all that's printed.
+topics, and whether it speaks up for a topic, asks about it, only denies it or is rude. So is all
+that's printed.
 
 Style and suspicion:
 - A remark on style has the letter's count of one habit, and the counts in the letters that it was
@@ -64,6 +68,8 @@ The post:
   read just after its writer's next turn, which is always before tea.
 - Nobody's suspicion moves when a letter is burned or goes into the flood, unless the held one arrives
   on that turn.
+- The topic that a draft is to reply about goes on record as the turn ends, and stays there. That `notes`
+  shows it is only tested.
 
 Warmth:
 - No letter gains or loses warmth over the answer to a question that its writer hadn't read.
@@ -76,6 +82,10 @@ Warmth:
 - A letter earns 1 more, once at most, just when an owed answer names such a love. That's always on top
   of the warmth for the answer and for that love. Finding both in one sentence is only tested, and so
   is which of two loves gets the point.
+- A topic that a letter only denies scores nothing in the post. It's no fib at tea, unless another letter
+  brought it up.
+- If any sentence of a letter is rude about a topic, that letter earns no warmth for the topic, and no
+  point for it in an answer.
 
 Steps and tea:
 - Both begin with no steps. Each takes one on reading a letter that earns warmth for its sentence length
@@ -93,7 +103,8 @@ Revising:
   `reset` brings back the draft.
 - Once its line is understood, a change is refused only if its sentence or phrase isn't found, or it
   would leave a sentence without a word or the letter empty. That `swap` finds a phrase that's there is
-  only tested.
+  only tested, and so is which characters it takes to be alike.
+- `swap` never begins or ends inside a word. Finding where the words are is only tested.
 - A line or a change that's refused leaves the game as it was, and so does looking something up. `undo`
   brings back the letter as it was before the last change.
 
@@ -106,6 +117,10 @@ The compiler also checks that no judgment can use the clock, chance or a file.
 - That a fib ends 2 worse than idle words in its place, in drawn letters of up to two topics, even if
   it's worked into an answer. One example shows that it loses 1 more if it takes that point from a
   true love.
+- How far a negation reaches, which keywords it denies and which questions are rude. Drawn sentences are
+  compared with a separate model (src/reading.tests). In drawn games, a denied topic leaves the same
+  warmth as an idle word in its place, in the post and at tea.
+- That `notes` shows just the feelings that the aunts, the score lines and the replies have told.
 - That `letters` shows what the remarks were counted from, in the same order.
 - The amounts of warmth, what's lost at the meeting, the unhappy endings, and that what's printed is
   what was foreseen or judged. Whole games are compared with a separate model, on both writers'

@@ -368,7 +368,6 @@ pub proof fn the_post_holds_no_surprise(
 
   spec opened = after.reader(recipient).opened
   prove opened.size == before.reader(recipient).opened.size + before.due(letter).size
-  prove opened[..opened.size] == opened
   reader.a_forecast_comes_true(before.reader(recipient), letter, after.reader(recipient))
   if before.leaving_flood() is some(held) and before.recipient_after(letter) returns later {
     reader.a_forecast_comes_true(later, held.letter, after.reader(recipient))

@@ -117,20 +117,13 @@ pub fn reactions_to(letter: Letter, writer: Person, hopes: Hopes) -> List<Reacti
   mentions = gist.mentions(letter)
   reactions += mentions.map(mention => reaction_to(mention, hopes))
   prove reactions.count(reaction => reaction is :worked_in(_)) == 0
-  prove rewards_answers(reactions, letter, hopes.owed)
-  prove rewards_loves(reactions, letter, hopes.loves)
   if mentions.first_where(mention => is_worked_in(mention, letter, hopes)) is some(love) {
-    prove has_love_in_answer(letter, hopes.owed, hopes.loves) by {
-      unfold has_love_in_answer(letter, hopes.owed, hopes.loves)
-    }
+    prove has_love_in_answer(letter, hopes.owed, hopes.loves)
 
-    prove reactions.has(reaction_to(love, hopes))
     reactions.push(:worked_in(love.topic))
     prove reactions.count(reaction => reaction is :worked_in(_)) == 1
   }
 
-  prove rewards_working_in(reactions, letter, hopes.owed, hopes.loves)
-  prove working_in_only_adds(reactions, letter, hopes.owed)
   reactions + reactions_to_manner(letter, writer)
 }
 

@@ -2,15 +2,26 @@ import ./cast { Person }
 import ./meeting
 
 // Types the lines, and returns the reply to the last as one line.
-fn Game.enter(edit self, lines: [Str]) -> Text {
+pub fn enter(edit game: Game, lines: [Str]) -> Text {
   var reply = Page.new()
-  for line in lines { reply = @respond(line) }
+  for line in lines { reply = game.respond(line) }
   reply.lines.join(" ").words().list().join(" ")
+}
+
+// Makes each turn's changes and sends the letter, and returns the last reply.
+pub fn send_each(edit game: Game, turns: [List<Text>]) -> Text {
+  var reply = ""
+  for changes in turns {
+    for change in changes { _ = game.respond(change) }
+    reply = enter(edit game, ["send"])
+  }
+
+  reply
 }
 
 test "the reader gets the revised letter, and the next draft arrives" {
   var game = Game.new(1)
-  reply = game.enter(["greet 2", "add Toast is nice", "send"])
+  reply = enter(edit game, ["greet 2", "add Toast is nice", "send"])
   expect reply.contains("She lingers over \"Dear Miss Ottley\".")
   expect reply.contains("Letter 4 of 10: Winifred to Norbert")
   expect game.post.reader(:winifred).opened[1].letter.sentences.last() == "Toast is nice."
@@ -18,47 +29,47 @@ test "the reader gets the revised letter, and the next draft arrives" {
 
 test "a slip is explained, and changes nothing" {
   var game = Game.new(1)
-  _ = game.enter(["add Toast is nice"])
+  _ = enter(edit game, ["add Toast is nice"])
   before = copy game
   (line, explanation) = each(
     ("cut 99", "There is no sentence with that number."),
     ("send my regards", "That command goes on a line by itself."),
   )
 
-  expect game.enter([line]) == explanation
+  expect enter(edit game, [line]) == explanation
   expect game == before
 }
 
 test "undo takes back one change, and can't reach a letter that has gone" {
   var game = Game.new(1), control = Game.new(1)
-  expect game.enter(["add Toast", "cut 1", "undo"]) == control.enter(["add Toast"])
-  expect game.enter(["send", "undo"]) == "There is nothing to undo."
+  expect enter(edit game, ["add Toast", "cut 1", "undo"]) == enter(edit control, ["add Toast"])
+  expect enter(edit game, ["send", "undo"]) == "There is nothing to undo."
 }
 
 test "the game is over after the eighth revision" {
   var game = Game.new(1)
-  _ = game.enter(["send"; 7])
+  _ = enter(edit game, ["send"; 7])
   expect not game.is_over
-  _ = game.enter(["send"])
+  _ = enter(edit game, ["send"])
   expect game.is_over
 }
 
 test "the aunts warn of just what the reader then notices" {
   var game = Game.new(1)
   difference = "greeting number 3 ('Dear Winifred'), where the one before had 1"
-  warning = game.enter(["greet 3"])
+  warning = enter(edit game, ["greet 3"])
   expect warning.contains("her suspicion to 1 of 8") and warning.ends_with(difference)
-  report = game.enter(["send"])
+  report = enter(edit game, ["send"])
   expect report.contains(difference) and report.contains("suspicion 1 of 8")
 }
 
 test "the aunts warn when the letter from the flood would give them away" {
   var game = Game.new(1)
-  _ = game.enter(["send", "cut 2", "cut 2", "cut 2", "send", "send", "send", "send"])
+  _ = enter(edit game, ["send", "cut 2", "cut 2", "cut 2", "send", "send", "send", "send"])
   passes = "Aunt Hester: \"The style will pass.\""
   then = "{passes} (Then letter 6 arrives from the flood:)"
-  expect game.enter(["cut 2"]).ends_with("{then} {passes}")
-  expect game.enter(["cut 2"]).ends_with(
+  expect enter(edit game, ["cut 2"]).ends_with("{then} {passes}")
+  expect enter(edit game, ["cut 2"]).ends_with(
     "{then} Aunt Hester: \"That takes his suspicion to 7 of 8. Do be careful.\" "
       + "? 15 commas, where the two before had 6 and 10 "
       + "? 3 uses of 'anyway', where the two before had 0 and 1"
@@ -70,33 +81,34 @@ test "the aunts warn when the letter from the flood would give them away" {
     + "? 3 exclamation marks, where the two before had 1 and 1 "
     + "? 3 uses of 'anyway', where the two before had 0 and 0"
 
-  for line in ["cut 2", "show", "check"] { expect game.enter([line]).ends_with(warning) }
-  report = game.enter(["send"])
+  for line in ["cut 2", "show", "check"] { expect enter(edit game, [line]).ends_with(warning) }
+  report = enter(edit game, ["send"])
   expect report.contains("suspicion 11 of 8") and report.contains("THE END: Steamed Open")
 }
 
 test "the letter from the flood is judged with the suspicion that the one on the desk leaves" {
   var game = Game.new(2)
-  _ = game.enter(["send", "send", "greet 3", "send", "send"])
+  _ = enter(edit game, ["send", "send", "greet 3", "send", "send"])
   then = "(Then letter 5 arrives from the flood:) Aunt Dot:"
-  expect game.enter(["show"]).contains("{then} \"That takes her suspicion to 1 of 8.")
-  expect game.enter(["add Oh!!!"]).contains("{then} \"That takes her suspicion to 3 of 8.")
-  expect game.enter(["greet 5"]).ends_with("{then} \"The style will pass.\"")
+  expect enter(edit game, ["show"]).contains("{then} \"That takes her suspicion to 1 of 8.")
+  expect enter(edit game, ["add Oh!!!"]).contains("{then} \"That takes her suspicion to 3 of 8.")
+  expect enter(edit game, ["greet 5"]).ends_with("{then} \"The style will pass.\"")
 }
 
 test "the aunts don't look past a letter that gives them away, or for one that was burned" {
   var game = Game.new(1), burned = Game.new(1)
-  _ = game.enter(["send"; 5])
-  warning = game.enter(["greet 5", "add Adequate, adequate adequate duly duly duly (((oh!!!!"])
+  _ = enter(edit game, ["send"; 5])
+  warning =
+    enter(edit game, ["greet 5", "add Adequate, adequate adequate duly duly duly (((oh!!!!"])
   expect warning.contains("We should be found out.") and not warning.contains("flood")
 
-  _ = burned.enter(["send", "send", "send", "burn", "send"])
-  expect not burned.enter(["check"]).contains("flood")
+  _ = enter(edit burned, ["send", "send", "send", "burn", "send"])
+  expect not enter(edit burned, ["check"]).contains("flood")
 }
 
 test "the aunts say what the letter amounts to" {
   var game = Game.new(1)
-  expect game.enter(["add I see a tree. I hate moths. Do you swim?"]).contains(
+  expect enter(edit game, ["add I see a tree. I hate moths. Do you swim?"]).contains(
     "It answers the question about the view, is rude about moths, asks about the sea and has 3 "
       + "sentences about drains."
   )
@@ -114,7 +126,8 @@ test "the aunts know \"bored\" and \"churches\", but not \"may\"" {
     ("It may be so.", "doesn't answer the question about the view"),
   )
 
-  expect game.enter(["2 {sentence}"]).contains("\"It {clauses} and has 2 sentences about drains.\"")
+  expect enter(edit game, ["2 {sentence}"])
+    .contains("\"It {clauses} and has 2 sentences about drains.\"")
 }
 
 const nothing_for_norbert =
@@ -125,20 +138,21 @@ const nothing_for_winifred =
 
 test "a question behind the flood is owed an answer only once it has arrived" {
   var game = Game.new(1)
-  expect game.enter(["send"; 4]).contains(nothing_for_norbert)
-  expect game.enter(["2 I have an adequate egg."]).contains("\"It has 2 sentences about drains.\"")
-  expect game.enter(["send"]).starts_with(
+  expect enter(edit game, ["send"; 4]).contains(nothing_for_norbert)
+  expect enter(edit game, ["2 I have an adequate egg."])
+    .contains("\"It has 2 sentences about drains.\"")
+  expect enter(edit game, ["send"]).starts_with(
     "Winifred reads letter 7. -1 2 sentences about drains. She counted. "
       + "It sounds just like Norbert. Winifred: warmth -7,"
   )
 
-  _ = game.enter(["send"])
-  expect game.enter(["5 I am afraid of adequate toast."]).contains(
+  _ = enter(edit game, ["send"])
+  expect enter(edit game, ["5 I am afraid of adequate toast."]).contains(
     "\"It answers the question about fears, answers the question about breakfast and has 3 "
       + "sentences about drains.\""
   )
 
-  expect game.enter(["send"]).starts_with(
+  expect enter(edit game, ["send"]).starts_with(
     "Winifred reads letter 9. +3 She asked about fears, and has actually been told. "
       + "+3 She asked about breakfast, and has actually been told. -2 3 sentences"
   )
@@ -146,91 +160,93 @@ test "a question behind the flood is owed an answer only once it has arrived" {
 
 test "two questions in one post get a reminder each, in the order of reading" {
   var game = Game.new(2)
-  expect game.enter(["send"; 3]).contains(nothing_for_winifred)
+  expect enter(edit game, ["send"; 3]).contains(nothing_for_winifred)
   reminders = "Aunt Hester: \"Norbert is waiting to hear about animals. He will look for a word "
     + "like 'animal', 'cat', 'dog' or 'tortoise'.\" "
     + "Aunt Hester: \"Norbert is waiting to hear about colours. He will look for a word "
     + "like 'colour', 'green', 'blue' or 'red'.\""
 
-  expect game.enter(["send", "send"]).contains(reminders)
-  expect game.enter(["notes"]).ends_with(
+  expect enter(edit game, ["send", "send"]).contains(reminders)
+  expect enter(edit game, ["notes"]).ends_with(
     "Norbert: warmth -5, suspicion 0 of 8 Winifred: warmth -9, suspicion 0 of 8 {reminders}"
   )
 }
 
 test "a question that's cut is owed nothing, and answering it earns nothing" {
   var game = Game.new(1)
-  expect game.enter(["cut 6"]).contains(
+  expect enter(edit game, ["cut 6"]).contains(
     "\"It doesn't answer the question about the view, has 3 sentences about drains and no longer "
       + "asks about childhood.\""
   )
 
-  expect game.enter(["send"]).contains(nothing_for_winifred)
-  expect game.enter(["notes"]).ends_with(nothing_for_winifred)
+  expect enter(edit game, ["send"]).contains(nothing_for_winifred)
+  expect enter(edit game, ["notes"]).ends_with(nothing_for_winifred)
   answer = "2 Anyway, I was a small child, all knees, and honestly, I have not changed much since!"
-  expect game.enter(["cut 2", "cut 2", answer]).contains("\"It says nothing in particular.\"")
-  report = game.enter(["send"])
+  expect enter(edit game, ["cut 2", "cut 2", answer]).contains("\"It says nothing in particular.\"")
+  report = enter(edit game, ["send"])
   expect report.starts_with("Norbert reads letter 4. Then he frowns")
   expect report.contains("Norbert: warmth 0, suspicion 2 of 8")
 }
 
 test "a question can be reworded, but one on another subject or in the stove is owed nothing" {
   var game = Game.new(1)
-  expect not game.enter(["6 Did you like school?"]).contains("no longer")
-  expect game.enter(["send"]).contains("Norbert is waiting to hear about childhood.")
+  expect not enter(edit game, ["6 Did you like school?"]).contains("no longer")
+  expect enter(edit game, ["send"]).contains("Norbert is waiting to hear about childhood.")
   other = "5 By the way, and do say, how is your aunt, and is she still in the same hat?"
-  expect game.enter([other]).contains("and no longer asks about colours.\"")
-  expect game.enter(["send"]).contains(nothing_for_norbert)
-  expect game.enter(["burn"]).contains(nothing_for_winifred)
-  expect game.enter(["burn"]).contains(nothing_for_norbert)
-  expect game.enter(["send"]).starts_with("Winifred reads letter 7. -2 3 sentences about drains.")
+  expect enter(edit game, [other]).contains("and no longer asks about colours.\"")
+  expect enter(edit game, ["send"]).contains(nothing_for_norbert)
+  expect enter(edit game, ["burn"]).contains(nothing_for_winifred)
+  expect enter(edit game, ["burn"]).contains(nothing_for_norbert)
+  expect enter(edit game, ["send"])
+    .starts_with("Winifred reads letter 7. -2 3 sentences about drains.")
 }
 
 test "the rules say which questions are owed" {
   var game = Game.new(1)
-  expect game.enter(["rules"]).contains("each question that arrived on the turn before it")
+  expect enter(edit game, ["rules"]).contains("each question that arrived on the turn before it")
 }
 
 test "check sets the counts side by side" {
   var game = Game.new(1)
-  reply = game.enter(["cut 2", "check"])
+  reply = enter(edit game, ["cut 2", "check"])
   expect reply.contains("\"adequate\" 2 3 2-4 3 ")
   expect reply.contains("only the numbered sentences are counted")
 }
 
 test "the notes give away only what gossip and the letters have shown" {
   var game = Game.new(1)
-  notes = game.enter(["notes"])
+  notes = enter(edit game, ["notes"])
   expect notes.contains("dancing loves loves") and notes.contains("mysteries loves ?")
   expect notes.count("loves") == 3 and notes.contains("moths ? ?")
 
   feeling = if game.post.story.loves(:winifred).has(:moths) { "loves" } else { "no" }
-  expect game.enter(["add Do you like moths?", "send", "notes"]).contains("moths ? {feeling}")
+  expect enter(edit game, ["add Do you like moths?", "send", "notes"]).contains("moths ? {feeling}")
 }
 
 test "what a burned letter said makes no difference" {
   var game = Game.new(1), control = Game.new(1)
-  reply = game.enter(["greet 5", "add Oh!!! Oh, oh, oh, oh!!!", "burn"])
+  reply = enter(edit game, ["greet 5", "add Oh!!! Oh, oh, oh, oh!!!", "burn"])
   expect reply.contains("-2 Winifred waits by the door")
-  expect reply == control.enter(["burn"]) and game == control
+  expect reply == enter(edit control, ["burn"]) and game == control
 }
 
 test "letters that are left alone all ring true, and lead to Christmas cards" (story: Int) {
   var game = Game.new(story)
-  reply = game.enter(["send"; 8])
+  reply = enter(edit game, ["send"; 8])
   expect not reply.contains("isn't you") and reply.contains("THE END: Christmas Cards")
 }
 
 test "burning everything still ends at the tea room" {
   var game = Game.new(1)
-  expect game.enter(["burn"; 8]).contains("THE END: Christmas Cards")
+  expect enter(edit game, ["burn"; 8]).contains("THE END: Christmas Cards")
 }
 
 test "a letter in another voice ends the game, after a warning" {
   var game = Game.new(1)
-  warning = game.enter(["greet 5", "add Oh, oh, oh, oh, oh, oh!!! Honestly, honestly, honestly!"])
+  warning =
+    enter(edit game, ["greet 5", "add Oh, oh, oh, oh, oh, oh!!! Honestly, honestly, honestly!"])
   expect warning.contains("We should be found out.")
-  expect game.enter(["send"]).contains("THE END: Steamed Open") and game.is_over
+  expect enter(edit game, ["send"]).contains("THE END: Steamed Open") and game.is_over
 }
 
 // Replaces the shop talk with an answer and two shared loves, and keeps the pet words. Each turn
@@ -269,10 +285,13 @@ fn Game.play_well(edit self, extra: Str) -> Text {
       ]
     }
 
-    if @post.steps(@post.writer()) > 0 { _ = @enter(["cut {@desk.letter.sentences.size}"]) }
-    while @desk.letter.sentences.size > 2 { _ = @enter(["cut 2"]) }
-    for line in reverse lines { _ = @enter(["after 1 {line}"]) }
-    reply = @enter(["greet {turn + 2}", "send"])
+    if @post.steps(@post.writer()) > 0 {
+      _ = enter(edit self, ["cut {@desk.letter.sentences.size}"])
+    }
+
+    while @desk.letter.sentences.size > 2 { _ = enter(edit self, ["cut 2"]) }
+    for line in reverse lines { _ = enter(edit self, ["after 1 {line}"]) }
+    reply = enter(edit self, ["greet {turn + 2}", "send"])
   }
 
   reply
@@ -294,25 +313,26 @@ test "a voice that drifts too far passes in the post, and costs the wedding at t
 
 test "the letters that can be reread are the ones that were read" {
   var game = Game.new(1)
-  reply = game.enter(["add Toast", "send", "add Kippers", "burn", "add Bacon", "letters"])
+  reply = enter(edit game, ["add Toast", "send", "add Kippers", "burn", "add Bacon", "letters"])
   expect reply.count("=== Letter") == 3 and reply.contains("7. Toast.")
   expect not reply.contains("Kippers") and not reply.contains("Bacon")
 }
 
 test "a letter from the flood is reread after the two that it was compared with" {
   var game = Game.new(1)
-  _ = game.enter(["send"; 3])
-  report = game.enter(["add Oh{", oh".repeat(11)}", "send", "send", "cut 2", "send"])
+  _ = enter(edit game, ["send"; 3])
+  report = enter(edit game, ["add Oh{", oh".repeat(11)}", "send", "send", "cut 2", "send"])
   expect report.contains("This has 26 commas, where the two before had 16 and 13.")
 
-  headings = game.enter(["letters"]).split_text("=== Letter ")[1..]
+  headings = enter(edit game, ["letters"]).split_text("=== Letter ")[1..]
   expect headings.map(each => "{each.cut(' ').0}").join(" ") == "1 2 3 4 5 7 8 6"
 }
 
 test "looking things up changes nothing" {
   var game = Game.new(1)
-  reply =
-    game.enter([each("show", "greet", "check", "rehearse", "notes", "letters", "rules", "help")])
+  reply = enter(edit game, [
+    each("show", "greet", "check", "rehearse", "notes", "letters", "rules", "help"),
+  ])
   expect not reply.is_empty() and game == Game.new(1)
 }
 
@@ -334,26 +354,27 @@ fn her_step(number: Int) -> Text {
 
 test "each of two steps is told after the letter that brings it, and there's no third" {
   var game = Game.new(1)
-  expect not game.enter([add_wall, "send"]).contains("blotter")
-  expect game.enter(["send", add_waltz, "send"]).contains("{her_step(1)} Winifred: warmth 3,")
-  expect game.enter(["send", add_postman, "send"]).contains("{her_step(2)} Winifred: warmth 2,")
-  expect game.enter(["send", add_silence, "send"])
+  expect not enter(edit game, [add_wall, "send"]).contains("blotter")
+  expect enter(edit game, ["send", add_waltz, "send"]).contains("{her_step(1)} Winifred: warmth 3,")
+  expect enter(edit game, ["send", add_postman, "send"])
+    .contains("{her_step(2)} Winifred: warmth 2,")
+  expect enter(edit game, ["send", add_silence, "send"])
     .contains("long enough to sit down in. It sounds just like Norbert. Winifred: warmth")
 }
 
 test "a letter that draws a remark brings no step, and nor does one that's burned" {
   var game = Game.new(1)
-  report = game.enter([add_postman, "send"])
+  report = enter(edit game, [add_postman, "send"])
   expect report.contains("sit down in. Then she frowns") and not report.contains("blotter")
-  expect not game.enter(["send", add_waltz, "burn"]).contains("blotter")
+  expect not enter(edit game, ["send", add_waltz, "burn"]).contains("blotter")
   expect game.post.steps(:winifred) == 0
 }
 
 test "a held letter brings its step when it's read, so one post can bring both" {
   var game = Game.new(2)
-  _ = game.enter([add_wall, "send", "send", add_waltz, "send", "send"])
+  _ = enter(edit game, [add_wall, "send", "send", add_waltz, "send", "send"])
   expect game.post.steps(:winifred) == 0
-  report = game.enter([add_postman, "send"])
+  report = enter(edit game, [add_postman, "send"])
   expect report.contains("{her_step(1)} The postman brings an older letter")
   expect report.contains("{her_step(2)} Winifred: warmth -3, suspicion 0 of 8")
 }
@@ -361,30 +382,20 @@ test "a held letter brings its step when it's read, so one post can bring both" 
 test "the new sentence is counted and cut like any other, and reset restores it" {
   var game = Game.new(1)
   ending = "6. I could go on, but that seems adequate. Must dash"
-  expect game.enter([add_wall, "send", "send", add_waltz, "send"]).contains(ending)
-  expect game.enter(["cut 6"]).contains("as a rule? Must dash")
-  counts = game.enter(["check"])
+  expect enter(edit game, [add_wall, "send", "send", add_waltz, "send"]).contains(ending)
+  expect enter(edit game, ["cut 6"]).contains("as a rule? Must dash")
+  counts = enter(edit game, ["check"])
   expect counts.contains(
     "sentences 5 5, 5 3-7 6 words a sentence 20 20, 20 17-23 18 commas 15 15, 16 11-20 16"
   )
   expect counts.contains("\"adequate\" 0 0, 0 0-1 1")
-  expect game.enter(["reset"]).contains(ending)
+  expect enter(edit game, ["reset"]).contains(ending)
 
   // Letter 6 is in the flood when she takes her second step, and arrives as it was sent.
-  expect game.enter(["send", add_postman, "send"]).contains("hers is me? 6. I duly stop. Must dash")
-  letters = game.enter(["send", "letters"])
+  expect enter(edit game, ["send", add_postman, "send"])
+    .contains("hers is me? 6. I duly stop. Must dash")
+  letters = enter(edit game, ["send", "letters"])
   expect letters.count(ending) == 1 and letters.count("I duly stop.") == 1
-}
-
-// Makes each turn's changes and sends the letter, and returns the last reply.
-fn Game.send_each(edit self, turns: [List<Text>]) -> Text {
-  var reply = ""
-  for changes in turns {
-    for change in changes { _ = @respond(change) }
-    reply = @enter(["send"])
-  }
-
-  reply
 }
 
 const by_inches: List<List<Text>> = [
@@ -436,11 +447,11 @@ const by_inches: List<List<Text>> = [
 
 test "voices that are changed by inches ring true, and end in a wedding" {
   var game = Game.new(1)
-  report = game.send_each(by_inches[..6])
+  report = send_each(edit game, by_inches[..6])
   expect report.contains("Norbert tries a long sentence on the blotter. (step 1 of 2) The postman")
   expect report.contains("on the blotter. (step 2 of 2) Norbert: warmth 33,")
 
-  tea = game.send_each(by_inches[6..])
+  tea = send_each(edit game, by_inches[6..])
   expect tea.contains("+3 Her sentences are brisk") and not tea.contains("isn't you")
   expect tea.contains("7. Please pass the sugar. 8. Anyway, I meant to stop there,")
   expect tea.contains("as I am. 6. I duly stop. Your friend")
@@ -479,15 +490,15 @@ const by_keywords: List<List<Text>> = [
 
 test "keywords and fond greetings, with no steps, end in a courtship" {
   var game = Game.new(1)
-  expect game.send_each(by_keywords).contains("THE END: Walking Out")
+  expect send_each(edit game, by_keywords).contains("THE END: Walking Out")
   expect Person.all.all(writer => meeting.reckoning(game.post, writer).kept() >= 33)
 }
 
 test "letter 10 brings a step in time for the note" {
   var game = Game.new(1)
-  _ = game.enter(["send"; 5])
-  expect not game.enter(["add I stop.", "send"]).contains("blotter")
-  tea = game.enter(["send", "add I stop. I do.", "send"])
+  _ = enter(edit game, ["send"; 5])
+  expect not enter(edit game, ["add I stop.", "send"]).contains("blotter")
+  tea = enter(edit game, ["send", "add I stop. I do.", "send"])
   expect tea.contains("Norbert tries a long sentence on the blotter. (step 1 of 2)")
   expect tea.contains("Please pass the sugar. 8. Anyway, there is room for one more line")
 }
@@ -501,7 +512,7 @@ test "the opening and the rules tell of steps" {
         + "start to do it themselves. There will be no wedding until they do.\""
     )
 
-  rules = game.enter(["rules"])
+  rules = enter(edit game, ["rules"])
   expect rules.contains("After two steps, 11 words a sentence from him, or 12 from her, rings true")
   expect rules.contains("A wedding takes 33 kept by each, and two steps from each.")
 }
@@ -519,8 +530,8 @@ fn ringing_true(letters: [Str]) -> Text {
 
 test "a rehearsal gives each difference in the letter on the desk, as it stands" {
   var game = Game.new(1)
-  expect game.enter(["rehearse"]).contains("Letter 3 (on the desk) would ring true.")
-  _ = game.enter(["greet 4", "add Oh! Oh! Oh!"])
+  expect enter(edit game, ["rehearse"]).contains("Letter 3 (on the desk) would ring true.")
+  _ = enter(edit game, ["greet 4", "add Oh! Oh! Oh!"])
   expect game.respond("rehearse").lines.join("\n") == """
     Norbert has taken 0 of 2 steps. At tea today, his note would have an average
     of 5 words a sentence.
@@ -538,53 +549,53 @@ test "a rehearsal gives each difference in the letter on the desk, as it stands"
 
 test "a rehearsal leaves out a burned letter" {
   var game = Game.new(each(1, 2))
-  expect game.enter([add_postman, "send", "send", add_waltz, "burn", "rehearse"])
+  expect enter(edit game, [add_postman, "send", "send", add_waltz, "burn", "rehearse"])
     == "{norbert_at_first} {ringing_true(["1", "3"])} "
       + "{winifred_after(0, 21)} {ringing_true(["2", "4", "6 (on the desk)"])}"
 }
 
 test "a rehearsal marks a held letter until it's read, and lists it by its number" {
   var game = Game.new(2)
-  expect game.enter([add_wall, "send", "send", add_waltz, "send", "rehearse"])
+  expect enter(edit game, [add_wall, "send", "send", add_waltz, "send", "rehearse"])
     == "{norbert_at_first} {ringing_true(["1", "3", "5 (in the flood)"])} "
       + "{winifred_after(0, 21)} {ringing_true(["2", "4", "6 (on the desk)"])}"
 
-  expect game.enter(["send", add_postman, "rehearse"])
+  expect enter(edit game, ["send", add_postman, "rehearse"])
     == "{norbert_at_first} {ringing_true(["1", "3", "5 (in the flood)", "7 (on the desk)"])} "
       + "{winifred_after(0, 21)} {ringing_true(["2", "4", "6"])}"
 
-  expect game.enter(["send", "rehearse"])
+  expect enter(edit game, ["send", "rehearse"])
     == "{norbert_at_first} {ringing_true(["1", "3", "5", "7"])} "
       + "{winifred_after(2, 18)} {ringing_true(["2", "4", "6", "8 (on the desk)"])}"
 }
 
 test "a letter that wouldn't ring true today may do so after its writer's steps" {
   var game = Game.new(1)
-  _ = game.send_each(by_inches[..4])
+  _ = send_each(edit game, by_inches[..4])
   for change in by_inches[4] { _ = game.respond(change) }
-  early = game.enter(["rehearse"])
+  early = enter(edit game, ["rehearse"])
   expect early.contains(
     "? Letter 7 (on the desk) would not ring true. It has an average of 11 words a sentence, where "
       + "his note would have 5. {winifred_after(1, 19)}"
   )
 
-  _ = game.enter(["send"])
-  _ = game.send_each(by_inches[5..7])
-  late = game.enter(["rehearse"])
+  _ = enter(edit game, ["send"])
+  _ = send_each(edit game, by_inches[5..7])
+  late = enter(edit game, ["rehearse"])
   expect late.contains("2 of 2 steps. At tea today, his note would have an average of 7 words")
   expect late.contains("Letter 7 would ring true.")
 }
 
 test "the help and the rules tell of rehearsing" {
   var game = Game.new(1)
-  expect game.enter(["help"])
+  expect enter(edit game, ["help"])
     .contains("go rehearse see which letters would ring true at tea today notes")
-  expect game.enter(["rules"]).contains("Type rehearse")
+  expect enter(edit game, ["rules"]).contains("Type rehearse")
 }
 
 test "the rules list the point for a love in an answer under WARMTH" {
   var game = Game.new(1)
-  rules = game.enter(["rules"])
+  rules = enter(edit game, ["rules"])
   expect rules.cut_text("QUESTIONS.").0.contains("+1 Speaking up for it in the very sentence")
 }
 
@@ -594,20 +605,21 @@ fn underlined(noun: Str, he: Str) -> Text {
 
 test "each letter can earn the point for a love in an answer, and the aunts don't mention it" {
   var game = Game.new(1)
-  expect game.enter(["greet 2", "2 My window overlooks an adequate dance hall."]).contains(
+  expect enter(edit game, ["greet 2", "2 My window overlooks an adequate dance hall."]).contains(
     "\"It answers the question about the view, speaks up for dancing and has 2 sentences about "
       + "drains.\""
   )
 
-  expect game.enter(["send"]).contains("hatstand. {underlined("dancing", "She")} -1 2 sentences")
-  apart = game.enter([
+  expect enter(edit game, ["send"])
+    .contains("hatstand. {underlined("dancing", "She")} -1 2 sentences")
+  apart = enter(edit game, [
     "2 Anyway, I was a small child, all knees, and not much has changed since!",
     "3 Anyway, I do love a good murder, though honestly, only in books and never on the premises.",
     "send",
   ])
   expect not apart.contains("underlines") and apart.contains("Norbert: warmth 7,")
 
-  again = game.enter(["2 Green is an adequate colour for dancing.", "send"])
+  again = enter(edit game, ["2 Green is an adequate colour for dancing.", "send"])
   expect again.contains("their subject. {underlined("dancing", "She")}")
   expect again.contains("Winifred: warmth 12,") and again.contains("Dear Mr Tapp,")
 }
@@ -624,7 +636,9 @@ test "there's no point for a topic that isn't loved, is in a question or is scor
     ["2 Brown is an adequate colour for moths.", "3 I duly hate moths."],
   ]
 
-  for changes in turns { expect not game.send_each([changes]).contains("underlines") }
+  for changes in turns {
+    expect not send_each(edit game, [changes]).contains("underlines")
+  }
 }
 
 test "the point goes to the letter's first topic, and not to a third or an answer that isn't owed" {
@@ -638,8 +652,11 @@ test "the point goes to the letter's first topic, and not to a third or an answe
     ["2 Green is an adequate colour.", "3 My window duly admits moths."],
   ]
 
-  expect game.send_each(turns[..1]).contains("hatstand. {underlined("mysteries", "She")} It sounds")
-  for changes in turns[1..] { expect not game.send_each([changes]).contains("underlines") }
+  expect send_each(edit game, turns[..1])
+    .contains("hatstand. {underlined("mysteries", "She")} It sounds")
+  for changes in turns[1..] {
+    expect not send_each(edit game, [changes]).contains("underlines")
+  }
 }
 
 test "a held letter earns the point by what it owed, and one that owes two answers earns it once" {
@@ -654,18 +671,21 @@ test "a held letter earns the point by what it owed, and one that owes two answe
     ["2 I fear my waltz is not adequate.", "3 I read mysteries at breakfast."],
   ]
 
-  for changes in turns[..5] { expect not game.send_each([changes]).contains("underlines") }
-  both = game.send_each(turns[5..6])
+  for changes in turns[..5] {
+    expect not send_each(edit game, [changes]).contains("underlines")
+  }
+
+  both = send_each(edit game, turns[5..6])
   expect both.contains("shoebox. {underlined("moths", "He")}")
   expect both.contains("tenderly. {underlined("mysteries", "He")}")
 
-  last = game.send_each(turns[6..])
+  last = send_each(edit game, turns[6..])
   expect last.contains(underlined("dancing", "She")) and last.count("underlines") == 1
 }
 
 test "the point is kept at the meeting, unless its letter doesn't ring true" {
   var game = Game.new(2)
-  tea = game.send_each([
+  tea = send_each(edit game, [
     ["greet 2", "2 As a boy I kept an adequate moth.", "3 My marrow is adequate."],
     [
       "greet 2",
@@ -708,15 +728,15 @@ test "a \"no\" that's set off by a mark doesn't turn the rest of the sentence ro
     ("No, dancing is never dull.", "speaks up for dancing", 2),
   )
 
-  expect game.enter(["2 {sentence}"]).contains(summary_with(clause))
-  expect game.enter(["send"]).contains("Winifred: warmth {warmth},")
+  expect enter(edit game, ["2 {sentence}"]).contains(summary_with(clause))
+  expect enter(edit game, ["send"]).contains("Winifred: warmth {warmth},")
 }
 
 test "a denial earns nothing in the post, and is no fib at tea" {
   var game = Game.new(1)
-  report = game.enter(["1 I have never baked.", "send"])
+  report = enter(edit game, ["1 I have never baked.", "send"])
   expect not report.contains("Baking") and report.contains("Winifred: warmth -3,")
-  tea = game.enter(["send"; 7])
+  tea = enter(edit game, ["send"; 7])
   expect not tea.contains("so glad") and tea.contains("the real Norbert: -12")
 }
 
@@ -729,29 +749,29 @@ test "a keyword after a negation counts in rudeness, in a question, or if anythi
     ("I never stop dancing.", "speaks up for dancing"),
   )
 
-  expect game.enter(["2 {sentence}"]).contains(summary_with(clause))
+  expect enter(edit game, ["2 {sentence}"]).contains(summary_with(clause))
 }
 
 test "a negation hides no answer and no shop talk" {
   var game = Game.new(1)
-  expect game.enter(["2 I have no window and no drains."])
+  expect enter(edit game, ["2 I have no window and no drains."])
     .contains("\"It answers the question about the view and has 3 sentences about drains.\"")
 }
 
 test "a denied keyword takes no place among the topics, and works no love into an answer" {
   var game = Game.new(1)
-  expect game.enter(["2 I never dance by the window.", "3 My buns and waltzes are adequate."])
+  expect enter(edit game, ["2 I never dance by the window.", "3 My buns and waltzes are adequate."])
     .contains(
       "\"It answers the question about the view, speaks up for baking and speaks up for dancing.\""
     )
 
-  report = game.enter(["send"])
+  report = enter(edit game, ["send"])
   expect not report.contains("underlines") and report.contains("Winifred: warmth 11,")
 }
 
 test "a rude question outweighs praise, and takes the point for a love in an answer" {
   var game = Game.new(1)
-  report = game.enter(["2 I dance by the window.", "3 Why is dancing so dull?", "send"])
+  report = enter(edit game, ["2 I dance by the window.", "3 Why is dancing so dull?", "send"])
   expect report.contains("-3 She happens to love dancing")
     and report.contains("Winifred: warmth 0,")
   expect report.contains("I have a great weakness for dancing")
@@ -765,22 +785,26 @@ test "a question is rude only for a word of scorn that no negation reaches" {
     ("Don't you love dancing?", "asks about dancing"),
   )
 
-  expect game.enter(["2 {sentence}"]).contains(summary_with(clause))
+  expect enter(edit game, ["2 {sentence}"]).contains(summary_with(clause))
 }
 
 test "the notes keep what a reply has told, even if it's cut or burned" {
   var game = Game.new(1)
-  _ = game.enter(["2 I bake by the sea.", "3 Do you like moths?", "4 Is your bicycle adequate?"])
-  expect game.enter(["notes"]).contains("moths ? ?")
+  _ = enter(edit game, [
+    "2 I bake by the sea.",
+    "3 Do you like moths?",
+    "4 Is your bicycle adequate?",
+  ])
+  expect enter(edit game, ["notes"]).contains("moths ? ?")
   for line in ["send", "cut 2", "burn"] {
-    notes = game.enter([line, "notes"])
+    notes = enter(edit game, [line, "notes"])
     expect notes.contains("moths ? loves") and notes.contains("bicycles ? ?")
   }
 }
 
 test "the full stop that's supplied replaces the marks at the end, which then aren't counted" {
   var game = Game.new(1)
-  expect game.enter([
+  expect enter(edit game, [
     "2 I waited,",
     "3 I waited;",
     "4 I waited, and waited :",
@@ -790,7 +814,7 @@ test "the full stop that's supplied replaces the marks at the end, which then ar
       "2. I waited. 3. I waited. 4. I waited, and waited. 5. My lodgings remain adequate. 6."
     )
 
-  counts = game.enter(["check"])
+  counts = enter(edit game, ["check"])
   expect counts.contains("commas 1 0 0-2") and counts.contains("semicolons 0 0 0-1")
 }
 
@@ -804,33 +828,34 @@ test "swap finds words as they look, and leaves the rest of the sentence its cha
     ("The cafe\u{301} is shut.", "café = shop", "The shop is shut."),
   )
 
-  expect game.enter(["2 {sentence}", "swap 2 {swap}"]).contains("2. {swapped} 3.")
+  expect enter(edit game, ["2 {sentence}", "swap 2 {swap}"]).contains("2. {swapped} 3.")
 }
 
 test "swap takes no word for part of another, or for one that has an accent" {
   var game = Game.new(1)
-  _ = game.enter(["2 The tea\u{2011}room is a cafe\u{301} or café."])
-  expect game.enter(["swap 2 {each("tea", "cafe")} = hat"])
+  _ = enter(edit game, ["2 The tea\u{2011}room is a cafe\u{301} or café."])
+  expect enter(edit game, ["swap 2 {each("tea", "cafe")} = hat"])
     == "Those words aren't in that sentence."
 }
 
 test "burning costs nothing when the held letter arrives that turn, as the rules say" {
   var game = Game.new(1)
-  expect game.enter(["rules"]).contains("or when the held letter arrives that turn.")
-  _ = game.enter(["send"; 5])
-  expect game.enter(["burn"]).starts_with("Aunt Dot lights the stove with it. The postman brings")
+  expect enter(edit game, ["rules"]).contains("or when the held letter arrives that turn.")
+  _ = enter(edit game, ["send"; 5])
+  expect enter(edit game, ["burn"])
+    .starts_with("Aunt Dot lights the stove with it. The postman brings")
   expect game.post.reader(:norbert).silences == 0
 }
 
 test "a false love that ends in a question is no fib" {
   var game = Game.new(1)
-  expect game.enter(["1 I love baking, don't you?", "send"]).contains("+1 She loves baking")
-  expect game.enter(["send"; 7]).contains("the real Norbert: -11")
+  expect enter(edit game, ["1 I love baking, don't you?", "send"]).contains("+1 She loves baking")
+  expect enter(edit game, ["send"; 7]).contains("the real Norbert: -11")
 }
 
 test "a burn can lower its recipient's own greeting" {
   var game = Game.new(1)
-  draft = game.enter(["2 I dance by the window.", "3 My buns are adequate.", "send"])
+  draft = enter(edit game, ["2 I dance by the window.", "3 My buns are adequate.", "send"])
   expect draft.contains("Winifred: warmth 12,") and draft.contains("Dear Mr Tapp,")
-  expect game.enter(["send", "burn"]).contains("Good morning Mr Tapp,")
+  expect enter(edit game, ["send", "burn"]).contains("Good morning Mr Tapp,")
 }

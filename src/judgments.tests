@@ -1,6 +1,6 @@
 // Plays whole games against a plain model of suspicion, and compares what the player is shown. The
 // letters are assembled from known counts, so the model never has to count any text.
-import ./game { Game }
+import ./game { Game, enter }
 import ./story { Story }
 
 type Few = Int where 0 <= it <= 5
@@ -42,10 +42,6 @@ fn model_remarks(plan: Plan, remembered: [Plan]) -> List<Expected> {
   remarks
 }
 
-fn enter(edit game: Game, line: Str) -> Text {
-  game.respond(line).lines.join(" ").words().list().join(" ")
-}
-
 test "remarks and suspicion match the model, whatever is sent, burned or delayed" (
   story: Int,
   plans: [Plan; 4],
@@ -55,12 +51,11 @@ test "remarks and suspicion match the model, whatever is sent, burned or delayed
   var read_so_far: List<Plan> = [Plan { commas: 0, exclamations: 0, greeting: 1, is_burned: false }]
   for turn, plan in plans {
     number = 3 + 2 * turn
-    _ = enter(edit game, "greet {plan.greeting}")
-    _ = enter(
-      edit game,
+    reply = enter(edit game, [
+      "greet {plan.greeting}",
       "1 It was duly{",".repeat(plan.commas)} read today{"!".repeat(plan.exclamations)}",
-    )
-    reply = enter(edit game, if plan.is_burned { "burn" } else { "send" })
+      if plan.is_burned { "burn" } else { "send" },
+    ])
 
     var arrivals = List<Plan>(), expected = List<Expected>()
     if number != flooded { arrivals.push(plan) }
@@ -83,6 +78,6 @@ test "remarks and suspicion match the model, whatever is sent, burned or delayed
     expect reply.contains("suspicion {suspicion} of 8")
     expect game.is_over == (suspicion >= 8)
     if game.is_over { return }
-    _ = enter(edit game, "send")
+    _ = enter(edit game, ["send"])
   }
 }

@@ -1,3 +1,7 @@
+pub fn with_sentence(letter: Letter, sentence: Str) -> Letter {
+  Letter { ..letter, sentences: letter.sentences + [sentence] }
+}
+
 test "each habit is what a person would count" {
   letter = Letter.of(
     2,

@@ -1,4 +1,5 @@
 import ./drafts { Mood }
+import ./letter { with_sentence }
 import ./story { Story }
 
 // Plays a story in which only Norbert's letters are revised, and returns what Winifred finds out.
@@ -10,10 +11,6 @@ fn reckon(story: Story, revise: fn(Letter, Int) -> Letter?) -> Reckoning {
   }
 
   reckoning(post, :norbert)
-}
-
-fn with_sentence(letter: Letter, sentence: Str) -> Letter {
-  Letter { ..letter, sentences: letter.sentences + [sentence] }
 }
 
 test "a drift that passed in the post is found out at the table" {
@@ -62,21 +59,15 @@ test "a fib leaves you worse off than saying nothing, and the truth costs nothin
   }
 }
 
-test "a fib loses what it earned in a letter that doesn't ring true, too" {
-  ends = ["I bake!!!", "I sit!!!"].map(last => {
-    reckon(Story.new(1), (draft, number) => {
-      if number == 9 { with_sentence(draft, last) } else { draft }
-    }).kept()
-  })
-
-  expect ends[0] == ends[1] - 2
-}
-
 // In story 1, letter 9 owes an answer about breakfast. Both love moths, but only she loves baking.
 fn with_last_words(sentence: Str) -> Reckoning {
   reckon(Story.new(1), (draft, number) => {
     if number == 9 { with_sentence(draft, sentence) } else { draft }
   })
+}
+
+test "a fib loses what it earned in a letter that doesn't ring true, too" {
+  expect with_last_words("I bake!!!").kept() == with_last_words("I sit!!!").kept() - 2
 }
 
 test "a fib in an answer loses that point too, and only once if the letter doesn't ring true" {

@@ -1,8 +1,6 @@
-const outrage = Letter.of(5, "Oh, my heart, my life, my all, how I burn for you, my angel!!!")
+import ./letter { with_sentence }
 
-fn with_sentence(letter: Letter, sentence: Str) -> Letter {
-  Letter { ..letter, sentences: letter.sentences + [sentence] }
-}
+const outrage = Letter.of(5, "Oh, my heart, my life, my all, how I burn for you, my angel!!!")
 
 test "letters that are left alone draw no remark, and win nobody" (number: Int) {
   var post = Correspondence.new(Story.new(number))

@@ -2,15 +2,24 @@ fn of_length(words: Size) -> Letter { Letter.of(1, "word ".repeat(words)) }
 
 fn new_reader() -> Reader { Reader.new(:norbert, [:moths], 1, of_length(5)) }
 
-// The suspicion after each of some letters, whose one sentence has this many words.
-fn suspicions(lengths: [Size]) -> List<Int> {
+// Measures a new reader after each of some letters, whose one sentence has this many words.
+fn after_each(lengths: [Size], owed: [Question], measure: fn(Reader) -> Int) -> List<Int> {
   var reader = new_reader(), found = List<Int>()
   for length in lengths {
-    _ = reader.read(3, of_length(length), [:breakfast])
-    found.push(reader.suspicion())
+    _ = reader.read(3, of_length(length), owed)
+    found.push(measure(reader))
   }
 
   found
+}
+
+fn suspicions(lengths: [Size]) -> List<Int> {
+  after_each(lengths, [:breakfast], reader => reader.suspicion())
+}
+
+// Each letter ignores two questions, so that its length alone needn't leave it warm.
+fn steps_taken(lengths: [Size]) -> List<Int> {
+  after_each(lengths, [:breakfast, :fear], reader => reader.steps())
 }
 
 test "a gradual change passes, where the same change at once is glaring" {
@@ -42,17 +51,6 @@ test "silence costs warmth, and leaves suspicion alone" {
   reader.wait_in_vain()
   expect reader.warmth() == warmth_before - 2
   expect reader.suspicion() == suspicion_before == 1
-}
-
-// The steps taken after each of some letters, whose one sentence has this many words.
-fn steps_taken(lengths: [Size]) -> List<Int> {
-  var reader = new_reader(), found = List<Int>()
-  for length in lengths {
-    _ = reader.read(3, of_length(length), [:breakfast, :fear])
-    found.push(reader.steps())
-  }
-
-  found
 }
 
 test "a step takes warmth for sentence length and no remark, however cold the rest is" {

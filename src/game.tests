@@ -1,5 +1,9 @@
 import ./cast { Person }
 import ./meeting
+import ./play/samples {
+  add_postman, add_silence, add_wall, add_waltz, by_inches, her_step, norbert_at_first,
+  nothing_for_norbert, nothing_for_winifred, ringing_true, underlined, winifred_after,
+}
 
 // Types the lines, and returns the reply to the last as one line.
 pub fn enter(edit game: Game, lines: [Str]) -> Text {
@@ -18,6 +22,8 @@ pub fn send_each(edit game: Game, turns: [List<Text>]) -> Text {
 
   reply
 }
+
+pub fn post_of(game: Game) -> read Correspondence { game.post }
 
 test "the reader gets the revised letter, and the next draft arrives" {
   var game = Game.new(1)
@@ -63,49 +69,6 @@ test "the aunts warn of just what the reader then notices" {
   expect report.contains(difference) and report.contains("suspicion 1 of 8")
 }
 
-test "the aunts warn when the letter from the flood would give them away" {
-  var game = Game.new(1)
-  _ = enter(edit game, ["send", "cut 2", "cut 2", "cut 2", "send", "send", "send", "send"])
-  passes = "Aunt Hester: \"The style will pass.\""
-  then = "{passes} (Then letter 6 arrives from the flood:)"
-  expect enter(edit game, ["cut 2"]).ends_with("{then} {passes}")
-  expect enter(edit game, ["cut 2"]).ends_with(
-    "{then} Aunt Hester: \"That takes his suspicion to 7 of 8. Do be careful.\" "
-      + "? 15 commas, where the two before had 6 and 10 "
-      + "? 3 uses of 'anyway', where the two before had 0 and 1"
-  )
-
-  warning = "{then} Aunt Hester: \"That takes his suspicion to 11 of 8. We should be found out.\" "
-    + "? 5 sentences, where the two before had 2 and 2 "
-    + "? 15 commas, where the two before had 6 and 6 "
-    + "? 3 exclamation marks, where the two before had 1 and 1 "
-    + "? 3 uses of 'anyway', where the two before had 0 and 0"
-
-  for line in ["cut 2", "show", "check"] { expect enter(edit game, [line]).ends_with(warning) }
-  report = enter(edit game, ["send"])
-  expect report.contains("suspicion 11 of 8") and report.contains("THE END: Steamed Open")
-}
-
-test "the letter from the flood is judged with the suspicion that the one on the desk leaves" {
-  var game = Game.new(2)
-  _ = enter(edit game, ["send", "send", "greet 3", "send", "send"])
-  then = "(Then letter 5 arrives from the flood:) Aunt Dot:"
-  expect enter(edit game, ["show"]).contains("{then} \"That takes her suspicion to 1 of 8.")
-  expect enter(edit game, ["add Oh!!!"]).contains("{then} \"That takes her suspicion to 3 of 8.")
-  expect enter(edit game, ["greet 5"]).ends_with("{then} \"The style will pass.\"")
-}
-
-test "the aunts don't look past a letter that gives them away, or for one that was burned" {
-  var game = Game.new(1), burned = Game.new(1)
-  _ = enter(edit game, ["send"; 5])
-  warning =
-    enter(edit game, ["greet 5", "add Adequate, adequate adequate duly duly duly (((oh!!!!"])
-  expect warning.contains("We should be found out.") and not warning.contains("flood")
-
-  _ = enter(edit burned, ["send", "send", "send", "burn", "send"])
-  expect not enter(edit burned, ["check"]).contains("flood")
-}
-
 test "the aunts say what the letter amounts to" {
   var game = Game.new(1)
   expect enter(edit game, ["add I see a tree. I hate moths. Do you swim?"]).contains(
@@ -128,48 +91,6 @@ test "the aunts know \"bored\" and \"churches\", but not \"may\"" {
 
   expect enter(edit game, ["2 {sentence}"])
     .contains("\"It {clauses} and has 2 sentences about drains.\"")
-}
-
-const nothing_for_norbert =
-  "Aunt Dot: \"No question has reached Norbert, so there is nothing to answer.\""
-
-const nothing_for_winifred =
-  "Aunt Hester: \"No question has reached Winifred, so there is nothing to answer.\""
-
-test "a question behind the flood is owed an answer only once it has arrived" {
-  var game = Game.new(1)
-  expect enter(edit game, ["send"; 4]).contains(nothing_for_norbert)
-  expect enter(edit game, ["2 I have an adequate egg."])
-    .contains("\"It has 2 sentences about drains.\"")
-  expect enter(edit game, ["send"]).starts_with(
-    "Winifred reads letter 7. -1 2 sentences about drains. She counted. "
-      + "It sounds just like Norbert. Winifred: warmth -7,"
-  )
-
-  _ = enter(edit game, ["send"])
-  expect enter(edit game, ["5 I am afraid of adequate toast."]).contains(
-    "\"It answers the question about fears, answers the question about breakfast and has 3 "
-      + "sentences about drains.\""
-  )
-
-  expect enter(edit game, ["send"]).starts_with(
-    "Winifred reads letter 9. +3 She asked about fears, and has actually been told. "
-      + "+3 She asked about breakfast, and has actually been told. -2 3 sentences"
-  )
-}
-
-test "two questions in one post get a reminder each, in the order of reading" {
-  var game = Game.new(2)
-  expect enter(edit game, ["send"; 3]).contains(nothing_for_winifred)
-  reminders = "Aunt Hester: \"Norbert is waiting to hear about animals. He will look for a word "
-    + "like 'animal', 'cat', 'dog' or 'tortoise'.\" "
-    + "Aunt Hester: \"Norbert is waiting to hear about colours. He will look for a word "
-    + "like 'colour', 'green', 'blue' or 'red'.\""
-
-  expect enter(edit game, ["send", "send"]).contains(reminders)
-  expect enter(edit game, ["notes"]).ends_with(
-    "Norbert: warmth -5, suspicion 0 of 8 Winifred: warmth -9, suspicion 0 of 8 {reminders}"
-  )
 }
 
 test "a question that's cut is owed nothing, and answering it earns nothing" {
@@ -318,38 +239,12 @@ test "the letters that can be reread are the ones that were read" {
   expect not reply.contains("Kippers") and not reply.contains("Bacon")
 }
 
-test "a letter from the flood is reread after the two that it was compared with" {
-  var game = Game.new(1)
-  _ = enter(edit game, ["send"; 3])
-  report = enter(edit game, ["add Oh{", oh".repeat(11)}", "send", "send", "cut 2", "send"])
-  expect report.contains("This has 26 commas, where the two before had 16 and 13.")
-
-  headings = enter(edit game, ["letters"]).split_text("=== Letter ")[1..]
-  expect headings.map(each => "{each.cut(' ').0}").join(" ") == "1 2 3 4 5 7 8 6"
-}
-
 test "looking things up changes nothing" {
   var game = Game.new(1)
   reply = enter(edit game, [
     each("show", "greet", "check", "rehearse", "notes", "letters", "rules", "help"),
   ])
   expect not reply.is_empty() and game == Game.new(1)
-}
-
-// Added to Norbert's drafts, the first makes 7 words a sentence, and each of the others 8 or more.
-const add_wall = "add My window has a view of a wall and I have no complaints."
-
-const add_waltz = "add I have been thinking that a man who can find a blockage in the night might "
-  + "also in time learn to waltz."
-
-const add_postman = "add It has come to my attention that I now look forward to the postman a good "
-  + "deal more than his character would seem to justify."
-
-const add_silence = "add I should like it to be known in advance that if I say nothing at tea it "
-  + "will not be for want of anything to say."
-
-fn her_step(number: Int) -> Text {
-  "It sounds just like Norbert. Winifred tries a short sentence on the blotter. (step {number} of 2)"
 }
 
 test "each of two steps is told after the letter that brings it, and there's no third" {
@@ -370,15 +265,6 @@ test "a letter that draws a remark brings no step, and nor does one that's burne
   expect game.post.steps(:winifred) == 0
 }
 
-test "a held letter brings its step when it's read, so one post can bring both" {
-  var game = Game.new(2)
-  _ = enter(edit game, [add_wall, "send", "send", add_waltz, "send", "send"])
-  expect game.post.steps(:winifred) == 0
-  report = enter(edit game, [add_postman, "send"])
-  expect report.contains("{her_step(1)} The postman brings an older letter")
-  expect report.contains("{her_step(2)} Winifred: warmth -3, suspicion 0 of 8")
-}
-
 test "the new sentence is counted and cut like any other, and reset restores it" {
   var game = Game.new(1)
   ending = "6. I could go on, but that seems adequate. Must dash"
@@ -397,53 +283,6 @@ test "the new sentence is counted and cut like any other, and reset restores it"
   letters = enter(edit game, ["send", "letters"])
   expect letters.count(ending) == 1 and letters.count("I duly stop.") == 1
 }
-
-const by_inches: List<List<Text>> = [
-  [
-    "greet 2",
-    "2 My window has an adequate view of a wall.",
-    "3 I am told my waltz is nearly adequate.",
-    "4 I have duly read every mystery in the library.",
-  ],
-  [
-    "greet 2",
-    "2 Anyway, I was a small child, all knees, and always dancing!",
-    "3 Anyway, I do love a murder, though honestly, only in books.",
-  ],
-  [
-    "greet 3",
-    "2 Green is an adequate colour and I believe that you would suit it.",
-    "3 I duly confess that I have been practising the foxtrot alone.",
-    "4 One is not an adequate number for it in a room of this size.",
-  ],
-  [
-    "greet 3",
-    "2 Anyway, my birthday is in June, and I should like a detective!",
-    "3 Anyway, moths are, honestly, only butterflies on the late shift.",
-  ],
-  [
-    "greet 4",
-    "2 I keep forty moths in an adequate shoebox under the bed and read them a mystery most nights.",
-    "3 I have named the most adequate of them after you and she does not seem to mind it at all.",
-    "4 I duly took adequate notes in case you should want them.",
-  ],
-  [
-    "greet 3",
-    "2 Anyway, I have no cat, but a moth visits, and I call him Inspector!",
-    "3 Anyway, he dances round the lamp, and honestly, so do I.",
-  ],
-  [
-    "greet 5",
-    "2 I am afraid of not being adequate and have duly gone off my breakfast.",
-    "3 I shall carry a detective novel and one moth of adequate size.",
-  ],
-  [
-    "greet 4",
-    "1 Your letter came, and honestly, I have it by heart!",
-    "2 Anyway, it looks like rain, and for once, I do not mind!",
-    "3 Anyway, bring the moths, and honestly, your dancing shoes.",
-  ],
-]
 
 test "voices that are changed by inches ring true, and end in a wedding" {
   var game = Game.new(1)
@@ -517,17 +356,6 @@ test "the opening and the rules tell of steps" {
   expect rules.contains("A wedding takes 33 kept by each, and two steps from each.")
 }
 
-const norbert_at_first = "Norbert has taken 0 of 2 steps. At tea today, his note would have an average of 5 words a sentence."
-
-fn winifred_after(steps: Int, words: Int) -> Text {
-  "Winifred has taken {steps} of 2 steps. At tea today, her note would have an average of {words} "
-    + "words a sentence."
-}
-
-fn ringing_true(letters: [Str]) -> Text {
-  letters.map(letter => "Letter {letter} would ring true.").join(" ")
-}
-
 test "a rehearsal gives each difference in the letter on the desk, as it stands" {
   var game = Game.new(1)
   expect enter(edit game, ["rehearse"]).contains("Letter 3 (on the desk) would ring true.")
@@ -552,21 +380,6 @@ test "a rehearsal leaves out a burned letter" {
   expect enter(edit game, [add_postman, "send", "send", add_waltz, "burn", "rehearse"])
     == "{norbert_at_first} {ringing_true(["1", "3"])} "
       + "{winifred_after(0, 21)} {ringing_true(["2", "4", "6 (on the desk)"])}"
-}
-
-test "a rehearsal marks a held letter until it's read, and lists it by its number" {
-  var game = Game.new(2)
-  expect enter(edit game, [add_wall, "send", "send", add_waltz, "send", "rehearse"])
-    == "{norbert_at_first} {ringing_true(["1", "3", "5 (in the flood)"])} "
-      + "{winifred_after(0, 21)} {ringing_true(["2", "4", "6 (on the desk)"])}"
-
-  expect enter(edit game, ["send", add_postman, "rehearse"])
-    == "{norbert_at_first} {ringing_true(["1", "3", "5 (in the flood)", "7 (on the desk)"])} "
-      + "{winifred_after(0, 21)} {ringing_true(["2", "4", "6"])}"
-
-  expect enter(edit game, ["send", "rehearse"])
-    == "{norbert_at_first} {ringing_true(["1", "3", "5", "7"])} "
-      + "{winifred_after(2, 18)} {ringing_true(["2", "4", "6", "8 (on the desk)"])}"
 }
 
 test "a letter that wouldn't ring true today may do so after its writer's steps" {
@@ -597,10 +410,6 @@ test "the rules list the point for a love in an answer under WARMTH" {
   var game = Game.new(1)
   rules = enter(edit game, ["rules"])
   expect rules.cut_text("QUESTIONS.").0.contains("+1 Speaking up for it in the very sentence")
-}
-
-fn underlined(noun: Str, he: Str) -> Text {
-  "+1 Even the answer has {noun} in it. {he} underlines that part."
 }
 
 test "each letter can earn the point for a love in an answer, and the aunts don't mention it" {
@@ -657,30 +466,6 @@ test "the point goes to the letter's first topic, and not to a third or an answe
   for changes in turns[1..] {
     expect not send_each(edit game, [changes]).contains("underlines")
   }
-}
-
-test "a held letter earns the point by what it owed, and one that owes two answers earns it once" {
-  var game = Game.new(1)
-  turns: List<List<Text>> = [
-    [],
-    [],
-    [],
-    ["2 Anyway, my birthday is in June, and I should like a detective!"],
-    ["2 Breakfast is an adequate time for dancing."],
-    ["2 Anyway, I have no cat, but a moth visits, and I call him Inspector!"],
-    ["2 I fear my waltz is not adequate.", "3 I read mysteries at breakfast."],
-  ]
-
-  for changes in turns[..5] {
-    expect not send_each(edit game, [changes]).contains("underlines")
-  }
-
-  both = send_each(edit game, turns[5..6])
-  expect both.contains("shoebox. {underlined("moths", "He")}")
-  expect both.contains("tenderly. {underlined("mysteries", "He")}")
-
-  last = send_each(edit game, turns[6..])
-  expect last.contains(underlined("dancing", "She")) and last.count("underlines") == 1
 }
 
 test "the point is kept at the meeting, unless its letter doesn't ring true" {
@@ -836,15 +621,6 @@ test "swap takes no word for part of another, or for one that has an accent" {
   _ = enter(edit game, ["2 The tea\u{2011}room is a cafe\u{301} or café."])
   expect enter(edit game, ["swap 2 {each("tea", "cafe")} = hat"])
     == "Those words aren't in that sentence."
-}
-
-test "burning costs nothing when the held letter arrives that turn, as the rules say" {
-  var game = Game.new(1)
-  expect enter(edit game, ["rules"]).contains("or when the held letter arrives that turn.")
-  _ = enter(edit game, ["send"; 5])
-  expect enter(edit game, ["burn"])
-    .starts_with("Aunt Dot lights the stove with it. The postman brings")
-  expect game.post.reader(:norbert).silences == 0
 }
 
 test "a false love that ends in a question is no fib" {

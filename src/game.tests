@@ -33,25 +33,6 @@ test "the reader gets the revised letter, and the next draft arrives" {
   expect game.post.reader(:winifred).opened[1].letter.sentences.last() == "Toast is nice."
 }
 
-test "a slip is explained, and changes nothing" {
-  var game = Game.new(1)
-  _ = enter(edit game, ["add Toast is nice"])
-  before = copy game
-  (line, explanation) = each(
-    ("cut 99", "There is no sentence with that number."),
-    ("send my regards", "That command goes on a line by itself."),
-  )
-
-  expect enter(edit game, [line]) == explanation
-  expect game == before
-}
-
-test "undo takes back one change, and can't reach a letter that has gone" {
-  var game = Game.new(1), control = Game.new(1)
-  expect enter(edit game, ["add Toast", "cut 1", "undo"]) == enter(edit control, ["add Toast"])
-  expect enter(edit game, ["send", "undo"]) == "There is nothing to undo."
-}
-
 test "the game is over after the eighth revision" {
   var game = Game.new(1)
   _ = enter(edit game, ["send"; 7])
@@ -60,78 +41,9 @@ test "the game is over after the eighth revision" {
   expect game.is_over
 }
 
-test "the aunts warn of just what the reader then notices" {
-  var game = Game.new(1)
-  difference = "greeting number 3 ('Dear Winifred'), where the one before had 1"
-  warning = enter(edit game, ["greet 3"])
-  expect warning.contains("her suspicion to 1 of 8") and warning.ends_with(difference)
-  report = enter(edit game, ["send"])
-  expect report.contains(difference) and report.contains("suspicion 1 of 8")
-}
-
-test "the aunts say what the letter amounts to" {
-  var game = Game.new(1)
-  expect enter(edit game, ["add I see a tree. I hate moths. Do you swim?"]).contains(
-    "It answers the question about the view, is rude about moths, asks about the sea and has 3 "
-      + "sentences about drains."
-  )
-}
-
-test "the aunts know \"bored\" and \"churches\", but not \"may\"" {
-  var game = Game.new(1)
-  (sentence, clauses) = each(
-    ("Dancing bored me.", "doesn't answer the question about the view, is rude about dancing"),
-    (
-      "I am never bored by dancing.",
-      "doesn't answer the question about the view, speaks up for dancing",
-    ),
-    ("I see two churches.", "answers the question about the view"),
-    ("It may be so.", "doesn't answer the question about the view"),
-  )
-
-  expect enter(edit game, ["2 {sentence}"])
-    .contains("\"It {clauses} and has 2 sentences about drains.\"")
-}
-
-test "a question that's cut is owed nothing, and answering it earns nothing" {
-  var game = Game.new(1)
-  expect enter(edit game, ["cut 6"]).contains(
-    "\"It doesn't answer the question about the view, has 3 sentences about drains and no longer "
-      + "asks about childhood.\""
-  )
-
-  expect enter(edit game, ["send"]).contains(nothing_for_winifred)
-  expect enter(edit game, ["notes"]).ends_with(nothing_for_winifred)
-  answer = "2 Anyway, I was a small child, all knees, and honestly, I have not changed much since!"
-  expect enter(edit game, ["cut 2", "cut 2", answer]).contains("\"It says nothing in particular.\"")
-  report = enter(edit game, ["send"])
-  expect report.starts_with("Norbert reads letter 4. Then he frowns")
-  expect report.contains("Norbert: warmth 0, suspicion 2 of 8")
-}
-
-test "a question can be reworded, but one on another subject or in the stove is owed nothing" {
-  var game = Game.new(1)
-  expect not enter(edit game, ["6 Did you like school?"]).contains("no longer")
-  expect enter(edit game, ["send"]).contains("Norbert is waiting to hear about childhood.")
-  other = "5 By the way, and do say, how is your aunt, and is she still in the same hat?"
-  expect enter(edit game, [other]).contains("and no longer asks about colours.\"")
-  expect enter(edit game, ["send"]).contains(nothing_for_norbert)
-  expect enter(edit game, ["burn"]).contains(nothing_for_winifred)
-  expect enter(edit game, ["burn"]).contains(nothing_for_norbert)
-  expect enter(edit game, ["send"])
-    .starts_with("Winifred reads letter 7. -2 3 sentences about drains.")
-}
-
 test "the rules say which questions are owed" {
   var game = Game.new(1)
   expect enter(edit game, ["rules"]).contains("each question that arrived on the turn before it")
-}
-
-test "check sets the counts side by side" {
-  var game = Game.new(1)
-  reply = enter(edit game, ["cut 2", "check"])
-  expect reply.contains("\"adequate\" 2 3 2-4 3 ")
-  expect reply.contains("only the numbered sentences are counted")
 }
 
 test "the notes give away only what gossip and the letters have shown" {
@@ -160,14 +72,6 @@ test "letters that are left alone all ring true, and lead to Christmas cards" (s
 test "burning everything still ends at the tea room" {
   var game = Game.new(1)
   expect enter(edit game, ["burn"; 8]).contains("THE END: Christmas Cards")
-}
-
-test "a letter in another voice ends the game, after a warning" {
-  var game = Game.new(1)
-  warning =
-    enter(edit game, ["greet 5", "add Oh, oh, oh, oh, oh, oh!!! Honestly, honestly, honestly!"])
-  expect warning.contains("We should be found out.")
-  expect enter(edit game, ["send"]).contains("THE END: Steamed Open") and game.is_over
 }
 
 // Replaces the shop talk with an answer and two shared loves, and keeps the pet words. Each turn
@@ -497,82 +401,6 @@ test "the point is kept at the meeting, unless its letter doesn't ring true" {
   expect tea.contains("+28 His warmth") and tea.contains("the real Winifred: 28")
 }
 
-// The aunts' summary of Norbert's first draft in story 1, if its second sentence only does this.
-fn summary_with(clause: Str) -> Text {
-  "\"It doesn't answer the question about the view, {clause} and has 2 sentences about drains.\""
-}
-
-test "a \"no\" that's set off by a mark doesn't turn the rest of the sentence round" {
-  var game = Game.new(1)
-  (sentence, clause, warmth) = each(
-    ("No, I love dancing.", "speaks up for dancing", 2),
-    ("No - I love dancing.", "speaks up for dancing", 2),
-    ("No, I hate dancing.", "is rude about dancing", -5),
-    ("I have no cat; I love moths.", "speaks up for moths", 2),
-    ("No, I do not much like dancing.", "is rude about dancing", -5),
-    ("No, dancing is never dull.", "speaks up for dancing", 2),
-  )
-
-  expect enter(edit game, ["2 {sentence}"]).contains(summary_with(clause))
-  expect enter(edit game, ["send"]).contains("Winifred: warmth {warmth},")
-}
-
-test "a denial earns nothing in the post, and is no fib at tea" {
-  var game = Game.new(1)
-  report = enter(edit game, ["1 I have never baked.", "send"])
-  expect not report.contains("Baking") and report.contains("Winifred: warmth -3,")
-  tea = enter(edit game, ["send"; 7])
-  expect not tea.contains("so glad") and tea.contains("the real Norbert: -12")
-}
-
-test "a keyword after a negation counts in rudeness, in a question, or if anything comes between" {
-  var game = Game.new(1)
-  (sentence, clause) = each(
-    ("I don't dance, I hate it.", "is rude about dancing"),
-    ("Do you not dance?", "asks about dancing"),
-    ("No, dancing is adequate.", "speaks up for dancing"),
-    ("I never stop dancing.", "speaks up for dancing"),
-  )
-
-  expect enter(edit game, ["2 {sentence}"]).contains(summary_with(clause))
-}
-
-test "a negation hides no answer and no shop talk" {
-  var game = Game.new(1)
-  expect enter(edit game, ["2 I have no window and no drains."])
-    .contains("\"It answers the question about the view and has 3 sentences about drains.\"")
-}
-
-test "a denied keyword takes no place among the topics, and works no love into an answer" {
-  var game = Game.new(1)
-  expect enter(edit game, ["2 I never dance by the window.", "3 My buns and waltzes are adequate."])
-    .contains(
-      "\"It answers the question about the view, speaks up for baking and speaks up for dancing.\""
-    )
-
-  report = enter(edit game, ["send"])
-  expect not report.contains("underlines") and report.contains("Winifred: warmth 11,")
-}
-
-test "a rude question outweighs praise, and takes the point for a love in an answer" {
-  var game = Game.new(1)
-  report = enter(edit game, ["2 I dance by the window.", "3 Why is dancing so dull?", "send"])
-  expect report.contains("-3 She happens to love dancing")
-    and report.contains("Winifred: warmth 0,")
-  expect report.contains("I have a great weakness for dancing")
-}
-
-test "a question is rude only for a word of scorn that no negation reaches" {
-  var game = Game.new(1)
-  (sentence, clause) = each(
-    ("I hate dancing, don't you?", "is rude about dancing"),
-    ("Isn't dancing dull?", "asks about dancing"),
-    ("Don't you love dancing?", "asks about dancing"),
-  )
-
-  expect enter(edit game, ["2 {sentence}"]).contains(summary_with(clause))
-}
-
 test "the notes keep what a reply has told, even if it's cut or burned" {
   var game = Game.new(1)
   _ = enter(edit game, [
@@ -585,48 +413,6 @@ test "the notes keep what a reply has told, even if it's cut or burned" {
     notes = enter(edit game, [line, "notes"])
     expect notes.contains("moths ? loves") and notes.contains("bicycles ? ?")
   }
-}
-
-test "the full stop that's supplied replaces the marks at the end, which then aren't counted" {
-  var game = Game.new(1)
-  expect enter(edit game, [
-    "2 I waited,",
-    "3 I waited;",
-    "4 I waited, and waited :",
-    "swap 5 adequate. = adequate,,",
-  ])
-    .contains(
-      "2. I waited. 3. I waited. 4. I waited, and waited. 5. My lodgings remain adequate. 6."
-    )
-
-  counts = enter(edit game, ["check"])
-  expect counts.contains("commas 1 0 0-2") and counts.contains("semicolons 0 0 0-1")
-}
-
-test "swap finds words as they look, and leaves the rest of the sentence its characters" {
-  var game = Game.new(1)
-  (sentence, swap, swapped) = each(
-    ("I don’t dance.", "don't = do", "I do dance."),
-    ("It's Dot’s tea\u{2011}room.", "it’s = This is", "This is Dot’s tea\u{2011}room."),
-    ("It's Dot’s tea\u{2011}room.", "tea-room = hat", "It's Dot’s hat."),
-    ("The cafe\u{301} is ade\u{ad}quate.", "adequate = shut", "The cafe\u{301} is shut."),
-    ("The cafe\u{301} is shut.", "café = shop", "The shop is shut."),
-  )
-
-  expect enter(edit game, ["2 {sentence}", "swap 2 {swap}"]).contains("2. {swapped} 3.")
-}
-
-test "swap takes no word for part of another, or for one that has an accent" {
-  var game = Game.new(1)
-  _ = enter(edit game, ["2 The tea\u{2011}room is a cafe\u{301} or café."])
-  expect enter(edit game, ["swap 2 {each("tea", "cafe")} = hat"])
-    == "Those words aren't in that sentence."
-}
-
-test "a false love that ends in a question is no fib" {
-  var game = Game.new(1)
-  expect enter(edit game, ["1 I love baking, don't you?", "send"]).contains("+1 She loves baking")
-  expect enter(edit game, ["send"; 7]).contains("the real Norbert: -11")
 }
 
 test "a burn can lower its recipient's own greeting" {

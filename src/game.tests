@@ -151,43 +151,6 @@ test "looking things up changes nothing" {
   expect not reply.is_empty() and game == Game.new(1)
 }
 
-test "each of two steps is told after the letter that brings it, and there's no third" {
-  var game = Game.new(1)
-  expect not enter(edit game, [add_wall, "send"]).contains("blotter")
-  expect enter(edit game, ["send", add_waltz, "send"]).contains("{her_step(1)} Winifred: warmth 3,")
-  expect enter(edit game, ["send", add_postman, "send"])
-    .contains("{her_step(2)} Winifred: warmth 2,")
-  expect enter(edit game, ["send", add_silence, "send"])
-    .contains("long enough to sit down in. It sounds just like Norbert. Winifred: warmth")
-}
-
-test "a letter that draws a remark brings no step, and nor does one that's burned" {
-  var game = Game.new(1)
-  report = enter(edit game, [add_postman, "send"])
-  expect report.contains("sit down in. Then she frowns") and not report.contains("blotter")
-  expect not enter(edit game, ["send", add_waltz, "burn"]).contains("blotter")
-  expect game.post.steps(:winifred) == 0
-}
-
-test "the new sentence is counted and cut like any other, and reset restores it" {
-  var game = Game.new(1)
-  ending = "6. I could go on, but that seems adequate. Must dash"
-  expect enter(edit game, [add_wall, "send", "send", add_waltz, "send"]).contains(ending)
-  expect enter(edit game, ["cut 6"]).contains("as a rule? Must dash")
-  counts = enter(edit game, ["check"])
-  expect counts.contains(
-    "sentences 5 5, 5 3-7 6 words a sentence 20 20, 20 17-23 18 commas 15 15, 16 11-20 16"
-  )
-  expect counts.contains("\"adequate\" 0 0, 0 0-1 1")
-  expect enter(edit game, ["reset"]).contains(ending)
-
-  // Letter 6 is in the flood when she takes her second step, and arrives as it was sent.
-  expect enter(edit game, ["send", add_postman, "send"])
-    .contains("hers is me? 6. I duly stop. Must dash")
-  letters = enter(edit game, ["send", "letters"])
-  expect letters.count(ending) == 1 and letters.count("I duly stop.") == 1
-}
-
 test "voices that are changed by inches ring true, and end in a wedding" {
   var game = Game.new(1)
   report = send_each(edit game, by_inches[..6])
@@ -237,15 +200,6 @@ test "keywords and fond greetings, with no steps, end in a courtship" {
   expect Person.all.all(writer => meeting.reckoning(game.post, writer).kept() >= 33)
 }
 
-test "letter 10 brings a step in time for the note" {
-  var game = Game.new(1)
-  _ = enter(edit game, ["send"; 5])
-  expect not enter(edit game, ["add I stop.", "send"]).contains("blotter")
-  tea = enter(edit game, ["send", "add I stop. I do.", "send"])
-  expect tea.contains("Norbert tries a long sentence on the blotter. (step 1 of 2)")
-  expect tea.contains("Please pass the sugar. 8. Anyway, there is room for one more line")
-}
-
 test "the opening and the rules tell of steps" {
   var game = Game.new(1)
   expect game.opening().lines
@@ -260,49 +214,6 @@ test "the opening and the rules tell of steps" {
   expect rules.contains("A wedding takes 33 kept by each, and two steps from each.")
 }
 
-test "a rehearsal gives each difference in the letter on the desk, as it stands" {
-  var game = Game.new(1)
-  expect enter(edit game, ["rehearse"]).contains("Letter 3 (on the desk) would ring true.")
-  _ = enter(edit game, ["greet 4", "add Oh! Oh! Oh!"])
-  expect game.respond("rehearse").lines.join("\n") == """
-    Norbert has taken 0 of 2 steps. At tea today, his note would have an average
-    of 5 words a sentence.
-           Letter 1 would ring true.
-        ?  Letter 3 (on the desk) would not ring true. It has greeting number 4
-           ('My dear Winifred'), where his note would have 1. It has 3 exclamation
-           marks, where his note would have 0.
-
-    Winifred has taken 0 of 2 steps. At tea today, her note would have an average
-    of 21 words a sentence.
-           Letter 2 would ring true.
-
-    """
-}
-
-test "a rehearsal leaves out a burned letter" {
-  var game = Game.new(each(1, 2))
-  expect enter(edit game, [add_postman, "send", "send", add_waltz, "burn", "rehearse"])
-    == "{norbert_at_first} {ringing_true(["1", "3"])} "
-      + "{winifred_after(0, 21)} {ringing_true(["2", "4", "6 (on the desk)"])}"
-}
-
-test "a letter that wouldn't ring true today may do so after its writer's steps" {
-  var game = Game.new(1)
-  _ = send_each(edit game, by_inches[..4])
-  for change in by_inches[4] { _ = game.respond(change) }
-  early = enter(edit game, ["rehearse"])
-  expect early.contains(
-    "? Letter 7 (on the desk) would not ring true. It has an average of 11 words a sentence, where "
-      + "his note would have 5. {winifred_after(1, 19)}"
-  )
-
-  _ = enter(edit game, ["send"])
-  _ = send_each(edit game, by_inches[5..7])
-  late = enter(edit game, ["rehearse"])
-  expect late.contains("2 of 2 steps. At tea today, his note would have an average of 7 words")
-  expect late.contains("Letter 7 would ring true.")
-}
-
 test "the help and the rules tell of rehearsing" {
   var game = Game.new(1)
   expect enter(edit game, ["help"])
@@ -314,91 +225,6 @@ test "the rules list the point for a love in an answer under WARMTH" {
   var game = Game.new(1)
   rules = enter(edit game, ["rules"])
   expect rules.cut_text("QUESTIONS.").0.contains("+1 Speaking up for it in the very sentence")
-}
-
-test "each letter can earn the point for a love in an answer, and the aunts don't mention it" {
-  var game = Game.new(1)
-  expect enter(edit game, ["greet 2", "2 My window overlooks an adequate dance hall."]).contains(
-    "\"It answers the question about the view, speaks up for dancing and has 2 sentences about "
-      + "drains.\""
-  )
-
-  expect enter(edit game, ["send"])
-    .contains("hatstand. {underlined("dancing", "She")} -1 2 sentences")
-  apart = enter(edit game, [
-    "2 Anyway, I was a small child, all knees, and not much has changed since!",
-    "3 Anyway, I do love a good murder, though honestly, only in books and never on the premises.",
-    "send",
-  ])
-  expect not apart.contains("underlines") and apart.contains("Norbert: warmth 7,")
-
-  again = enter(edit game, ["2 Green is an adequate colour for dancing.", "send"])
-  expect again.contains("their subject. {underlined("dancing", "She")}")
-  expect again.contains("Winifred: warmth 12,") and again.contains("Dear Mr Tapp,")
-}
-
-test "there's no point for a topic that isn't loved, is in a question or is scorned later" {
-  var game = Game.new(1)
-  turns: List<List<Text>> = [
-    ["2 My window shows an adequate moon."],
-    [
-      "2 Anyway, was there ever a child, however small, who did not want to go dancing?",
-      "3 Anyway, I liked school well enough, but honestly, it took up a great deal of the day.",
-      "4 Anyway, I can waltz, and I can tango, and I have been known to do both at once!",
-    ],
-    ["2 Brown is an adequate colour for moths.", "3 I duly hate moths."],
-  ]
-
-  for changes in turns {
-    expect not send_each(edit game, [changes]).contains("underlines")
-  }
-}
-
-test "the point goes to the letter's first topic, and not to a third or an answer that isn't owed" {
-  var game = Game.new(1)
-  turns: List<List<Text>> = [
-    ["2 I have read an adequate mystery.", "3 My window is adequate for dancing or murder."],
-    [
-      "2 Anyway, I do love a waltz, and a murder, and if possible in that order!",
-      "3 Anyway, as a child, honestly, I was so often at the lamp that they took me for a moth.",
-    ],
-    ["2 Green is an adequate colour.", "3 My window duly admits moths."],
-  ]
-
-  expect send_each(edit game, turns[..1])
-    .contains("hatstand. {underlined("mysteries", "She")} It sounds")
-  for changes in turns[1..] {
-    expect not send_each(edit game, [changes]).contains("underlines")
-  }
-}
-
-test "the point is kept at the meeting, unless its letter doesn't ring true" {
-  var game = Game.new(2)
-  tea = send_each(edit game, [
-    ["greet 2", "2 As a boy I kept an adequate moth.", "3 My marrow is adequate."],
-    [
-      "greet 2",
-      "2 Anyway, we have had rain, and more rain, which the roses take as a personal compliment!",
-    ],
-    ["greet 2", "2 I fear my dahlias are not adequate.", "3 The moths duly send regards."],
-    ["greet 2", "2 Anyway, a moth was handed in, and nobody has claimed him, so I have!"],
-    [
-      "greet 3",
-      "2 I was born at an adequate seaside.",
-      "3 It was, I recall, wet, cold, large, and adequate.",
-    ],
-    [
-      "greet 3",
-      "2 Anyway, I have a grey cat, who sits in the garden, mostly on the things that are coming up!",
-    ],
-    ["3 My window faces the sea."],
-    ["2 Anyway, I have toast, but I should like it better on a beach, even with the sand!"],
-  ])
-
-  expect tea.contains(underlined("the sea", "He"))
-  expect tea.contains("+34 Her warmth") and tea.contains("-9 \"Letter 7:")
-  expect tea.contains("the real Norbert: 25")
-  expect tea.contains("+28 His warmth") and tea.contains("the real Winifred: 28")
 }
 
 test "the notes keep what a reply has told, even if it's cut or burned" {

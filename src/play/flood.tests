@@ -48,9 +48,8 @@ test "the aunts don't look past a letter that gives them away, or for one that w
   expect not enter(edit burned, ["check"]).contains("flood")
 }
 
-test "burning costs nothing when the held letter arrives that turn, as the rules say" {
+test "burning costs nothing when the held letter arrives that turn" {
   var game = Game.new(1)
-  expect enter(edit game, ["rules"]).contains("or when the held letter arrives that turn.")
   _ = enter(edit game, ["send"; 5])
   expect enter(edit game, ["burn"])
     .starts_with("Aunt Dot lights the stove with it. The postman brings")

@@ -29,3 +29,10 @@ test "the story can be chosen by its number" with scenarios {
     expect run_command("--help").stdout.contains("usage")
   })
 }
+
+test "a story that isn't a number is refused, and no game begins" with scenarios {
+  with_program(() => {
+    run = run_command("--story seven", input: "send\n")
+    expect run.exit_code == 2 and run.stdout == "" and run.stderr.contains("integer")
+  })
+}

@@ -126,3 +126,70 @@ test "burning everything still ends at the tea room" {
   var game = Game.new(1)
   expect enter(edit game, ["burn"; 8]).contains("THE END: Christmas Cards")
 }
+
+test "a fib is found out at tea, where even a denial can be the sentence that's quoted" {
+  var game = Game.new(1)
+  tea = send_each(edit game, [
+    ["2 I bake at an adequate window."],
+    [],
+    ["2 I have never cycled."],
+    [],
+    ["2 My buns are adequate."],
+    [],
+    ["add Oh! Oh!"],
+    [],
+  ])
+
+  expect tea.contains(
+    "+1 Her warmth when she sat down. "
+      + "\"Letter 1: 'My aunt says I must write.' That is you all over.\" "
+      + "\"Letter 3: 'I bake at an adequate window.' Yes, that's you.\" "
+      + "\"Letter 5: 'I have never cycled.' I can hear you saying it.\" "
+      + "\"Letter 7: 'My buns are adequate.' Nobody else would have put it like that.\" "
+      + "\"Letter 9: 'Your letter was duly received.' I would know you anywhere.\" "
+      + "-8 \"And I am so glad about baking.\" Norbert looks entirely blank. "
+      + "-2 She has not quite put the pencil away. Winifred's warmth for the real Norbert: -9"
+  )
+
+  expect tea.contains("THE END: Christmas Cards")
+}
+
+test "a reader whose warmth was for somebody else is in love with the letters" {
+  var game = Game.new(1)
+  tea = send_each(edit game, [
+    ["greet 2", "2 I dance at an adequate window.", "3 My mysteries are adequate!"],
+    [],
+    ["greet 3", "2 My moths are an adequate green!", "3 I duly bake!", "4 I do!"],
+    [],
+    ["greet 4", "2 I dance adequate waltzes!", "3 I duly keep adequate moths!", "4 I do!"],
+    [],
+    [],
+    [],
+  ])
+
+  expect tea.contains(
+    "-9 \"Letter 5: 'My moths are an adequate green!' That isn't you. "
+      + "It has 3 exclamation marks, where your note had 0.\" "
+      + "-4 \"Letter 7: 'I dance adequate waltzes!' That isn't you. "
+      + "It has greeting number 4 ('My dear Winifred'), where your note had 1. "
+      + "It has 3 exclamation marks, where your note had 0.\""
+  )
+
+  expect tea.contains("+26 Her warmth") and tea.contains("the real Norbert: 4 ")
+  expect tea.contains("\"I was so fond of whoever wrote these,\" says Winifred.")
+  expect tea.contains("THE END: In Love with the Letters")
+}
+
+test "warmth that's kept on one side alone goes unclaimed" {
+  var game = Game.new(1)
+  _ = send_each(edit game, [
+    ["greet 2", "2 I dance at an adequate window.", "3 My mysteries are adequate."],
+    [],
+    ["greet 2", "2 My moths are an adequate green."],
+  ])
+
+  tea = enter(edit game, ["send"; 5])
+  expect tea.contains("the real Norbert: 15") and tea.contains("the real Winifred: -8")
+  expect tea.contains("Winifred would gladly stay for another pot")
+  expect tea.contains("THE END: Unclaimed")
+}

@@ -140,12 +140,25 @@ test "a rehearsal marks a held letter until it's read, and lists it by its numbe
       + "{winifred_after(2, 18)} {ringing_true(["2", "4", "6", "8 (on the desk)"])}"
 }
 
+// The numbers of the letters that `letters` shows, in its order.
+fn numbers_reread(edit game: Game) -> Text {
+  headings = enter(edit game, ["letters"]).split_text("=== Letter ")[1..]
+  headings.map(each => "{each.cut(' ').0}").join(" ")
+}
+
 test "a letter from the flood is reread after the two that it was compared with" {
   var game = Game.new(1)
   _ = enter(edit game, ["send"; 3])
   report = enter(edit game, ["add Oh{", oh".repeat(11)}", "send", "send", "cut 2", "send"])
   expect report.contains("This has 26 commas, where the two before had 16 and 13.")
+  expect numbers_reread(edit game) == "1 2 3 4 5 7 8 6"
+}
 
-  headings = enter(edit game, ["letters"]).split_text("=== Letter ")[1..]
-  expect headings.map(each => "{each.cut(' ').0}").join(" ") == "1 2 3 4 5 7 8 6"
+test "a letter from the flood is reread after the one that overtook it, unless that was burned" {
+  var overtaken = Game.new(2), game = Game.new(1)
+  _ = enter(edit overtaken, ["send"; 5])
+  expect numbers_reread(edit overtaken) == "1 2 3 4 6 7 5"
+
+  _ = enter(edit game, ["send"; 5] + ["burn"])
+  expect numbers_reread(edit game) == "1 2 3 4 5 6 7"
 }

@@ -14,6 +14,45 @@ test "a slip is explained, and changes nothing" {
   expect game == before
 }
 
+test "each kind of slip has its own reply, and undo passes over them all" {
+  var game = Game.new(1), control = Game.new(1)
+  expect enter(edit game, ["undo"]) == "There is nothing to undo."
+  expect enter(edit game, ["after 0 good day", "after 3. I keep moths"]).starts_with(
+    "Madam, 1. Good day. 2. Your letter was duly received. 3. The Pump Street drain is adequate. "
+      + "4. I keep moths. 5. The Mill Lane"
+  )
+
+  for (slip, reply) in [
+    ("I keep moths.", "The aunts don't know that command. To put a sentence in, begin with add."),
+    ("send my regards", "That command goes on a line by itself."),
+    ("cut 99", "There is no sentence with that number."),
+    ("cut", "Say which sentence to cut, as in: cut 2"),
+    ("2", "To rewrite a sentence, type its number and the new one, as in: 2 I keep moths."),
+    ("add", "Say what to add, as in: add I keep moths."),
+    ("add ?!", "A sentence needs at least one word."),
+    ("after all", "Say where it goes and what it is, as in: after 2 I keep moths."),
+    ("swap 2 drain", "Give the sentence, the old words and the new, as in: swap 2 drain = moth"),
+    ("greet 6", "Choose a greeting from 1 to 5, or type greet by itself to see them."),
+    ("add \u{1b}[2J", "That line has characters that can't go in a letter."),
+  ] {
+    expect enter(edit game, [slip]) == reply
+  }
+
+  expect enter(edit game, ["undo"]) == enter(edit control, ["after 0 good day"])
+  _ = enter(edit game, ["undo"])
+  expect game == Game.new(1)
+  expect enter(edit game, ["undo"]) == "There is nothing to undo."
+  expect enter(edit game, ["1 So.", "send", "undo"]) == "There is nothing to undo."
+}
+
+test "a letter can be cut down to one sentence, and no further" {
+  var game = Game.new(3)
+  expect enter(edit game, ["send", "cut 1", "cut 1", "cut 1", "cut 1"])
+    .contains("suspicion to 8 of 8. We should be found out.\" ? 1 sentence, where the one before")
+  expect enter(edit game, ["cut 1"]) == "A letter needs at least one sentence."
+  expect enter(edit game, ["quit"]) == "The aunts put the kettle away." and game.is_over
+}
+
 test "undo takes back one change, and can't reach a letter that has gone" {
   var game = Game.new(1), control = Game.new(1)
   expect enter(edit game, ["add Toast", "cut 1", "undo"]) == enter(edit control, ["add Toast"])

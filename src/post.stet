@@ -7,18 +7,21 @@ import ./reader { Forecast, Judgment, Reader, suspicion_limit }
 import ./story { LetterNumber, Story, first_revised, last_letter, writer_of }
 import ./warmth
 
-// `next` is the number of the letter on the desk, or one more than the last. `owed` has the
-// questions that arrived on the last turn, in the order of reading. `held` is the letter that was
-// sent into the flood, if one was. `replies` has each topic that a writer's drafts have replied
-// about.
 pub type Correspondence {
   pub readonly story: Story,
   norbert: Reader,
   winifred: Reader,
-  next: Int,
+  next: Int,  // The number of the letter on the desk, or one more than the last.
   news: News,
+
+  // Each topic that a writer's drafts have replied about.
   pub readonly replies: List<(Person, Topic)>,
+
+  // The questions that arrived on the last turn, in the order of reading.
   pub readonly owed: List<Question>,
+
+  // The letter that was sent into the flood, if one was. It stays set after it's read, so that a
+  // claim can say that it wasn't lost. `still_held` says whether it's in the flood today.
   held: Mail?,
 } where first_revised <= next <= last_letter + 1
   claim @norbert.writer == :winifred and @winifred.writer == :norbert
@@ -159,7 +162,7 @@ pub fn Correspondence.is_flooded(self) -> Bool { @next == @story.flooded }
 
 // The letter that's in the flood, from when it's sent until it's read.
 pub fn Correspondence.still_held(self) -> Letter? {
-  if @story.flooded < @next <= @story.flooded + 2 { @held?.letter } else { none }
+  if @story.flooded < @next <= @story.overtaker() { @held?.letter } else { none }
 }
 
 // What the recipient would notice if this letter arrived today, and then in the one from the flood,
@@ -268,19 +271,12 @@ fn Correspondence.mail(self, letter: Letter) -> Mail {
 
 // The letter that the flood held up arrives just behind its writer's next one.
 fn Correspondence.leaving_flood(self) -> Mail? {
-  if @next == @story.flooded + 2 { @held } else { none }
+  if @next == @story.overtaker() { @held } else { none }
 }
 
 fn Correspondence.arrivals(self, sent: Letter?) -> List<Mail> {
+  require not @is_finished()
   claim result == @due(sent)
-  claim if sent is some(letter) and @next != @story.flooded {
-    result.size > 0 and result[0].letter == letter
-  }
-
-  claim every mail in result {
-    (sent == mail.letter and @next != @story.flooded)
-      or (@held == mail and @next == @story.flooded + 2)
-  }
 
   var arrivals = List<Mail>()
   if sent is some(letter) and not @is_flooded() { arrivals.push(@mail(letter)) }

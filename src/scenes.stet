@@ -49,7 +49,7 @@ pub fn turn(edit page: Page, post: Correspondence, draft: Letter) {
   if post.is_flooded() {
     page.paragraph("""
       The river is over the road. This letter will sit in the sorting office, and arrive just behind
-      letter {post.number() + 2}. Until then it can teach {reader.first_name} nothing about
+      letter {post.story.overtaker()}. Until then it can teach {reader.first_name} nothing about
       {post.writer().his} voice.
       """)
   }

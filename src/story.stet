@@ -12,6 +12,9 @@ pub type LetterNumber = Int where 1 <= it <= last_letter
 // The flood comes early enough that the letter it holds up has time to arrive.
 pub type FloodedNumber = Int where 5 <= it <= 6
 
+// The letter that the flood holds up arrives this many turns late, on its writer's next turn.
+const flood_delay = 2
+
 pub fn writer_of(number: LetterNumber) -> Person {
   if number % 2 == 1 { :norbert } else { :winifred }
 }
@@ -45,6 +48,9 @@ pub fn Story.new(number: Int) -> Story {
     questions,
   }
 }
+
+// The number of the letter that the flooded one arrives just behind.
+pub fn Story.overtaker(self) -> LetterNumber { @flooded + flood_delay }
 
 pub fn Story.loves(self, person: Person) -> [Topic] {
   match person {

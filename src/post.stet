@@ -7,10 +7,21 @@ import ./reader { Forecast, Judgment, Reader, suspicion_limit }
 import ./story { LetterNumber, Story, first_revised, last_letter, writer_of }
 import ./warmth
 
+// A letter is judged on the answers that it owed when it was written, however late it arrives.
+data Mail { number: LetterNumber, letter: Letter, owed: List<Question> }
+
+data Readers { norbert: Reader, winifred: Reader }
+
+fn Readers.of(self, person: Person) -> edit Reader {
+  match person {
+    :norbert => @norbert
+    :winifred => @winifred
+  }
+}
+
 pub type Correspondence {
   pub readonly story: Story,
-  norbert: Reader,
-  winifred: Reader,
+  readers: Readers,
   next: Int,  // The number of the letter on the desk, or one more than the last.
   news: News,
 
@@ -24,72 +35,34 @@ pub type Correspondence {
   // claim can say that it wasn't lost. `still_held` says whether it's in the flood today.
   held: Mail?,
 } where first_revised <= next <= last_letter + 1
-  claim @norbert.writer == :winifred and @winifred.writer == :norbert
-  claim @norbert.keeps_to(@story) and @winifred.keeps_to(@story)
+  claim every person: Person { @reader(person).writer == person.other() }
+  claim every person: Person { @reader(person).keeps_to(@story) }
 
   // Nobody has read a letter that's still to be written, or still behind the flood.
-  claim every judgment in @norbert.opened { has_arrived(judgment.number, @next, @story.flooded) }
-  claim every judgment in @winifred.opened { has_arrived(judgment.number, @next, @story.flooded) }
+  claim every person: Person {
+    every judgment in @reader(person).opened { has_arrived(judgment.number, @next, @story.flooded) }
+  }
 
   // The letter that the flood held keeps its number, and isn't lost.
   claim if @held is some(mail) { mail.number == @story.flooded }
   claim if @held is some(mail) and has_arrived(@story.flooded, @next, @story.flooded) {
-    recipient = if writer_of(@story.flooded) is :norbert { @winifred } else { @norbert }
-    has_read(recipient, @story.flooded, mail.letter)
+    has_read(@reader(whose_turn(@story.flooded).other()), @story.flooded, mail.letter)
   }
 
   // No letter gains or loses over the answer to a question that its writer hadn't read.
-  claim is_fair(@norbert, @winifred, @story.flooded)
-    and is_fair(@winifred, @norbert, @story.flooded)
+  claim every person: Person {
+    is_fair(@reader(person), @reader(person.other()), @story.flooded)
+  }
 
   // That's because a letter that's still to be read owes no other.
   claim every question in @owed {
-    was_asked(if @next % 2 == 1 { @norbert } else { @winifred }, question, @next, @story.flooded)
+    was_asked(@reader(whose_turn(@next)), question, @next, @story.flooded)
   }
 
   claim if @held is some(mail) {
-    writer = if @story.flooded % 2 == 1 { @norbert } else { @winifred }
+    writer = @reader(whose_turn(@story.flooded))
     every question in mail.owed { was_asked(writer, question, mail.number, @story.flooded) }
   }
-
-spec fn is_fair(reader: Reader, writer: Reader, flooded: Int) -> Bool {
-  every judgment in reader.opened {
-    every reaction in judgment.reactions {
-      if reaction is :answered(question) | :ignored(question) {
-        was_asked(writer, question, judgment.number, flooded)
-      }
-    }
-  }
-}
-
-// Whether the writer had read a letter that asks this, by the time that they wrote letter `number`.
-spec fn was_asked(writer: Reader, question: Question, number: Int, flooded: Int) -> Bool {
-  any judgment in writer.opened {
-    has_arrived(judgment.number, number, flooded) and gist.asks(judgment.letter, question)
-  }
-}
-
-proof fn reading_keeps_it_fair(
-  before: Reader,
-  judgment: Judgment,
-  after: Reader,
-  writer: Reader,
-  flooded: Int,
-) {
-  require is_fair(before, writer, flooded) and is_fair(writer, before, flooded)
-  require after.opened == before.opened + [judgment]
-  require warmth.scores_only(judgment.reactions, judgment.owed)
-  require every question in judgment.owed { was_asked(writer, question, judgment.number, flooded) }
-  claim is_fair(after, writer, flooded) and is_fair(writer, after, flooded)
-}
-
-spec fn has_arrived(number: Int, next: Int, flooded: Int) -> Bool {
-  next > if number == flooded { number + 2 } else { number }
-}
-
-spec fn has_read(reader: Reader, number: Int, letter: Letter) -> Bool {
-  any judgment in reader.opened { judgment.number == number and judgment.letter == letter }
-}
 
 pub fn Correspondence.new(story: Story) -> Correspondence {
   claim every person: Person { result.steps(person) == 0 }
@@ -97,8 +70,7 @@ pub fn Correspondence.new(story: Story) -> Correspondence {
   norbert = reader_of_first_letter(story, 2)
   Correspondence {
     story,
-    norbert,
-    winifred: reader_of_first_letter(story, 1),
+    readers: Readers { norbert, winifred: reader_of_first_letter(story, 1) },
     next: first_revised,
     news: :letter(none),
     replies: [],
@@ -121,12 +93,7 @@ fn questions_in(opened: [Judgment], story: Story) -> List<Question> {
   })
 }
 
-pub fn Correspondence.reader(self, person: Person) -> read Reader {
-  match person {
-    :norbert => @norbert
-    :winifred => @winifred
-  }
-}
+pub fn Correspondence.reader(self, person: Person) -> read Reader { @readers.of(person) }
 
 pub fn Correspondence.mood(self, person: Person) -> Mood { Mood.at(@reader(person).warmth()) }
 
@@ -140,7 +107,7 @@ pub fn Correspondence.discoverer(self) -> Person? {
   claim if result is some(person) {
     @reader(person).suspicion() >= suspicion_limit
   } else {
-    @norbert.suspicion() < suspicion_limit and @winifred.suspicion() < suspicion_limit
+    every person: Person { @reader(person).suspicion() < suspicion_limit }
   }
 
   Person.all.first_where(person => @reader(person).suspicion() >= suspicion_limit)
@@ -153,6 +120,8 @@ pub fn Correspondence.number(self) -> LetterNumber {
 }
 
 pub fn Correspondence.writer(self) -> Person { writer_of(@number()) }
+
+fn Correspondence.recipient(self) -> Person { @writer().other() }
 
 pub fn Correspondence.draft(self) -> Letter {
   drafts.draft(@story, @number(), @mood(@writer()), @steps(@writer()), @news)
@@ -168,7 +137,7 @@ pub fn Correspondence.still_held(self) -> Letter? {
 // What the recipient would notice if this letter arrived today, and then in the one from the flood,
 // if that's due and the aunts haven't been found out by then.
 pub fn Correspondence.forecasts(self, letter: Letter) -> List<Forecast> {
-  first = @reader(@writer().other()).forecast(letter)
+  first = @reader(@recipient()).forecast(letter)
   held = @leaving_flood() else return [first]
   if first.suspicion >= suspicion_limit { return [first] }
   [first, @recipient_after(letter).forecast(held.letter)]
@@ -176,9 +145,9 @@ pub fn Correspondence.forecasts(self, letter: Letter) -> List<Forecast> {
 
 // The recipient as they would be, once they had read this letter.
 fn Correspondence.recipient_after(self, letter: Letter) -> Reader {
-  var recipient = copy @reader(@writer().other())
-  _ = recipient.read(@number(), letter, @owed)
-  recipient
+  var later = copy @reader(@recipient())
+  _ = later.read(@number(), letter, @owed)
+  later
 }
 
 // Ends the turn by sending a letter, or by burning it if `letter` is none. Returns what the
@@ -187,83 +156,48 @@ pub fn Correspondence.dispatch(edit self, letter: Letter?) -> List<Judgment> {
   require not @is_finished()
 
   claim @follows(old self, letter)
+  claim @has_delivered(old self, letter, result)
+  claim @owes_questions_in(result)
+  claim @has_recorded_reply(old self)
+  claim @has_no_unread_suspicion(old self, letter)
+  claim @has_taken_steps(old self, result)
 
-  // The recipient reads just the letters that arrive, and the writer reads none.
-  claim result.map(judgment => judgment.letter)
-    == (old self).arrivals(letter).map(mail => mail.letter)
-  claim every person: Person {
-    @reader(person).opened
-      == (old self).reader(person).opened + if person == (old self).writer() { [] } else { result }
-  }
-
-  // The next letter owes an answer to each question that has just arrived, and to no other.
-  claim every question: Question {
-    @owed.has(question) == any judgment in result {
-      @story.question_in(judgment.number) == question and gist.asks(judgment.letter, question)
-    }
-  }
-
-  // The reply that the next draft will have is put on record, and nothing else is added or lost.
-  claim @replies
-    == old @replies
-      + if @news is :letter(some(topic)) { [((old self).writer().other(), topic)] } else { [] }
-
-  // Nobody's suspicion moves because of a letter that's burned, or stuck behind the flood.
-  claim if (letter is none or (old self).is_flooded())
-      and (old self).next != (old self).story.flooded + 2 {
-    every person: Person {
-      @reader(person).suspicion() == (old self).reader(person).suspicion()
-    }
-  }
-
-  // A step comes only from a letter that its taker reads, and is never lost.
-  claim every person: Person {
-    gained = if person == (old self).writer() {
-      0
-    } else {
-      result.count(each => reader.is_catching(each))
-    }
-
-    @steps(person) == min((old self).steps(person) + gained, 2)
-  }
-
-  arrivals = @arrivals(letter)
-  spec writer = if @writer() is :norbert { @norbert } else { @winifred }
-  spec flooded = @story.flooded
-  prove every mail in arrivals {
-    every question in mail.owed { was_asked(writer, question, mail.number, flooded) }
-  }
-
-  next_writer = @writer().other()
-  is_flooded = @is_flooded()
+  // The type's claims don't hold partway through a turn, and `self` can't be passed to a method
+  // until they do again. So the methods are all called before anything changes.
+  (recipient, arrivals, is_flooded) = (@recipient(), @arrivals(letter), @is_flooded())
   if is_flooded { @held = letter.map(sent => @mail(sent)) }
 
-  edit recipient = if @writer() is :norbert { @winifred } else { @norbert }
-  if arrivals.is_empty() and not is_flooded { recipient.wait_in_vain() }
-
-  spec read_before = mail_of(recipient.opened)
-  var judgments = List<Judgment>()
-  for at, mail in arrivals {
-    // Without this, the proof needs a long search.
-    invariant mail_of(recipient.opened) == read_before + arrivals[..at]
-    invariant is_fair(recipient, writer, flooded) and is_fair(writer, recipient, flooded)
-
-    spec before = recipient
-    judgment = recipient.read(mail.number, mail.letter, mail.owed)
-    proof reading_keeps_it_fair(before, judgment, recipient, writer, flooded)
-    judgments.push(judgment)
-  }
-
-  asked = arrivals.filter_map(mail => gist.topic_asked(mail.letter)).first()
-  @news = if arrivals.is_empty() { :no_letter } else { :letter(asked) }
-  if asked is some(topic) { @replies.push((next_writer, topic)) }
+  if arrivals.is_empty() and not is_flooded { @readers.of(recipient).wait_in_vain() }
+  judgments = read_all(edit @readers.of(recipient), arrivals)
+  @news = news_in(arrivals)
+  if @news is :letter(some(topic)) { @replies.push((recipient, topic)) }
   @owed = questions_in(judgments, @story)
   @next += 1
+
+  proof reading_keeps_it_fair(old self, letter, judgments, @readers.of(recipient))
   judgments
 }
 
-// A letter is judged on the answers that it owed when it was written, however late it arrives.
-data Mail { number: LetterNumber, letter: Letter, owed: List<Question> }
+// This takes the reader alone, so that it can be called partway through a turn.
+fn read_all(edit recipient: Reader, arrivals: [Mail]) -> List<Judgment> {
+  claim recipient.opened == (old recipient).opened + result and mail_of(result) == arrivals
+  claim every judgment in result { warmth.scores_only(judgment.reactions, judgment.owed) }
+  claim every story: Story {
+    if (old recipient).keeps_to(story) { recipient.keeps_to(story) }
+  }
+
+  var judgments = List<Judgment>()
+  for mail in arrivals {
+    judgments.push(recipient.read(mail.number, mail.letter, mail.owed))
+  }
+
+  judgments
+}
+
+fn news_in(arrivals: [Mail]) -> News {
+  if arrivals.is_empty() { return :no_letter }
+  :letter(arrivals.filter_map(mail => gist.topic_asked(mail.letter)).first())
+}
 
 fn Correspondence.mail(self, letter: Letter) -> Mail {
   Mail { number: @number(), letter, owed: @owed }
@@ -284,6 +218,39 @@ fn Correspondence.arrivals(self, sent: Letter?) -> List<Mail> {
   arrivals
 }
 
+// The rest of this file is the terms that the claims use, and then the proofs. None of it runs.
+
+// The claims say for themselves whose turn it is, and that the flood takes two turns, so that they
+// check the story's `writer_of` and `overtaker`. This also goes past the last letter.
+spec fn whose_turn(number: Int) -> Person {
+  if number % 2 == 1 { :norbert } else { :winifred }
+}
+
+spec fn has_arrived(number: Int, next: Int, flooded: Int) -> Bool {
+  next > if number == flooded { number + 2 } else { number }
+}
+
+spec fn has_read(reader: Reader, number: Int, letter: Letter) -> Bool {
+  any judgment in reader.opened { judgment.number == number and judgment.letter == letter }
+}
+
+spec fn is_fair(reader: Reader, writer: Reader, flooded: Int) -> Bool {
+  every judgment in reader.opened {
+    every reaction in judgment.reactions {
+      if reaction is :answered(question) | :ignored(question) {
+        was_asked(writer, question, judgment.number, flooded)
+      }
+    }
+  }
+}
+
+// Whether the writer had read a letter that asks this, by the time that they wrote letter `number`.
+spec fn was_asked(writer: Reader, question: Question, number: Int, flooded: Int) -> Bool {
+  any judgment in writer.opened {
+    has_arrived(judgment.number, number, flooded) and gist.asks(judgment.letter, question)
+  }
+}
+
 // The letters that have to arrive on this turn, in order.
 spec fn Correspondence.due(self, sent: Letter?) -> [Mail] {
   if @next > last_letter or @next == @story.flooded { return [] }
@@ -298,12 +265,8 @@ spec fn Correspondence.due(self, sent: Letter?) -> [Mail] {
 
 // Whether this is `before` one turn later, given what was sent on that turn.
 pub spec fn Correspondence.follows(self, before: Correspondence, sent: Letter?) -> Bool {
-  (recipient, recipient_before, is_writer_unchanged) = if before.next % 2 == 1 {
-    (@winifred, before.winifred, @norbert == before.norbert)
-  } else {
-    (@norbert, before.norbert, @winifred == before.winifred)
-  }
-
+  writer = whose_turn(before.next)
+  (recipient, recipient_before) = (@reader(writer.other()), before.reader(writer.other()))
   due = before.due(sent)
   is_flooded = before.next == @story.flooded
   is_silence = due.size == 0 and not is_flooded
@@ -315,9 +278,72 @@ pub spec fn Correspondence.follows(self, before: Correspondence, sent: Letter?) 
       } else {
         before.held
       })
-    and is_writer_unchanged
+    and @reader(writer) == before.reader(writer)
     and mail_of(recipient.opened) == mail_of(recipient_before.opened) + due
     and recipient.silences == recipient_before.silences + (if is_silence { 1 } else { 0 })
+}
+
+// Whether the recipient has read just the letters that arrived, and the writer has read none.
+spec fn Correspondence.has_delivered(
+  self,
+  before: Correspondence,
+  sent: Letter?,
+  judgments: [Judgment],
+) -> Bool {
+  judgments.map(judgment => judgment.letter) == before.due(sent).map(mail => mail.letter)
+    and every person: Person {
+      @reader(person).opened
+        == before.reader(person).opened
+          + if person == whose_turn(before.next) { [] } else { judgments }
+    }
+}
+
+// Whether the next letter owes an answer to each question in these letters, and to no other.
+spec fn Correspondence.owes_questions_in(self, judgments: [Judgment]) -> Bool {
+  every question: Question {
+    @owed.has(question) == any judgment in judgments {
+      @story.question_in(judgment.number) == question and gist.asks(judgment.letter, question)
+    }
+  }
+}
+
+// Whether the reply that the next draft will have is on record, with nothing else added or lost.
+spec fn Correspondence.has_recorded_reply(self, before: Correspondence) -> Bool {
+  @replies
+    == before.replies
+      + if @news is :letter(some(topic)) { [(whose_turn(before.next).other(), topic)] } else { [] }
+}
+
+// Whether nobody's suspicion has moved because of a letter that's burned, or stuck behind the
+// flood.
+spec fn Correspondence.has_no_unread_suspicion(
+  self,
+  before: Correspondence,
+  sent: Letter?,
+) -> Bool {
+  if (sent is none or before.next == before.story.flooded)
+      and before.next != before.story.flooded + 2 {
+    every person: Person {
+      @reader(person).suspicion() == before.reader(person).suspicion()
+    }
+  }
+}
+
+// Whether each new step came from a letter that its taker read, and none was lost.
+spec fn Correspondence.has_taken_steps(
+  self,
+  before: Correspondence,
+  judgments: [Judgment],
+) -> Bool {
+  every person: Person {
+    gained = if person == whose_turn(before.next) {
+      0
+    } else {
+      judgments.count(each => reader.is_catching(each))
+    }
+
+    @steps(person) == min(before.steps(person) + gained, 2)
+  }
 }
 
 spec fn mail_of(opened: [Judgment]) -> [Mail] {
@@ -326,6 +352,23 @@ spec fn mail_of(opened: [Judgment]) -> [Mail] {
     letter: judgment.letter,
     owed: judgment.owed,
   })
+}
+
+// Each letter that's due owes only what its writer was asked, so reading it leaves both sides fair.
+proof fn reading_keeps_it_fair(
+  before: Correspondence,
+  sent: Letter?,
+  judgments: [Judgment],
+  recipient: Reader,
+) {
+  spec writer = before.reader(whose_turn(before.next))
+  spec flooded = before.story.flooded
+
+  require mail_of(judgments) == before.due(sent)
+  require recipient.opened == before.reader(whose_turn(before.next).other()).opened + judgments
+  require every judgment in judgments { warmth.scores_only(judgment.reactions, judgment.owed) }
+
+  claim is_fair(recipient, writer, flooded) and is_fair(writer, recipient, flooded)
 }
 
 // A letter that's sent into the flood is read two turns later, whatever is sent or burned on those.

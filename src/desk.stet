@@ -1,6 +1,7 @@
 // The letter that's being revised, and the changes that can be made to it.
 import ./cast { Fondness }
 import ./letter { Letter }
+import ./phrases
 import ./prose
 
 // Sentences are numbered from 1, as they're shown.
@@ -60,7 +61,7 @@ pub spec fn is_possible(revision: Revision, letter: Letter) -> Bool {
     :insert_after(number, text) => 0 <= number <= size and prose.sentences(text).size > 0
     :cut(number) => 1 <= number <= size and size > 1
     :swap(number, from, to) => 1 <= number <= size
-      and prose.with_phrase_replaced(letter.sentences[number - 1], from, to) is some(text)
+      and phrases.with_phrase_replaced(letter.sentences[number - 1], from, to) is some(text)
       and prose.sentences(text).size > 0
     :greet(_) | :reset => true
   }
@@ -88,7 +89,7 @@ pub spec fn is_carried_out(
       0 <= number <= was.size and now == was[..number] + prose.sentences(text) + was[number..]
     :cut(number) => 1 <= number <= was.size and now == was[..number - 1] + was[number..]
     :swap(number, from, to) => 1 <= number <= was.size
-      and prose.with_phrase_replaced(was[number - 1], from, to) is some(text)
+      and phrases.with_phrase_replaced(was[number - 1], from, to) is some(text)
       and now == was[..number - 1] + prose.sentences(text) + was[number..]
     :greet(_) => now == was
     :reset => now == draft.sentences
@@ -106,8 +107,8 @@ fn revised(letter: Letter, draft: Letter, revision: Revision) -> Letter {
     :cut(number) => spliced(letter, position_of(number, letter), 1, [])
     :swap(number, from, to) => {
       at = position_of(number, letter)
-      text =
-        prose.with_phrase_replaced(letter.sentences[at], from, to) else fail Refusal.not_in_sentence
+      text = phrases.with_phrase_replaced(letter.sentences[at], from, to)
+        else fail Refusal.not_in_sentence
 
       spliced(letter, at, 1, written(text))
     }

@@ -1,48 +1,16 @@
 // Finds the sentences and words in what somebody has written.
 import unicode
+import ./characters {
+  is_in_word, is_invisible, is_separator, is_stroke, is_word_char, legible, plain,
+}
 
 // A full stop after one of these doesn't end a sentence.
 const titles: List<Text> = ["mr", "mrs", "ms", "dr", "st"]
 
-// Pasted text can bring these with it, such as a soft hyphen or a space with no width.
-fn is_invisible(c: Char) -> Bool { c > '~' and unicode.is_default_ignorable(c) }
-
-fn is_accent(c: Char) -> Bool {
-  c > '~' and (unicode.category(c) is :nonspacing_mark | :spacing_mark | :enclosing_mark)
-}
-
-fn is_word_char(c: Char) -> Bool {
-  (unicode.is_letter(c) or unicode.is_digit(c)) and not is_invisible(c)
-}
-
-fn is_in_word(c: Char) -> Bool { is_word_char(c) or is_accent(c) }
-
-// A printer's apostrophe and hyphens are the same as those on the keyboard.
-table plain(c: Char) -> Char {
-  '’'                      => '\''
-  '\u{2010}' or '\u{2011}' => '-'
-  else                     => c
-}
-
-// Returns the characters that can be seen, in their plain forms, without any accent that has no
-// word to sit on.
-fn legible(text: Str) -> List<Char> {
-  var chars = text.char_list(), previous = ' '
-  if text.is_ascii() { return chars }
-  for edit c in chars { c = plain(c) }
-  chars.retain(c => {
-    if is_invisible(c) or (is_accent(c) and not is_in_word(previous)) { return false }
-    previous = c
-    true
-  })
-
-  chars
-}
-
 fn has_word(text: Str) -> Bool { text.chars.any(is_word_char) }
 
 // Whether a legible character belongs to a word, as all do in "don't", "tea-room" and "1,000".
-fn is_part_of_word(chars: [Char], at: Size) -> Bool {
+pub fn is_part_of_word(chars: [Char], at: Size) -> Bool {
   if is_in_word(chars[at]) { return true }
   if not 0 < at < chars.size - 1 { return false }
   (before, after) = (chars[at - 1], chars[at + 1])
@@ -72,8 +40,6 @@ fn words_in(chars: [Char]) -> List<Text> {
   found
 }
 
-fn is_stroke(c: Char) -> Bool { c is '-' | '‒' | '–' | '—' | '―' }
-
 // A run of strokes is one dash, unless it's a single hyphen that touches a word.
 fn begins_dash(chars: [Char], at: Size) -> Bool {
   require 0 < at < chars.size - 1
@@ -92,8 +58,6 @@ pub fn count_dashes(text: Str) -> Size {
 
   count
 }
-
-fn is_separator(c: Char) -> Bool { c is ',' | ';' | ':' }
 
 // Returns the same words as `words`, split at each comma, colon, semicolon or dash between them.
 pub fn clauses(text: Str) -> List<List<Text>> {
@@ -195,76 +159,4 @@ pub fn sentences(text: Str) -> List<Text> {
 
   if has_begun { found.push(tidied(current)) }
   found
-}
-
-// Texts that look alike, apart from their case, have the same spelling.
-fn spelling(text: Str) -> Text {
-  if text.is_ascii() { return text.lower_ascii() }
-  var seen = ""
-  for c in text.chars {
-    if not is_invisible(c) { seen.push_char(plain(c)) }
-  }
-
-  unicode.fold_simple(unicode.nfd(seen))
-}
-
-data Span { start: Int, end: Int }
-
-// For each byte of the text's spelling, says where in the text its character is.
-fn spelling_origins(text: Str) -> List<Span> {
-  var origins = List<Span>()
-  for (start, c) in unicode.char_indices(text) {
-    end = start + c.utf8_size()
-    size = if c <= '~' { 1 } else { spelling(text[start..end]).size }
-    origins.grow_by(size, Span { start, end })
-  }
-
-  origins
-}
-
-// Replaces the first place that's spelled like the phrase, without cutting into a word. Returns
-// none if there's no such place.
-pub fn with_phrase_replaced(text: Str, phrase: Str, replacement: Str) -> Text? {
-  // Only the phrase goes, never from inside a word, and the text on both sides of it stays.
-  claim if result is some(changed) {
-    any start in 0..=text.size {
-      any end in start..=text.size {
-        text.slice(start, end) is some(found)
-          and spelling(found) == spelling(phrase).trim()
-          and not (mid_word_offsets(text)[start] or mid_word_offsets(text)[end])
-          and changed.bytes == text.bytes[..start] + replacement.bytes + text.bytes[end..]
-      }
-    }
-  }
-
-  spelled_phrase = spelling(phrase)
-  wanted = spelled_phrase.trim()
-  if wanted.is_empty() { return none }
-
-  (spelled, origins, is_mid_word) = (spelling(text), spelling_origins(text), mid_word_offsets(text))
-  for at in 0..=spelled.size - wanted.size {
-    (start, end) = (origins[at].start, origins[at + wanted.size - 1].end)
-    if is_mid_word[start] or is_mid_word[end] { continue }
-    if not spelled.bytes[at..].starts_with(wanted) { continue }
-
-    // The bytes that matched may be only part of a character, as "<" is of "≮".
-    if spelling(text[start..end]) == wanted { return "{text[..start]}{replacement}{text[end..]}" }
-  }
-
-  none
-}
-
-// For each offset in the text, up to its end, says whether a cut there would split a word.
-fn mid_word_offsets(text: Str) -> List<Bool> {
-  chars = legible(text)
-  var is_mid_word = List.filled(text.size + 1, false), passed = 0
-  for (offset, c) in unicode.char_indices(text) {
-    if passed == chars.size { break }
-    is_mid_word[offset] =
-      passed > 0 and is_part_of_word(chars, passed - 1) and is_part_of_word(chars, passed)
-
-    if plain(c) == chars[passed] { passed += 1 }  // Any other character isn't legible.
-  }
-
-  is_mid_word
 }

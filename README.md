@@ -113,7 +113,7 @@ The compiler also checks that no judgment can use the clock, chance or a file.
 ## What's only tested
 - That the counts are those of the letter as it's printed. Drawn text, with odd punctuation, accents and
   invisible characters, is counted again from the page by separate code (src/counting.tests).
-  That takes the sentences as they're numbered, and src/prose.tests checks where they end.
+  That takes the sentences as they're numbered, and src/sentences.tests checks where they end.
 - That a fib ends 2 worse than idle words in its place, in drawn letters of up to two topics, even if
   it's worked into an answer. One example shows that it loses 1 more if it takes that point from a
   true love.

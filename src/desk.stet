@@ -2,7 +2,7 @@
 import ./cast { Fondness }
 import ./letter { Letter }
 import ./phrases
-import ./prose
+import ./sentences { sentences_in }
 
 // Sentences are numbered from 1, as they're shown.
 pub type Revision =
@@ -56,13 +56,13 @@ pub spec fn Desk.is_undone(self, later: Desk) -> Bool {
 pub spec fn is_possible(revision: Revision, letter: Letter) -> Bool {
   size = letter.sentences.size
   match revision {
-    :rewrite(number, text) => 1 <= number <= size and prose.sentences(text).size > 0
-    :add(text) => prose.sentences(text).size > 0
-    :insert_after(number, text) => 0 <= number <= size and prose.sentences(text).size > 0
+    :rewrite(number, text) => 1 <= number <= size and sentences_in(text).size > 0
+    :add(text) => sentences_in(text).size > 0
+    :insert_after(number, text) => 0 <= number <= size and sentences_in(text).size > 0
     :cut(number) => 1 <= number <= size and size > 1
     :swap(number, from, to) => 1 <= number <= size
       and phrases.with_phrase_replaced(letter.sentences[number - 1], from, to) is some(text)
-      and prose.sentences(text).size > 0
+      and sentences_in(text).size > 0
     :greet(_) | :reset => true
   }
 }
@@ -83,14 +83,14 @@ pub spec fn is_carried_out(
 
   has_right_greeting and match revision {
     :rewrite(number, text) =>
-      1 <= number <= was.size and now == was[..number - 1] + prose.sentences(text) + was[number..]
-    :add(text) => now == was + prose.sentences(text)
+      1 <= number <= was.size and now == was[..number - 1] + sentences_in(text) + was[number..]
+    :add(text) => now == was + sentences_in(text)
     :insert_after(number, text) =>
-      0 <= number <= was.size and now == was[..number] + prose.sentences(text) + was[number..]
+      0 <= number <= was.size and now == was[..number] + sentences_in(text) + was[number..]
     :cut(number) => 1 <= number <= was.size and now == was[..number - 1] + was[number..]
     :swap(number, from, to) => 1 <= number <= was.size
       and phrases.with_phrase_replaced(was[number - 1], from, to) is some(text)
-      and now == was[..number - 1] + prose.sentences(text) + was[number..]
+      and now == was[..number - 1] + sentences_in(text) + was[number..]
     :greet(_) => now == was
     :reset => now == draft.sentences
   }
@@ -123,7 +123,7 @@ fn position_of(number: Int, letter: Letter) -> Size {
 }
 
 fn written(text: Str) -> List<Text> {
-  sentences = prose.sentences(text)
+  sentences = sentences_in(text)
   if sentences.is_empty() { fail Refusal.no_words }
   sentences
 }

@@ -5,9 +5,9 @@ import ./letter { Letter }
 import ./meeting { Comparison, Ending, Reckoning, courtship_warmth, wedding_warmth }
 import ./page { Page }
 import ./post { Correspondence }
-import ./prose { capitalized }
 import ./report
 import ./scenes
+import ./sentences { capitalized }
 
 pub fn found_out(edit page: Page, post: Correspondence, discoverer: Person) {
   page.heading("Found out")

@@ -2,6 +2,7 @@
 import ./cast { Person }
 import ./letter { Letter }
 import ./prose
+import ./sentences
 
 // What a person might secretly love.
 pub table Topic | noun: Str   | keywords: Str {
@@ -91,7 +92,7 @@ pub fn topics_in(sentence: Str) -> List<Topic> {
 // after a negation is only denied, and is left out.
 fn mentions_in(sentence: Str) -> List<Mention> {
   clauses = prose.clauses(sentence)
-  stance = stance_of(clauses, prose.is_question(sentence))
+  stance = stance_of(clauses, sentences.is_question(sentence))
   var found = List<Mention>()
   for words in clauses {
     for at, word in words {
@@ -146,12 +147,12 @@ pub spec fn is_rude_about(letter: Letter, topic: Topic) -> Bool {
 
 // Returns the first topic that the letter asks about, which the reader will reply to.
 pub fn topic_asked(letter: Letter) -> Topic? {
-  letter.sentences.filter(prose.is_question).flat_map(topics_in).first()
+  letter.sentences.filter(sentences.is_question).flat_map(topics_in).first()
 }
 
 // Only a statement can be an answer, so asking the question back isn't one.
 fn is_answer(sentence: Str, question: Question) -> Bool {
-  not prose.is_question(sentence) and has_keyword(sentence, question.keywords)
+  not sentences.is_question(sentence) and has_keyword(sentence, question.keywords)
 }
 
 pub fn answers(letter: Letter, question: Question) -> Bool {
@@ -171,7 +172,7 @@ pub fn answers_with(letter: Letter, question: Question, topic: Topic) -> Bool {
 // Any question will do, if it has a word that would make an answer.
 pub fn asks(letter: Letter, question: Question) -> Bool {
   letter.sentences.any(
-    sentence => prose.is_question(sentence) and has_keyword(sentence, question.keywords)
+    sentence => sentences.is_question(sentence) and has_keyword(sentence, question.keywords)
   )
 }
 

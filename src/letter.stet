@@ -1,6 +1,7 @@
 // A letter, and the habits that can be counted in it.
 import ./cast { Fondness }
 import ./prose
+import ./sentences { sentences_in }
 
 pub type Sentences = List<Text> where it.size > 0
 
@@ -8,7 +9,7 @@ pub data Letter { fondness: Fondness, sentences: Sentences }
 
 // Makes a letter from text that the program supplies, which always has a sentence.
 pub fn Letter.of(fondness: Fondness, body: Str) -> Letter {
-  Letter { fondness, sentences: prose.sentences(body) }
+  Letter { fondness, sentences: sentences_in(body) }
 }
 
 pub table Habit   | label: Str {

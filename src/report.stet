@@ -4,8 +4,8 @@ import ./gist { Topic }
 import ./letter { Habit }
 import ./page { Page, listed }
 import ./post { Correspondence }
-import ./prose { capitalized }
 import ./reader { Judgment, Reader, silence_cost, suspicion_from, suspicion_limit }
+import ./sentences { capitalized }
 import ./style { Remark }
 import ./warmth { Reaction, Reception }
 

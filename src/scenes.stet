@@ -4,8 +4,8 @@ import ./gist { Question, Topic }
 import ./letter { Letter }
 import ./page { Page, listed }
 import ./post { Correspondence }
-import ./prose { capitalized }
 import ./reader { Judgment }
+import ./sentences { capitalized }
 import ./story { LetterNumber, Story, last_letter, writer_of }
 
 pub fn opening(edit page: Page, post: Correspondence) {

@@ -1,17 +1,14 @@
 // Finds a phrase in a sentence by how it looks, and replaces it, for `swap`.
 import unicode
-import ./characters { is_invisible, legible, plain }
+import ./characters { is_ascii, legible, plain, visible }
 import ./prose { is_part_of_word }
 
-// Texts that look alike, apart from their case, have the same spelling.
+// Texts that look alike, apart from their case, have the same spelling. Unlike `legible`, this
+// keeps an accent that has no word to sit on, so that "≮", which is "<" and an accent, differs from
+// "<".
 fn spelling(text: Str) -> Text {
   if text.is_ascii() { return text.lower_ascii() }
-  var seen = ""
-  for c in text.chars {
-    if not is_invisible(c) { seen.push_char(plain(c)) }
-  }
-
-  unicode.fold_simple(unicode.nfd(seen))
+  unicode.fold_simple(unicode.nfd(visible(text)))
 }
 
 data Span { start: Int, end: Int }
@@ -21,7 +18,7 @@ fn spelling_origins(text: Str) -> List<Span> {
   var origins = List<Span>()
   for (start, c) in unicode.char_indices(text) {
     end = start + c.utf8_size()
-    size = if c <= '~' { 1 } else { spelling(text[start..end]).size }
+    size = if is_ascii(c) { 1 } else { spelling(text[start..end]).size }
     origins.grow_by(size, Span { start, end })
   }
 

@@ -1,6 +1,6 @@
 // Finds the words, dashes and clauses in what somebody has written.
 import unicode
-import ./characters { is_in_word, is_separator, is_stroke, legible }
+import ./characters { is_in_word, is_comma_colon_or_semicolon, is_stroke, legible }
 
 // Whether a legible character belongs to a word, as all do in "don't", "tea-room" and "1,000".
 pub fn is_part_of_word(chars: [Char], at: Size) -> Bool {
@@ -33,6 +33,10 @@ fn words_in(chars: [Char]) -> List<Text> {
   found
 }
 
+// `begins_dash` looks at the characters on both sides, so a space at each end lets it find a dash
+// that begins or ends the text.
+fn padded(text: Str) -> Text { " {text} " }
+
 // A run of strokes is one dash, unless it's a single hyphen that touches a word.
 fn begins_dash(chars: [Char], at: Size) -> Bool {
   require 0 < at < chars.size - 1
@@ -43,7 +47,7 @@ fn begins_dash(chars: [Char], at: Size) -> Bool {
 }
 
 pub fn count_dashes(text: Str) -> Size {
-  chars = legible(" {text} ")
+  chars = legible(padded(text))
   var count = 0
   for at in 1..chars.size - 1 {
     if begins_dash(chars, at) { count += 1 }
@@ -52,13 +56,20 @@ pub fn count_dashes(text: Str) -> Size {
   count
 }
 
-// Returns the same words as `words`, split at each comma, colon, semicolon or dash between them.
+// A comma, colon, semicolon or dash does, unless it's inside a word, as in "1,000".
+fn ends_clause(chars: [Char], at: Size) -> Bool {
+  require 0 < at < chars.size - 1
+
+  (is_comma_colon_or_semicolon(chars[at]) and not is_part_of_word(chars, at))
+    or begins_dash(chars, at)
+}
+
+// Returns the same words as `words`, split wherever a clause ends.
 pub fn clauses(text: Str) -> List<List<Text>> {
-  chars = legible_lower_case(" {text} ")
+  chars = legible_lower_case(padded(text))
   var found = List<List<Text>>(), start = 0
   for at in 1..chars.size - 1 {
-    is_mark = is_separator(chars[at]) and not is_part_of_word(chars, at)
-    if is_mark or begins_dash(chars, at) {
+    if ends_clause(chars, at) {
       found.push(words_in(chars[start..at]))
       start = at
     }

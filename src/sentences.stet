@@ -1,43 +1,51 @@
 // Splits what somebody has written into sentences, and gives each its capital and its stop.
 import unicode
-import ./characters { is_in_word, is_invisible, is_separator, is_stroke, is_word_char, plain }
+import ./characters {
+  is_in_word, is_invisible, is_comma_colon_or_semicolon, is_stroke, is_letter_or_digit, plain,
+  visible,
+}
 
 // A full stop after one of these doesn't end a sentence.
 const titles: List<Text> = ["mr", "mrs", "ms", "dr", "st"]
 
-fn has_word(text: Str) -> Bool { text.chars.any(is_word_char) }
+fn has_word(text: Str) -> Bool { text.chars.any(is_letter_or_digit) }
 
 fn is_stop(c: Char) -> Bool { c is '.' | '?' | '!' }
 
-fn is_pause(c: Char) -> Bool { is_separator(c) or is_stroke(plain(c)) }
+// After a stop, one of these shows that the sentence goes on, as in "etc.,".
+fn carries_sentence_on(c: Char) -> Bool { is_comma_colon_or_semicolon(c) or is_stroke(plain(c)) }
 
 fn is_quote(c: Char) -> Bool { c is '"' | '\'' | '”' | '’' }
 
-// Returns the last run of stops after the piece's last word. There are none if the piece ends in a
-// pause, as "etc.," does.
-fn final_marks(piece: Str) -> Str {
+// A piece is what lies between two spaces. This returns the last run of stops after its last word,
+// or none if the piece carries the sentence on.
+fn stops_ending_piece(piece: Str) -> Str {
   (unquoted, _) = unicode.split_suffix_where(piece, c => is_quote(c) or is_invisible(c))
-  if not unicode.split_suffix_where(unquoted, is_pause).1.is_empty() { return "" }
-  (stopped, _) = unicode.split_suffix_where(unquoted, c => not (is_stop(c) or is_word_char(c)))
+  if not unicode.split_suffix_where(unquoted, carries_sentence_on).1.is_empty() { return "" }
+  (stopped, _) =
+    unicode.split_suffix_where(unquoted, c => not (is_stop(c) or is_letter_or_digit(c)))
   unicode.split_suffix_where(stopped, c => is_stop(c) or is_invisible(c)).1
 }
 
-// Returns the marks that end the sentence, which stray ones may follow, as in "Do you? :)".
-fn stops_of(sentence: Str) -> Text {
-  (_, tail) = unicode.split_suffix_where(sentence, c => not is_word_char(c))
-  tail.words().map(piece => final_marks(piece)).join("")
+// Returns the stops of every piece from the last word on, since stray marks may follow the one that
+// ends the sentence, as in "Do you? :)".
+fn stops_ending_sentence(sentence: Str) -> Text {
+  (_, tail) = unicode.split_suffix_where(sentence, c => not is_letter_or_digit(c))
+  tail.words().map(piece => stops_ending_piece(piece)).join("")
 }
 
-pub fn is_question(sentence: Str) -> Bool { stops_of(sentence).has('?') }
+pub fn is_question(sentence: Str) -> Bool { stops_ending_sentence(sentence).has('?') }
 
+// This looks at what's visible and not what's legible, so a stray accent just before "Mr." makes it
+// another word.
 fn ends_with_title(piece: Str) -> Bool {
-  seen = unicode.split_where(piece, is_invisible).join("")
+  seen = visible(piece)
   stem = seen.strip_suffix(".") else return false
   titles.has(unicode.split_suffix_where(stem, is_in_word).1.lower_ascii())
 }
 
 fn ends_sentence(piece: Str) -> Bool {
-  not final_marks(piece).is_empty() and not ends_with_title(piece)
+  not stops_ending_piece(piece).is_empty() and not ends_with_title(piece)
 }
 
 pub fn capitalized(text: Str) -> Text {
@@ -47,9 +55,11 @@ pub fn capitalized(text: Str) -> Text {
 
 // Drops any commas, colons and semicolons at the very end, with the spaces before them.
 fn without_dangling_marks(sentence: Str) -> Str {
-  (_, tail) =
-    unicode.split_suffix_where(sentence, c => is_separator(c) or c == ' ' or is_invisible(c))
-  if not tail.chars.any(is_separator) { return sentence }
+  (_, tail) = unicode.split_suffix_where(
+    sentence,
+    c => is_comma_colon_or_semicolon(c) or c == ' ' or is_invisible(c),
+  )
+  if not tail.chars.any(is_comma_colon_or_semicolon) { return sentence }
 
   // An invisible character that comes first may be part of an emoji.
   (_, dropped) = unicode.split_prefix_where(tail, is_invisible)
@@ -58,13 +68,13 @@ fn without_dangling_marks(sentence: Str) -> Str {
 
 // Gives a sentence its capital letter and its full stop, if it lacks them.
 fn tidied(sentence: Str) -> Text {
-  (body, stop) = if stops_of(sentence).is_empty() {
+  (body, stop) = if stops_ending_sentence(sentence).is_empty() {
     (without_dangling_marks(sentence), ".")
   } else {
     (sentence, "")
   }
 
-  (marks, rest) = unicode.split_prefix_where(body, c => not (is_word_char(c) or c == ' '))
+  (marks, rest) = unicode.split_prefix_where(body, c => not (is_letter_or_digit(c) or c == ' '))
   "{marks}{capitalized(rest)}{stop}"
 }
 

@@ -52,7 +52,7 @@ fn summary(post: Correspondence, letter: Letter) -> Text {
     "{answer} the question about {question.subject}"
   })
 
-  points += gist.mentions(letter).map(mention_text)
+  points += gist.topics_taken_in(letter).map(mention_text)
 
   shop_talk = gist.shop_talk(letter, post.writer())
   if shop_talk > 1 {
@@ -139,7 +139,7 @@ pub fn notes(edit page: Page, post: Correspondence) {
       topic.noun,
       known_feeling(post, :norbert, topic),
       known_feeling(post, :winifred, topic),
-      topic.keywords.words().list().first_items(4).join(", "),
+      gist.sample_keywords(topic.keywords).join(", "),
     ])
   }
 

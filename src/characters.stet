@@ -1,8 +1,8 @@
 // Sorts characters into kinds, and leaves out of a text those that can't be seen.
 import unicode
 
-// No ASCII character is invisible or an accent. Nearly all that's typed is ASCII, so asking this
-// first saves a search of Unicode's tables. It never changes an answer.
+// Nearly all that's typed is ASCII, so asking this first saves a search of Unicode's tables. It
+// never changes an answer, since no ASCII character is invisible or an accent.
 pub fn is_ascii(c: Char) -> Bool { c <= '\u{7f}' }
 
 // Pasted text can bring these with it, such as a soft hyphen or a space with no width.
@@ -13,6 +13,7 @@ fn is_accent(c: Char) -> Bool {
 }
 
 pub fn is_letter_or_digit(c: Char) -> Bool {
+  if is_ascii(c) { return c is 'a'..='z' | 'A'..='Z' | '0'..='9' }
   (unicode.is_letter(c) or unicode.is_digit(c)) and not is_invisible(c)
 }
 

@@ -98,7 +98,7 @@ test "a draft is dull: it answers nothing, names no topic and talks shop" {
     for mood in Mood.all {
       letter = draft(story, number, mood, steps, :letter(none))
       expect not Question.all.any(question => gist.answers(letter, question))
-      expect gist.mentions(letter).is_empty()
+      expect gist.topics_taken_in(letter).is_empty()
       expect gist.shop_talk(letter, writer_of(number)) == 3
     }
   }
@@ -119,7 +119,7 @@ test "a writer who is asked about a topic replies truthfully" {
   number = each(3, 4)
   for topic in Topic.all {
     is_loved = story.loves(writer_of(number)).has(topic)
-    expect gist.mentions(draft(story, number, :cool, 0, :letter(topic)))
+    expect gist.topics_taken_in(draft(story, number, :cool, 0, :letter(topic)))
       == [gist.Mention { topic, stance: if is_loved { :tells } else { :scorns } }]
   }
 }

@@ -102,10 +102,11 @@ fn discuss_letter(edit page: Page, comparison: Comparison, reckoning: Reckoning)
   )
 }
 
-// Prefers a sentence about a topic, which is most likely to be the player's own.
+// Prefers a sentence about a topic, which is most likely to be the player's own. One that only
+// denies a topic will do, though it scored nothing, so this is the one place where a denied keyword
+// counts.
 fn memorable(letter: Letter) -> Text {
-  letter.sentences.first_where(sentence => not gist.topics_in(sentence).is_empty())
-    else letter.sentences[0]
+  letter.sentences.first_where(gist.has_topic_keyword) else letter.sentences[0]
 }
 
 table recognition(number: Int) -> Str {

@@ -4,7 +4,8 @@ import ./letter { Letter }
 import ./prose
 import ./sentences
 
-// What a person might secretly love.
+// What a person might secretly love. The order of the keywords matters, since `notes` shows the
+// player the first few (see `sample_keywords`).
 pub table Topic | noun: Str   | keywords: Str {
   moths         | "moths"     | "moth caterpillar cocoon butterfly butterflies"
   stars         | "the stars" | "star comet moon planet telescope astronomy constellation"
@@ -16,7 +17,8 @@ pub table Topic | noun: Str   | keywords: Str {
   bicycles      | "bicycles"  | "bicycle bike cycle cycled cycling tandem pedal cyclist"
 }
 
-// What a person might ask, and the words that would make an answer.
+// What a person might ask, and the words that would make an answer. The order of those matters too,
+// since the aunts' reminders give the first few.
 pub table Question | subject: Str  | keywords: Str {
   breakfast        | "breakfast"   | "breakfast egg toast porridge kipper bacon marmalade sausage"
   weather          | "the weather" | "weather rain sun fog wind snow frost drizzle rained raining rainy sunny foggy windy cloudy"
@@ -38,6 +40,9 @@ pub table shop_of(writer: Person) -> Shop {
   :norbert  => :drains
   :winifred => :umbrellas
 }
+
+// The keywords that the player is shown as examples.
+pub fn sample_keywords(keywords: Str) -> List<Str> { keywords.words().list().first_items(4) }
 
 pub type Stance = tells | asks | scorns
 pub data Mention { topic: Topic, stance: Stance }
@@ -81,11 +86,15 @@ fn stance_of(clauses: [List<Text>], is_question: Bool) -> Stance {
   if is_question { :asks } else { :tells }
 }
 
-fn topics_of(word: Str) -> List<Topic> { Topic.all.filter(topic => is_among(word, topic.keywords)) }
+// No keyword belongs to two topics, which a test checks.
+fn topic_with_keyword(word: Str) -> Topic? {
+  Topic.all.first_where(topic => is_among(word, topic.keywords))
+}
 
-// Returns the topics in the order that the sentence names them, with repeats.
-pub fn topics_in(sentence: Str) -> List<Topic> {
-  prose.words(sentence).flat_map(word => topics_of(word))
+// Whether the sentence has any topic's keyword, even one that it only denies. This is only for
+// choosing what's quoted at tea. All the rest goes by `mentions_in`.
+pub fn has_topic_keyword(sentence: Str) -> Bool {
+  prose.words(sentence).any(word => topic_with_keyword(word) is not none)
 }
 
 // Returns a mention for each keyword, in order. In a statement that isn't rude, a keyword straight
@@ -97,7 +106,7 @@ fn mentions_in(sentence: Str) -> List<Mention> {
   for words in clauses {
     for at, word in words {
       if stance is :tells and at > 0 and is_negation(words[at - 1]) { continue }
-      for topic in topics_of(word) { found.push(Mention { topic, stance }) }
+      if topic_with_keyword(word) is some(topic) { found.push(Mention { topic, stance }) }
     }
   }
 
@@ -106,7 +115,7 @@ fn mentions_in(sentence: Str) -> List<Mention> {
 
 // Returns the topics that the reader takes in. If the letter comes back to one, a statement counts
 // over a question, and scorn counts over both.
-pub fn mentions(letter: Letter) -> List<Mention> {
+pub fn topics_taken_in(letter: Letter) -> List<Mention> {
   claim every mention in result { brings_up(letter, mention.topic) }
   claim every mention in result {
     if is_rude_about(letter, mention.topic) { mention.stance is :scorns }
@@ -147,7 +156,12 @@ pub spec fn is_rude_about(letter: Letter, topic: Topic) -> Bool {
 
 // Returns the first topic that the letter asks about, which the reader will reply to.
 pub fn topic_asked(letter: Letter) -> Topic? {
-  letter.sentences.filter(sentences.is_question).flat_map(topics_in).first()
+  for sentence in letter.sentences {
+    if not sentences.is_question(sentence) { continue }
+    if mentions_in(sentence).first() is some(mention) { return mention.topic }
+  }
+
+  none
 }
 
 // Only a statement can be an answer, so asking the question back isn't one.

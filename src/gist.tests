@@ -1,5 +1,5 @@
 fn said(body: Str) -> List<(Topic, Stance)> {
-  mentions(Letter.of(1, body)).map(mention => (mention.topic, mention.stance))
+  topics_taken_in(Letter.of(1, body)).map(mention => (mention.topic, mention.stance))
 }
 
 expect said("My mother is starting a season.").is_empty()

@@ -85,5 +85,5 @@ test "when two letters in one post ask about a topic, the one that's read first 
   _ = post.dispatch(with_sentence(post.draft(), "Do you like moths?"))
   _ = post.dispatch(post.draft())
   _ = post.dispatch(with_sentence(post.draft(), "Do you like baking?"))
-  expect gist.mentions(post.draft()).map(mention => mention.topic) == [:baking]
+  expect gist.topics_taken_in(post.draft()).map(mention => mention.topic) == [:baking]
 }

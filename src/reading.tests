@@ -81,7 +81,8 @@ fn expect_read_as_modelled(wording: Wording) {
     letter = Letter.of(1, written(wording, is_question))
     stance = model_stance(wording, is_question)
     topics = model_topics(wording, stance)
-    expect gist.mentions(letter) == topics.first_items(2).map(topic => Mention { topic, stance })
+    expect gist.topics_taken_in(letter)
+      == topics.first_items(2).map(topic => Mention { topic, stance })
 
     // Rude or not, a question asks, gets a reply and answers nothing.
     expect gist.asks(letter, :window) == is_question

@@ -95,8 +95,8 @@ fn reminder(writer: Person, question: Question) -> Text {
     + "{capitalized(reader.he)} will look for a word like {examples(question.keywords)}.\""
 }
 
-pub fn examples(keywords: Str) -> Text {
-  listed(keywords.words().list().first_items(4).map(keyword => "'{keyword}'"), "or")
+fn examples(keywords: Str) -> Text {
+  listed(gist.sample_keywords(keywords).map(keyword => "'{keyword}'"), "or")
 }
 
 fn gossip(edit page: Page, story: Story, number: LetterNumber) {

@@ -114,7 +114,7 @@ pub fn reactions_to(letter: Letter, writer: Person, hopes: Hopes) -> List<Reacti
   claim scores_topics_as_meant(result, letter)
 
   var reactions = hopes.owed.map(question => reaction_about(question, letter))
-  mentions = gist.mentions(letter)
+  mentions = gist.topics_taken_in(letter)
   reactions += mentions.map(mention => reaction_to(mention, hopes))
   prove reactions.count(reaction => reaction is :worked_in(_)) == 0
   if mentions.first_where(mention => is_worked_in(mention, letter, hopes)) is some(love) {
@@ -162,7 +162,7 @@ pub spec fn scores_topics_as_meant(reactions: [Reaction], letter: Letter) -> Boo
 }
 
 pub spec fn rewards_loves(reactions: [Reaction], letter: Letter, loves: [Topic]) -> Bool {
-  every mention in gist.mentions(letter) {
+  every mention in gist.topics_taken_in(letter) {
     if mention.stance is :tells and loves.has(mention.topic) {
       reactions.any(
         reaction => reaction is :mentioned(topic, _)
@@ -188,7 +188,7 @@ pub spec fn rewards_working_in(
 spec fn has_love_in_answer(letter: Letter, owed: [Question], loves: [Topic]) -> Bool {
   opaque
 
-  any mention in gist.mentions(letter) {
+  any mention in gist.topics_taken_in(letter) {
     mention.stance is :tells
       and loves.has(mention.topic)
       and any question in owed { gist.answers_with(letter, question, mention.topic) }

@@ -43,7 +43,7 @@ fn style_verdict(edit page: Page, forecast: Forecast, writer: Person) {
       + "{suspicion_limit}. {outcome}\"",
   )
 
-  for remark in forecast.remarks { page.item("    ?  ", report.change(remark, writer)) }
+  for remark in forecast.remarks { page.queried(report.change(remark, writer)) }
 }
 
 fn summary(post: Correspondence, letter: Letter) -> Text {
@@ -114,15 +114,12 @@ pub fn rehearsal(edit page: Page, post: Correspondence, on_desk: Letter) {
 fn prospect(edit page: Page, prospect: Prospect, writer: Person) {
   name = "Letter {prospect.number}{whereabouts(prospect.place)}"
   if prospect.differences.is_empty() {
-    page.item("       ", "{name} would ring true.")
+    page.unmarked("{name} would ring true.")
     return
   }
 
-  differences = prospect.differences.map(
-    remark => "It has {report.difference(remark, writer, "{writer.his} note would have")}."
-  )
-
-  page.item("    ?  ", "{name} would not ring true. {differences.join(" ")}")
+  differences = report.unlike_note(prospect.differences, writer, "{writer.his} note would have")
+  page.queried("{name} would not ring true. {differences}")
 }
 
 table whereabouts(place: Place) -> Str {

@@ -88,18 +88,12 @@ fn discuss_letter(edit page: Page, comparison: Comparison, reckoning: Reckoning)
   (judgment, writer) = (comparison.judgment, reckoning.writer)
   quoted = "Letter {judgment.number}: '{memorable(judgment.letter)}'"
   if comparison.rings_true() {
-    page.item("       ", "\"{quoted} {recognition(judgment.number)}\"")
+    page.unmarked("\"{quoted} {recognition(judgment.number)}\"")
     return
   }
 
-  differences = comparison.differences.map(
-    remark => "It has {report.difference(remark, writer, "your note had")}."
-  )
-
-  page.scored(
-    -comparison.cost(reckoning.fibs),
-    "\"{quoted} That isn't you. {differences.join(" ")}\"",
-  )
+  differences = report.unlike_note(comparison.differences, writer, "your note had")
+  page.scored(-comparison.cost(reckoning.fibs), "\"{quoted} That isn't you. {differences}\"")
 }
 
 // Prefers a sentence about a topic, which is most likely to be the player's own. One that only

@@ -42,8 +42,17 @@ pub fn Page.heading(edit self, title: Str) {
 // Adds an item with a signed number before it.
 pub fn Page.scored(edit self, points: Int, text: Str) {
   sign = if points > 0 { "+" } else { "" }
-  @item("{"{sign}{points}".pad_start(5)}  ", text)
+  @marked("{sign}{points}", text)
 }
+
+// Adds an item that tells of a difference in style.
+pub fn Page.queried(edit self, text: Str) { @marked("?", text) }
+
+// Adds an item with nothing in the margin.
+pub fn Page.unmarked(edit self, text: Str) { @marked("", text) }
+
+// The three kinds of item share this margin, so that they line up.
+fn Page.marked(edit self, mark: Str, text: Str) { @item("{mark.pad_start(5)}  ", text) }
 
 // Joins items as in "a, b and c".
 pub fn listed(items: [Text], conjunction: Str = "and") -> Text {
@@ -57,6 +66,14 @@ test "long items wrap under their prefix" {
   page.gap()
   page.paragraph("Two\nlines.")
   expect page.lines == ["   +3 {" word".repeat(14)}", "       word", "", "Two lines."]
+}
+
+test "scored, queried and unmarked items line up" {
+  var page = Page.new()
+  page.scored(-12, "One")
+  page.queried("Two")
+  page.unmarked("Three")
+  expect page.lines == ["  -12  One", "    ?  Two", "       Three"]
 }
 
 expect listed(["a"]) == "a"

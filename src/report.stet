@@ -53,10 +53,9 @@ fn judgment(edit page: Page, judgment: Judgment, writer: Person) {
 
   page.paragraph("Then {writer.other().he} frowns, and reads it again with a pencil.")
   for remark in judgment.remarks {
-    page.item(
-      "    ?  ",
+    page.queried(
       "\"This has {change(remark, writer)}. {quip(remark)}\" "
-        + "(suspicion +{suspicion_from(remark, writer)})",
+        + "(suspicion +{suspicion_from(remark, writer)})"
     )
   }
 }
@@ -74,8 +73,13 @@ pub fn change(remark: Remark, writer: Person) -> Text {
   )
 }
 
+// Gives a sentence to each way in which a letter differs from its writer's note.
+pub fn unlike_note(differences: [Remark], writer: Person, note_had: Str) -> Text {
+  differences.map(remark => "It has {difference(remark, writer, note_had)}.").join(" ")
+}
+
 // Every remark on style is worded here, as in "4 commas, where the one before had 0".
-pub fn difference(remark: Remark, writer: Person, compared: Str) -> Text {
+fn difference(remark: Remark, writer: Person, compared: Str) -> Text {
   known = listed(remark.known.map(count => "{count}"))
   "{amount(remark.habit, remark.found, writer)}, where {compared} {known}"
 }

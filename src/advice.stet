@@ -3,7 +3,7 @@ import unicode
 import ./cast { Person, max_steps }
 import ./gist { Mention, Topic }
 import ./letter { Habit, Letter }
-import ./meeting { Place, Prospect }
+import ./meeting { Comparison, Place }
 import ./page { Page, listed }
 import ./post { Correspondence }
 import ./reader { Forecast, Reader, suspicion_limit }
@@ -107,18 +107,20 @@ pub fn rehearsal(edit page: Page, post: Correspondence, on_desk: Letter) {
       note would have an average of {found.note.count(:sentence_length)} words a sentence.
       """)
 
-    for each in found.prospects.sorted_by(each => each.number) { prospect(edit page, each, writer) }
+    for each in found.comparisons.sorted_by(each => each.number) {
+      rehearse_letter(edit page, each, writer)
+    }
   }
 }
 
-fn prospect(edit page: Page, prospect: Prospect, writer: Person) {
-  name = "Letter {prospect.number}{whereabouts(prospect.place)}"
-  if prospect.differences.is_empty() {
+fn rehearse_letter(edit page: Page, comparison: Comparison, writer: Person) {
+  name = "Letter {comparison.number}{whereabouts(comparison.place)}"
+  if comparison.rings_true() {
     page.unmarked("{name} would ring true.")
     return
   }
 
-  differences = report.unlike_note(prospect.differences, writer, "{writer.his} note would have")
+  differences = report.unlike_note(comparison.differences, writer, "{writer.his} note would have")
   page.queried("{name} would not ring true. {differences}")
 }
 

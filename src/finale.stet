@@ -64,7 +64,7 @@ fn discuss(edit page: Page, reckoning: Reckoning) {
 
   page.gap()
   page.scored(reckoning.warmth, "{capitalized(reader.his)} warmth when {reader.he} sat down.")
-  for comparison in reckoning.comparisons.sorted_by(each => each.judgment.number) {
+  for comparison in reckoning.comparisons.sorted_by(each => each.number) {
     discuss_letter(edit page, comparison, reckoning)
   }
 
@@ -85,14 +85,13 @@ fn discuss(edit page: Page, reckoning: Reckoning) {
 }
 
 fn discuss_letter(edit page: Page, comparison: Comparison, reckoning: Reckoning) {
-  (judgment, writer) = (comparison.judgment, reckoning.writer)
-  quoted = "Letter {judgment.number}: '{memorable(judgment.letter)}'"
+  quoted = "Letter {comparison.number}: '{memorable(comparison.letter)}'"
   if comparison.rings_true() {
-    page.unmarked("\"{quoted} {recognition(judgment.number)}\"")
+    page.unmarked("\"{quoted} {recognition(comparison.number)}\"")
     return
   }
 
-  differences = report.unlike_note(comparison.differences, writer, "your note had")
+  differences = report.unlike_note(comparison.differences, reckoning.writer, "your note had")
   page.scored(-comparison.cost(reckoning.fibs), "\"{quoted} That isn't you. {differences}\"")
 }
 

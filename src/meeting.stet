@@ -7,6 +7,7 @@ import ./post { Correspondence }
 import ./reader { Judgment }
 import ./story { LetterNumber, writer_of }
 import ./style { Remark }
+import ./warmth { Reaction }
 
 // What each has to keep, after the meeting, for the two happy endings.
 pub const courtship_warmth = 14
@@ -15,8 +16,17 @@ pub const wedding_warmth = 33
 // A fib costs this on top of what it earned.
 pub const fib_cost = 2
 
-// A letter that was read, and the ways in which it isn't like its supposed writer.
-pub data Comparison { judgment: Judgment, differences: List<Remark> }
+// At tea every letter is with its reader. A rehearsal also takes in those that may be by then.
+pub type Place = with_reader | in_flood | on_desk
+
+// A letter, and the ways in which it isn't like its supposed writer's note.
+pub data Comparison {
+  number: LetterNumber,
+  place: Place,
+  letter: Letter,
+  reactions: List<Reaction>,  // What it earned in the post, which is nothing until it's read.
+  differences: List<Remark>,
+}
 
 pub fn Comparison.rings_true(self) -> Bool { @differences.is_empty() }
 
@@ -24,7 +34,8 @@ pub fn Comparison.rings_true(self) -> Bool { @differences.is_empty() }
 // What it earned by fibbing is left out, since the fibs lose that.
 pub fn Comparison.cost(self, fibs: [Fib]) -> Int {
   if @rings_true() { return 0 }
-  max(@judgment.warmth() - fibs.sum(fib => earned_by(fib.topic, @judgment)), 0)
+  earned = @reactions.sum(reaction => reaction.warmth())
+  max(earned - fibs.sum(fib => earned_by(fib.topic, @reactions)), 0)
 }
 
 // A love that the letters claimed to share, and that their writer doesn't.
@@ -50,8 +61,8 @@ pub fn reckoning(post: Correspondence, writer: Person) -> Reckoning {
   claim result.steps == post.steps(writer)
 
   // They discuss each letter that was read, and no other.
-  claim result.comparisons
-    == post.reader(writer.other()).opened.map(judgment => compare(judgment, writer, result.note))
+  claim result.comparisons == post.reader(writer.other()).opened
+    .map(judgment => compare_read(judgment, writer, result.note))
 
   // A topic is no fib unless one of those letters did more than deny it.
   claim every fib in result.fibs {
@@ -62,10 +73,13 @@ pub fn reckoning(post: Correspondence, writer: Person) -> Reckoning {
 
   reader = post.reader(writer.other())
   note = note_today(post, writer)
-  comparisons = reader.opened.map(judgment => compare(judgment, writer, note))
+  comparisons = reader.opened.map(judgment => compare_read(judgment, writer, note))
   fibs = reader.shared_loves()
     .filter(topic => not post.story.loves(writer).has(topic))
-    .map(topic => Fib { topic, cost: fib_cost + reader.opened.sum(each => earned_by(topic, each)) })
+    .map(topic => Fib {
+      topic,
+      cost: fib_cost + reader.opened.sum(each => earned_by(topic, each.reactions)),
+    })
 
   Reckoning {
     writer,
@@ -82,8 +96,9 @@ fn note_today(post: Correspondence, writer: Person) -> Letter {
   drafts.menu_note(writer, post.mood(writer), post.steps(writer))
 }
 
-fn compare(judgment: Judgment, writer: Person, note: Letter) -> Comparison {
-  claim result.judgment == judgment
+fn compare_read(judgment: Judgment, writer: Person, note: Letter) -> Comparison {
+  claim result.number == judgment.number and result.place is :with_reader
+  claim result.letter == judgment.letter and result.reactions == judgment.reactions
   claim every remark in result.differences { style.is_true_of(remark, judgment.letter, [note]) }
 
   // How the letter got this far from the note makes no difference.
@@ -92,7 +107,29 @@ fn compare(judgment: Judgment, writer: Person, note: Letter) -> Comparison {
       == style.has_changed(judgment.letter, [note], habit, 2 * style.allowance(writer, habit))
   }
 
-  Comparison { judgment, differences: differences_in(judgment.letter, writer, note) }
+  Comparison {
+    number: judgment.number,
+    place: :with_reader,
+    letter: judgment.letter,
+    reactions: judgment.reactions,
+    differences: differences_in(judgment.letter, writer, note),
+  }
+}
+
+fn compare_unread(
+  number: LetterNumber,
+  place: Place,
+  letter: Letter,
+  writer: Person,
+  note: Letter,
+) -> Comparison {
+  Comparison {
+    number,
+    place,
+    letter,
+    reactions: [],
+    differences: differences_in(letter, writer, note),
+  }
 }
 
 // People are never quite like their letters, so only a glaring difference counts here.
@@ -100,19 +137,15 @@ fn differences_in(letter: Letter, writer: Person, note: Letter) -> List<Remark> 
   style.remarks_on(letter, writer, [note]).filter(remark => remark.is_glaring(writer))
 }
 
-pub type Place = with_reader | in_flood | on_desk
-
-// A letter, and the differences that would be found in it if they met today.
-pub data Prospect { number: LetterNumber, place: Place, letter: Letter, differences: List<Remark> }
-
-// The prospects are in the order of reading, with the unread letters last.
-pub data Rehearsal { note: Letter, prospects: List<Prospect> }
+// What tea would find if they met today. The comparisons are in the order of reading, with the
+// unread letters last.
+pub data Rehearsal { note: Letter, comparisons: List<Comparison> }
 
 pub fn rehearsal(post: Correspondence, writer: Person, on_desk: Letter) -> Rehearsal {
   require not post.is_finished()
 
   // It has the writer's letters that were read, one that's held and one on the desk, and no other.
-  claim result.prospects.map(each => (each.number, each.place, each.letter))
+  claim result.comparisons.map(each => (each.number, each.place, each.letter))
     == post.reader(writer.other()).opened.map(each => (each.number, Place.with_reader, each.letter))
       + (if writer_of(post.story.flooded) == writer and post.still_held() is some(held) {
         [(post.story.flooded, Place.in_flood, held)]
@@ -122,28 +155,18 @@ pub fn rehearsal(post: Correspondence, writer: Person, on_desk: Letter) -> Rehea
       + (if post.writer() == writer { [(post.number(), Place.on_desk, on_desk)] } else { [] })
 
   note = note_today(post, writer)
-  var prospects = post.reader(writer.other()).opened
-    .map(judgment => prospect(judgment.number, :with_reader, judgment.letter, writer, note))
+  var comparisons =
+    post.reader(writer.other()).opened.map(judgment => compare_read(judgment, writer, note))
 
   if writer_of(post.story.flooded) == writer and post.still_held() is some(held) {
-    prospects.push(prospect(post.story.flooded, :in_flood, held, writer, note))
+    comparisons.push(compare_unread(post.story.flooded, :in_flood, held, writer, note))
   }
 
   if post.writer() == writer {
-    prospects.push(prospect(post.number(), :on_desk, on_desk, writer, note))
+    comparisons.push(compare_unread(post.number(), :on_desk, on_desk, writer, note))
   }
 
-  Rehearsal { note, prospects }
-}
-
-fn prospect(
-  number: LetterNumber,
-  place: Place,
-  letter: Letter,
-  writer: Person,
-  note: Letter,
-) -> Prospect {
-  Prospect { number, place, letter, differences: differences_in(letter, writer, note) }
+  Rehearsal { note, comparisons }
 }
 
 // Tea finds just the differences that a rehearsal found in the same letter, so long as its writer's
@@ -160,19 +183,17 @@ pub proof fn a_rehearsal_comes_true(
 
   claim if rehearsal(today, writer, on_desk) returns rehearsed
       and reckoning(at_tea, writer) returns found {
-    rehearsed.note == found.note and every foreseen in rehearsed.prospects {
+    rehearsed.note == found.note and every foreseen in rehearsed.comparisons {
       every comparison in found.comparisons {
-        if comparison.judgment.letter == foreseen.letter {
-          comparison.differences == foreseen.differences
-        }
+        if comparison.letter == foreseen.letter { comparison.differences == foreseen.differences }
       }
     }
   }
 }
 
 // The warmth that a letter earned by speaking up for the topic, and by working it into an answer.
-fn earned_by(topic: Topic, judgment: Judgment) -> Int {
-  judgment.reactions
+fn earned_by(topic: Topic, reactions: [Reaction]) -> Int {
+  reactions
     .filter(
       reaction => reaction is :mentioned(named, :delighted | :pleased_again) | :worked_in(named)
         and named == topic

@@ -2,30 +2,36 @@ import ./drafts { Mood }
 import ./letter { with_sentence }
 import ./story { Story }
 
-// Plays a story in which only Norbert's letters are revised, and returns what Winifred finds out.
-fn reckon(story: Story, revise: fn(Letter, Int) -> Letter?) -> Reckoning {
+// Plays a story in which only Norbert's letters are revised.
+fn played(story: Story, revise: fn(Letter, Int) -> Letter?) -> Correspondence {
   var post = Correspondence.new(story)
   while not post.is_finished() {
     draft = post.draft()
     _ = post.dispatch(if post.writer() is :norbert { revise(draft, post.number()) } else { draft })
   }
 
-  reckoning(post, :norbert)
+  post
+}
+
+// Returns what Winifred finds out at the end of such a story.
+fn reckon(story: Story, revise: fn(Letter, Int) -> Letter?) -> Reckoning {
+  reckoning(played(story, revise), :norbert)
 }
 
 test "a drift that passed in the post is found out at the table" {
-  found = reckon(Story.new(1), (draft, number) => {
+  post = played(Story.new(1), (draft, number) => {
     with_sentence(draft, "Oh{"!".repeat(if number < 7 { 1 } else { (number - 3) / 2 })}")
   })
 
-  expect found.comparisons.all(each => each.judgment.remarks.is_empty())
+  expect post.reader(:winifred).opened.all(judgment => judgment.remarks.is_empty())
+  found = reckoning(post, :norbert)
   expect found.comparisons.filter(each => not each.rings_true()).map(each => each.differences)
     == [[Remark { habit: :exclamations, found: 3, known: [0] }]]
 }
 
 test "a burned letter isn't discussed" {
   found = reckon(Story.new(1), (draft, number) => if number == 9 { none } else { draft })
-  expect found.comparisons.map(each => each.judgment.number).sorted() == [1, 3, 5, 7]
+  expect found.comparisons.map(each => each.number).sorted() == [1, 3, 5, 7]
 }
 
 test "a greeting of the writer's own rings true, however their mood has changed since" {
@@ -38,14 +44,14 @@ test "a greeting of the writer's own rings true, however their mood has changed 
     reactions: [],
   }
 
-  expect compare(judgment, writer, drafts.menu_note(writer, now, each(0..=2))).rings_true()
+  expect compare_read(judgment, writer, drafts.menu_note(writer, now, each(0..=2))).rings_true()
 }
 
 test "11 words a sentence from him, or 12 from her, rings true only after two steps" {
   ((writer, length), steps) = (each((Person.norbert, 11), (Person.winifred, 12)), each(0..=2))
   letter = Letter.of(1, "word ".repeat(length))
   judgment = Judgment { number: 3, letter, owed: [], remarks: [], reactions: [] }
-  found = compare(judgment, writer, drafts.menu_note(writer, :cool, steps))
+  found = compare_read(judgment, writer, drafts.menu_note(writer, :cool, steps))
   expect found.differences.any(remark => remark.habit is :sentence_length) == (steps < 2)
 }
 
@@ -164,18 +170,17 @@ test "a denied topic does just what an idle word would, in the post and at tea" 
 }
 
 test "a letter that doesn't ring true loses its warmth, but not its chill" {
-  differences: List<Remark> = [Remark { habit: :commas, found: 9, known: [0] }]
-  warm = Judgment {
+  warm = Comparison {
     number: 3,
+    place: :with_reader,
     letter: Letter.of(1, "Hi"),
-    owed: [:fear],
-    remarks: [],
     reactions: [:answered(:fear)],
+    differences: [Remark { habit: :commas, found: 9, known: [0] }],
   }
 
-  cold = Judgment { ..warm, reactions: [:ignored(:fear)] }
-  expect Comparison { judgment: warm, differences }.cost([]) == 3
-  expect Comparison { judgment: cold, differences }.cost([]) == 0
+  cold = Comparison { ..warm, reactions: [:ignored(:fear)] }
+  expect warm.cost([]) == 3
+  expect cold.cost([]) == 0
 }
 
 // Each pair is a reader's warmth, and how much of it they keep. Norbert's steps come first.

@@ -123,8 +123,9 @@ fn Game.end_turn(edit self, sent: Letter?, edit page: Page) {
 
   before = @post
   judgments = @post.dispatch(sent)
-  report.delivery(edit page, before, sent is none, judgments)
-  page.paragraph(report.standing(@post.reader(before.writer().other())))
+  recipient = @post.reader(before.writer().other())
+  report.delivery(edit page, before, sent is none, judgments, recipient)
+  page.paragraph(report.standing(recipient))
 
   if @post.discoverer() is some(discoverer) {
     finale.found_out(edit page, @post, discoverer)

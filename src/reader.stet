@@ -142,16 +142,22 @@ pub fn Reader.warmth(self) -> Int {
 pub fn Reader.steps(self) -> Steps {
   claim result == min(@opened.count(judgment => is_catching(judgment)), 2)
 
-  var steps = 0
-  for judgment in @opened {
-    if judgment.brings_step(steps) { steps += 1 }
-  }
-
-  steps
+  steps_from(@opened)
 }
 
-pub fn Judgment.brings_step(self, taken: Steps) -> Bool {
-  taken < max_steps and @remarks.is_empty() and @reactions.any(reaction => reaction is :paced(_))
+// Which step this reader took on reading the letter with this number, if it brought one.
+pub fn Reader.step_on_reading(self, number: LetterNumber) -> Steps? {
+  at = try @opened.find_where(judgment => judgment.number == number)
+  steps = steps_from(@opened[..at + 1])
+  if steps > steps_from(@opened[..at]) { steps } else { none }
+}
+
+fn steps_from(opened: [Judgment]) -> Steps {
+  min(opened.count(judgment => judgment.can_bring_step()), max_steps)
+}
+
+fn Judgment.can_bring_step(self) -> Bool {
+  @remarks.is_empty() and @reactions.any(reaction => reaction is :paced(_))
 }
 
 // Whether the letter earned warmth for its sentence length, and drew no remark on style.

@@ -69,3 +69,13 @@ test "a remark on any other habit costs the step too" {
 test "a reader takes two steps at most, and never loses one" {
   expect steps_taken([7, 9, 11, 13, 1]) == [0, 1, 2, 2, 2]
 }
+
+test "each step is put down to the letter that brought it, in the order of reading" {
+  var reader = new_reader()
+  for (number, length) in [(3, 7), (7, 9), (5, 11), (9, 13)] {
+    _ = reader.read(number, of_length(length), [])
+  }
+
+  expect reader.step_on_reading(7) == 1 and reader.step_on_reading(5) == 2
+  for number in [1, 3, 9] { expect reader.step_on_reading(number) is none }
+}

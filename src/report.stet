@@ -9,8 +9,15 @@ import ./sentences { capitalized }
 import ./style { Remark }
 import ./warmth { Reaction, Reception }
 
-// Tells how the turn ended, given the correspondence as it was before.
-pub fn delivery(edit page: Page, before: Correspondence, is_burned: Bool, judgments: [Judgment]) {
+// Tells how the turn ended, given the correspondence as it was before, and the recipient as they
+// are now.
+pub fn delivery(
+  edit page: Page,
+  before: Correspondence,
+  is_burned: Bool,
+  judgments: [Judgment],
+  reader: Reader,
+) {
   writer = before.writer()
   recipient = writer.other()
   if is_burned { page.paragraph("{writer.aunt} lights the stove with it.") }
@@ -21,16 +28,14 @@ pub fn delivery(edit page: Page, before: Correspondence, is_burned: Bool, judgme
     page.scored(-silence_cost, "{recipient.first_name} waits by the door, and nothing comes.")
   }
 
-  var steps = before.steps(recipient)
   for each in judgments {
     if each.number != before.number() {
       page.paragraph("The postman brings an older letter, still damp from the flood.")
     }
 
     judgment(edit page, each, writer)
-    if each.brings_step(steps) {
-      steps += 1
-      page.paragraph(step_text(recipient, steps))
+    if reader.step_on_reading(each.number) is some(step) {
+      page.paragraph(step_text(recipient, step))
     }
   }
 }

@@ -69,7 +69,7 @@ pub data Forecast { remarks: List<Remark>, suspicion: Int }
 
 pub fn Reader.forecast(self, letter: Letter) -> Forecast {
   remarks = @remarks_on(letter)
-  Forecast { remarks, suspicion: suspicion_after(@suspicion(), remarks, @writer) }
+  Forecast { remarks, suspicion: next_suspicion(@suspicion(), remarks, @writer) }
 }
 
 // Whether the forecasts came true of each letter that was read after the first `count`. They may
@@ -77,14 +77,14 @@ pub fn Reader.forecast(self, letter: Letter) -> Forecast {
 pub spec fn Reader.bears_out(self, forecasts: [Forecast], count: Size) -> Bool {
   end = count + forecasts.size
   end <= @opened.size
-    and (end == @opened.size or suspicion_in(@opened[..end], @writer) >= suspicion_limit)
+    and (end == @opened.size or specified_suspicion(@opened[..end], @writer) >= suspicion_limit)
     and every at, forecast in forecasts { @has_borne_out(forecast, count + at) }
 }
 
 spec fn Reader.has_borne_out(self, forecast: Forecast, at: Int) -> Bool {
   0 <= at < @opened.size
     and forecast.remarks == @opened[at].remarks
-    and forecast.suspicion == suspicion_in(@opened[..at + 1], @writer)
+    and forecast.suspicion == specified_suspicion(@opened[..at + 1], @writer)
 }
 
 // The loves that the writer's letters have claimed to share.
@@ -109,7 +109,7 @@ fn reactions_after(
   loves: [Topic],
   owed: [Question],
 ) -> List<Reaction> {
-  warmth.reactions_to(letter, writer, Hopes { owed, loves, shared: loves_shared_in(opened) })
+  warmth.reactions_to_letter(letter, writer, Hopes { owed, loves, shared: loves_shared_in(opened) })
 }
 
 pub fn Reader.read(edit self, number: LetterNumber, letter: Letter, owed: [Question]) -> Judgment {
@@ -166,49 +166,50 @@ pub spec fn is_catching(judgment: Judgment) -> Bool {
     and any reaction in judgment.reactions { reaction is :paced(_) and reaction.warmth() > 0 }
 }
 
-pub fn Reader.suspicion(self) -> Int { suspicion_over(@opened, @writer) }
-
-fn suspicion_over(opened: [Judgment], writer: Person) -> Int {
-  claim result == suspicion_in(opened, writer)
+pub fn Reader.suspicion(self) -> Int {
+  claim result == specified_suspicion(@opened, @writer)
 
   var suspicion = 0
-  for judgment in opened {
-    suspicion = suspicion_after(suspicion, judgment.remarks, writer)
+  for judgment in @opened {
+    suspicion = next_suspicion(suspicion, judgment.remarks, @writer)
   }
 
   suspicion
 }
 
-spec fn suspicion_in(opened: [Judgment], writer: Person) -> Int {
-  total_suspicion(opened.map(judgment => judgment.remarks), writer)
-}
-
-// The suspicion that the remarks on each letter add up to, as the `rules` command tells it.
-spec fn total_suspicion(remarks: [List<Remark>], writer: Person) -> Int {
-  claim result >= 0
-
-  latest = remarks.last() else return 0
-  before = total_suspicion(remarks[..remarks.size - 1], writer)
-  if latest.size == 0 {
-    return if before >= suspicion_limit { before } else { max(before - 1, 0) }
-  }
-
-  before + latest.size + latest.count(remark => remark.is_glaring(writer))
-}
-
-pub fn suspicion_from(remark: Remark, writer: Person) -> Int {
+// The suspicion that one remark adds.
+pub fn remark_cost(remark: Remark, writer: Person) -> Int {
   if remark.is_glaring(writer) { 2 } else { 1 }
 }
 
-// A letter that sounds right takes a little suspicion away, unless it comes too late.
-pub fn suspicion_after(before: Int, remarks: [Remark], writer: Person) -> Int {
+// The suspicion after one more letter. One that sounds right takes a little away, unless it comes
+// too late.
+fn next_suspicion(before: Int, remarks: [Remark], writer: Person) -> Int {
   require before >= 0
   claim result >= 0
   claim (result > before) == not remarks.is_empty()
   claim if before >= suspicion_limit { result >= suspicion_limit }
 
   if remarks.is_empty() and 0 < before < suspicion_limit { return before - 1 }
-  before + remarks.sum(remark => suspicion_from(remark, writer))
+  before + remarks.sum(remark => remark_cost(remark, writer))
+}
+
+// These two specify `Reader.suspicion`. They never run, and must stay apart from the code above.
+spec fn specified_suspicion(opened: [Judgment], writer: Person) -> Int {
+  specified_total(opened.map(judgment => judgment.remarks), writer)
+}
+
+// The suspicion that the remarks on each letter add up to, as the `rules` command tells it.
+spec fn specified_total(remarks: [List<Remark>], writer: Person) -> Int {
+  claim result >= 0
+
+  latest = remarks.last() else return 0
+  before = specified_total(remarks[..remarks.size - 1], writer)
+  if latest.size == 0 {
+    return if before >= suspicion_limit { before } else { max(before - 1, 0) }
+  }
+
+  before + latest.size + latest.count(remark => remark.is_glaring(writer))
 }
 
 // Two readers who have read the same letters in the same order notice the same in the next one,

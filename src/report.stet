@@ -4,7 +4,7 @@ import ./gist { Topic }
 import ./letter { Habit }
 import ./page { Page, listed }
 import ./post { Correspondence }
-import ./reader { Judgment, Reader, silence_cost, suspicion_from, suspicion_limit }
+import ./reader { Judgment, Reader, remark_cost, silence_cost, suspicion_limit }
 import ./sentences { capitalized }
 import ./style { Remark }
 import ./warmth { Reaction, Reception }
@@ -60,7 +60,7 @@ fn judgment(edit page: Page, judgment: Judgment, writer: Person) {
   for remark in judgment.remarks {
     page.queried(
       "\"This has {change(remark, writer)}. {quip(remark)}\" "
-        + "(suspicion +{suspicion_from(remark, writer)})"
+        + "(suspicion +{remark_cost(remark, writer)})"
     )
   }
 }

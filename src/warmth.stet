@@ -80,11 +80,11 @@ pub fn Reaction.warmth(self) -> Int {
 // has the loves that earlier letters said they share.
 pub data Hopes { owed: List<Question>, loves: List<Topic>, shared: List<Topic> }
 
-fn reaction_about(question: Question, letter: Letter) -> Reaction {
+fn reaction_to_question(question: Question, letter: Letter) -> Reaction {
   if gist.answers(letter, question) { :answered(question) } else { :ignored(question) }
 }
 
-fn reaction_to(mention: Mention, hopes: Hopes) -> Reaction {
+fn reaction_to_mention(mention: Mention, hopes: Hopes) -> Reaction {
   topic = mention.topic
   :mentioned(topic, reception(mention.stance, hopes.loves.has(topic), not hopes.shared.has(topic)))
 }
@@ -95,7 +95,7 @@ fn is_worked_in(mention: Mention, letter: Letter, hopes: Hopes) -> Bool {
     and hopes.owed.any(question => gist.answers_with(letter, question, mention.topic))
 }
 
-pub fn reactions_to(letter: Letter, writer: Person, hopes: Hopes) -> List<Reaction> {
+pub fn reactions_to_letter(letter: Letter, writer: Person, hopes: Hopes) -> List<Reaction> {
   // An answer that's owed always earns warmth, and nothing else is taken for one.
   claim rewards_answers(result, letter, hopes.owed)
 
@@ -113,9 +113,9 @@ pub fn reactions_to(letter: Letter, writer: Person, hopes: Hopes) -> List<Reacti
   // nothing.
   claim scores_topics_as_meant(result, letter)
 
-  var reactions = hopes.owed.map(question => reaction_about(question, letter))
+  var reactions = hopes.owed.map(question => reaction_to_question(question, letter))
   mentions = gist.topics_taken_in(letter)
-  reactions += mentions.map(mention => reaction_to(mention, hopes))
+  reactions += mentions.map(mention => reaction_to_mention(mention, hopes))
   prove reactions.count(reaction => reaction is :worked_in(_)) == 0
   if mentions.first_where(mention => is_worked_in(mention, letter, hopes)) is some(love) {
     prove has_love_in_answer(letter, hopes.owed, hopes.loves)

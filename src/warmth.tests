@@ -1,7 +1,7 @@
 const hopes = Hopes { owed: [:breakfast], loves: [:moths, :sea], shared: [:sea] }
 
 fn warmth_of(body: Str, fondness: Fondness = 1, writer: Person = :norbert) -> Int {
-  reactions_to(Letter.of(fondness, body), writer, hopes).sum(reaction => reaction.warmth())
+  reactions_to_letter(Letter.of(fondness, body), writer, hopes).sum(reaction => reaction.warmth())
 }
 
 test "an answer warms, and no answer chills" {
@@ -11,9 +11,11 @@ test "an answer warms, and no answer chills" {
 
 test "each question that's owed is scored in its turn, and no other" {
   letter = Letter.of(1, "I fear toast.")
-  expect reactions_to(letter, :norbert, Hopes { ..hopes, owed: [] }) == []
-  expect reactions_to(letter, :norbert, Hopes { ..hopes, owed: [:fear, :weather, :breakfast] })
-    == [:answered(:fear), :ignored(:weather), :answered(:breakfast)]
+  expect reactions_to_letter(letter, :norbert, Hopes { ..hopes, owed: [] }) == []
+  expect reactions_to_letter(letter, :norbert, Hopes {
+    ..hopes,
+    owed: [:fear, :weather, :breakfast],
+  }) == [:answered(:fear), :ignored(:weather), :answered(:breakfast)]
 }
 
 test "a topic is taken according to what's said of it, and whether the reader loves it" {
@@ -32,7 +34,7 @@ test "saying a thing twice gains nothing" {
 
 // The topics for which the letter earns the point for a love in an answer.
 fn worked_in(body: Str, owed: [Question] = [:breakfast]) -> List<Topic> {
-  reactions_to(Letter.of(1, body), :norbert, Hopes { ..hopes, owed })
+  reactions_to_letter(Letter.of(1, body), :norbert, Hopes { ..hopes, owed })
     .filter_map(reaction => if reaction is :worked_in(topic) { topic } else { none })
 }
 
